@@ -9,7 +9,7 @@ pub type InstrumentId = Size  // A position in `Ledger.loads`.
 
 pub type Kind = spring | wheel
 pub type Grade = quick | fine
-pub type Place = tray | instrument(InstrumentId)
+pub type Place = tray | instrument(InstrumentId) | assembly(Size)  // By position in `released`.
 
 // Why a part is out of the running.
 pub type Fault = no_answer | readings_disagree
@@ -19,13 +19,23 @@ pub data Part {
   range: Range = timing.unknown,
   grade: Grade? = none,  // Of its latest reading.
   place: Place = :tray,
+  partner: PartId? = none,
   fault: Fault? = none,
 }
+
+// Whether the part may join a pair.
+pub fn Part.is_available(self) -> Bool {
+  @grade is not none and @fault is none and @place is not :assembly(_)
+}
+
+pub data Pair { spring: PartId, wheel: PartId }
 
 pub type Ledger {
   pub readonly tolerance: Tolerance,
   pub readonly parts: List<Part>,
   pub readonly loads: List<PartId?>,  // What each instrument holds.
+  pub readonly order: Size,           // How many pairs are wanted.
+  pub readonly released: List<Pair> = [],
 }
   // A part that an instrument holds is there and nowhere else.
   claim every instrument, load in @loads {
@@ -34,14 +44,77 @@ pub type Ledger {
     }
   }
 
+  // Partners name each other, and suit each other.
+  claim every id, part in @parts {
+    if part.partner is some(other) {
+      other < @parts.size and @parts[other].partner == id and suit(part, @parts[other], @tolerance)
+    }
+  }
+
+  // A released pair's parts are partners, and are at assembly and nowhere else.
+  claim every number, pair in @released {
+    pair.spring < @parts.size
+      and pair.wheel < @parts.size
+      and @parts[pair.spring].kind == :spring
+      and @parts[pair.spring].partner == pair.wheel
+      and @parts[pair.spring].place == :assembly(number)
+      and @parts[pair.wheel].place == :assembly(number)
+  }
+
+  claim @released.size <= @order
+
+  // A released pair is never rearranged, and nothing about its parts changes.
+  claim every pub method {
+    @released.size >= old @released.size and every number, pair in old @released {
+      @released[number] == pair
+        and @parts[pair.spring] == (old @parts)[pair.spring]
+        and @parts[pair.wheel] == (old @parts)[pair.wheel]
+    }
+  }
+
+  claim every pub method { @tolerance == old @tolerance and @order == old @order }
+
+spec fn suit(one: Part, other: Part, tolerance: Tolerance) -> Bool {
+  one.fault is none and one.grade is not none and match one.kind {
+    :spring => other.kind == :wheel and timing.fits(one.range, other.range, tolerance)
+    :wheel => other.kind == :spring
+  }
+}
+
+pub proof fn released_pairs_keep_time(ledger: Ledger, number: Size, stiffness: Int, inertia: Int) {
+  require number < ledger.released.size
+  require ledger.parts[ledger.released[number].spring].range.has(stiffness)
+  require ledger.parts[ledger.released[number].wheel].range.has(inertia)
+  claim timing.keeps_time(stiffness, inertia, ledger.tolerance)
+}
+
+pub proof fn no_part_is_released_twice(ledger: Ledger, one: Size, other: Size) {
+  require one < other < ledger.released.size
+  claim every id in [ledger.released[one].spring, ledger.released[one].wheel] {
+    id != ledger.released[other].spring and id != ledger.released[other].wheel
+  }
+}
+
+pub proof fn no_released_part_is_in_an_instrument(ledger: Ledger) {
+  claim every pair in ledger.released {
+    every load in ledger.loads { load != pair.spring and load != pair.wheel }
+  }
+}
+
 pub proof fn no_part_is_in_two_instruments(ledger: Ledger, one: InstrumentId, other: InstrumentId) {
   require one < other < ledger.loads.size
   claim ledger.loads[one] is none or ledger.loads[one] != ledger.loads[other]
 }
 
-pub fn Ledger.new(kinds: [Kind], instrument_count: Size, tolerance: Tolerance) -> Ledger {
+pub fn Ledger.new(
+  kinds: [Kind],
+  instrument_count: Size,
+  tolerance: Tolerance,
+  order: Size,
+) -> Ledger {
   Ledger {
     tolerance,
+    order,
     parts: kinds.map(kind => Part { kind }),
     loads: List<PartId?>.filled(instrument_count, none),
   }
@@ -74,8 +147,14 @@ pub fn Ledger.record(edit self, instrument: InstrumentId, grade: Grade, reading:
   @parts[id].place = :tray
   @parts[id].grade = grade
   match @parts[id].range.overlap(reading) {
-    some(narrowed) => @parts[id].range = narrowed
-    none => @parts[id].fault = :readings_disagree
+    some(narrowed) => {
+      proof timing.narrowing_keeps_a_fit(@parts[id].range, narrowed, @tolerance)
+      @parts[id].range = narrowed
+    }
+    none => {
+      separate(edit @parts, id)
+      @parts[id].fault = :readings_disagree
+    }
   }
 }
 
@@ -86,5 +165,56 @@ pub fn Ledger.give_up_on(edit self, instrument: InstrumentId) {
   claim @loads == old @loads
 
   id = @loads[instrument] else panic("that's required")
+  separate(edit @parts, id)
   @parts[id].fault = :no_answer
+}
+
+// Makes a tentative pair. Any partners that the two had are left single.
+pub fn Ledger.pair(edit self, spring: PartId, wheel: PartId) {
+  require spring < @parts.size and @parts[spring].kind is :spring and @parts[spring].is_available()
+  require wheel < @parts.size and @parts[wheel].kind is :wheel and @parts[wheel].is_available()
+  require timing.fits(@parts[spring].range, @parts[wheel].range, @tolerance)
+  claim @parts[spring].partner == wheel
+
+  separate(edit @parts, spring)
+  separate(edit @parts, wheel)
+  @parts[spring].partner = wheel
+  @parts[wheel].partner = spring
+}
+
+// Hands a tentative pair to assembly, for good.
+pub fn Ledger.release(edit self, pair: Pair) {
+  require @released.size < @order
+  require pair.spring < @parts.size and @parts[pair.spring].kind is :spring
+  require @parts[pair.spring].partner == pair.wheel
+  require @parts[pair.spring].place is :tray and @parts[pair.wheel].place is :tray
+  claim @released == old @released + [pair]
+
+  @parts[pair.spring].place = :assembly(@released.size)
+  @parts[pair.wheel].place = :assembly(@released.size)
+  @released.push(pair)
+}
+
+// The pairs that may still be rearranged, in the order of their springs.
+pub fn Ledger.tentative_pairs(self) -> List<Pair> {
+  var pairs = List<Pair>()
+  for spring, part in @parts {
+    if part.kind is :spring and part.is_available() and part.partner is some(wheel) {
+      pairs.push(Pair { spring, wheel })
+    }
+  }
+
+  pairs
+}
+
+// How many pairs the order still lacks, if all the tentative ones are released.
+pub fn Ledger.shortfall(self) -> Int {
+  @order - @parts.count(part => part.kind is :spring and part.partner is not none)
+}
+
+fn separate(edit parts: [Part], id: PartId) {
+  if parts[id].partner is some(other) {
+    parts[other].partner = none
+    parts[id].partner = none
+  }
 }

@@ -1,4 +1,4 @@
-fn one_of_each() -> Ledger { Ledger.new([:spring, :wheel], 2, 60) }
+fn one_of_each() -> Ledger { Ledger.new([:spring, :wheel], 2, 60, 1) }
 
 test "a part goes to an instrument, and comes back with a narrower range" {
   var ledger = one_of_each()
@@ -27,4 +27,50 @@ test "an instrument that doesn't answer keeps its part" {
   ledger.send(1, 0)
   ledger.give_up_on(0)
   expect ledger.parts[1].fault == :no_answer and ledger.loads == [1, none]
+}
+
+const near_nominal = Range { low: 999_900, high: 1_000_100 }
+
+// Springs 0 and 1 each fit both of wheels 2 and 3.
+fn four_alike() -> Ledger {
+  var ledger = Ledger.new([:spring, :spring, :wheel, :wheel], 1, 60, 2)
+  for id in 0..4 {
+    ledger.send(id, 0)
+    ledger.record(0, :quick, near_nominal)
+  }
+
+  ledger
+}
+
+test "a new pair breaks up the tentative pairs that its parts were in" {
+  var ledger = four_alike()
+  ledger.pair(0, 2)
+  ledger.pair(1, 3)
+  expect ledger.shortfall() == 0
+
+  ledger.pair(0, 3)
+  expect ledger.parts.map(part => part.partner) == [3, none, none, 0]
+  expect ledger.shortfall() == 1
+}
+
+test "a released pair counts toward the order, and its parts are no longer available" {
+  var ledger = four_alike()
+  ledger.pair(0, 2)
+  ledger.pair(1, 3)
+  ledger.release(Pair { spring: 1, wheel: 3 })
+  expect ledger.tentative_pairs() == [Pair { spring: 0, wheel: 2 }] and ledger.shortfall() == 0
+  expect ledger.parts.map(part => part.is_available()) == [true, false, true, false]
+}
+
+test "a fault breaks up a tentative pair" {
+  var ledger = four_alike()
+  ledger.pair(0, 2)
+  ledger.send(2, 0)
+  if each(true, false) {
+    ledger.give_up_on(0)
+  } else {
+    ledger.record(0, :fine, Range { low: 1, high: 2 })
+  }
+
+  expect ledger.parts.all(part => part.partner is none)
 }

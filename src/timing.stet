@@ -70,6 +70,20 @@ pub proof fn a_misfit_could_be_bad(spring: Range, wheel: Range, tolerance: Toler
     or not keeps_time(spring.high, wheel.low, tolerance)
 }
 
+pub fn Range.is_within(self, other: Range) -> Bool { other.low <= @low and @high <= other.high }
+
+// So a pair that fits still does after a finer reading of either part.
+pub proof fn narrowing_keeps_a_fit(wide: Range, narrow: Range, tolerance: Tolerance) {
+  require narrow.is_within(wide)
+  claim every wheel: Range {
+    if fits(wide, wheel, tolerance) { fits(narrow, wheel, tolerance) }
+  }
+
+  claim every spring: Range {
+    if fits(spring, wide, tolerance) { fits(spring, narrow, tolerance) }
+  }
+}
+
 // The seconds that a watch gains in a day. It's rounded, so it's for people and not for decisions.
 pub fn daily_gain(stiffness: Value, inertia: Value) -> F64 {
   F64(day) * ((F64(stiffness) / F64(inertia)).sqrt() - 1.0)
