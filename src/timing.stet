@@ -21,6 +21,9 @@ pub const unknown = Range { low: 1, high: largest_value }
 
 pub fn Range.has(self, value: Int) -> Bool { @low <= value <= @high }
 
+pub fn Range.width(self) -> Int { @high - @low }
+pub fn Range.middle(self) -> Value { (@low + @high) / 2 }
+
 // Combines two readings of one part. Returns none if they can't both be right.
 pub fn Range.overlap(self, other: Range) -> Range? {
   claim every value: Int {
@@ -71,6 +74,19 @@ pub proof fn a_misfit_could_be_bad(spring: Range, wheel: Range, tolerance: Toler
 }
 
 pub fn Range.is_within(self, other: Range) -> Bool { other.low <= @low and @high <= other.high }
+
+// A stiffer spring or a lighter wheel never makes a watch slower.
+pub proof fn faster_either_way(
+  soft: Value,
+  stiff: Value,
+  light: Value,
+  heavy: Value,
+  tolerance: Tolerance,
+) {
+  require soft <= stiff and light <= heavy
+  claim if runs_slow(stiff, light, tolerance) { runs_slow(soft, heavy, tolerance) }
+  claim if runs_fast(soft, heavy, tolerance) { runs_fast(stiff, light, tolerance) }
+}
 
 // So a pair that fits still does after a finer reading of either part.
 pub proof fn narrowing_keeps_a_fit(wide: Range, narrow: Range, tolerance: Tolerance) {

@@ -1,0 +1,72 @@
+import random
+import ./ledger { Grade, Kind }
+import ./model
+import ./timing { Range }
+
+// A part, and the reading that it gets, in millionths from nominal.
+data Measured { kind: Kind, offset: Int, grade: Grade = :quick }
+
+fn ledger_of(parts: [Measured]) -> Ledger {
+  var books = Ledger.new(parts.map(part => part.kind), 1, 60, parts.size)
+  for id, part in parts {
+    (value, error) = (timing.nominal + part.offset, if part.grade is :quick { 500 } else { 50 })
+    books.send(id, 0)
+    books.record(0, part.grade, Range { low: value - error, high: value + error })
+  }
+
+  books
+}
+
+fn spring(offset: Int) -> Measured { Measured { kind: :spring, offset } }
+fn wheel(offset: Int) -> Measured { Measured { kind: :wheel, offset } }
+
+test "a chain moves a tentative pair out of the way, but not a released one" {
+  var books = ledger_of([spring(0), spring(600), wheel(300), wheel(-300)])
+  books.pair(0, 2)
+  expect find_sure(books) == [Pair { spring: 1, wheel: 2 }, Pair { spring: 0, wheel: 3 }]
+
+  books.release(Pair { spring: 0, wheel: 2 })
+  expect find_sure(books) is none
+}
+
+test "a hopeful chain prefers a likely pair, and avoids a part that's in an instrument" {
+  var books = ledger_of([spring(0), wheel(-2000), wheel(1000), wheel(3000)])
+  expect find_sure(books) is none and find_hopeful(books) == [Pair { spring: 0, wheel: 2 }]
+
+  books.send(2, 0)
+  expect find_hopeful(books) == [Pair { spring: 0, wheel: 1 }]
+}
+
+fn most_pairs(books: Ledger, suit: fn(Part, Part) -> Bool) -> Int {
+  wheels = books.parts.filter(part => part.kind is :wheel)
+  model.most_pairs(books.parts.filter(part => part.kind is :spring).map(spring => {
+    var suitable = List<Size>()
+    for id, wheel in wheels {
+      if suit(spring, wheel) { suitable.push(id) }
+    }
+
+    suitable
+  }))
+}
+
+test "chains reach the most pairs, and hope remains just when more are possible" (seed: u32) {
+  var rng = random.new(seed)
+  var books = ledger_of(List.filled_by(rng.below(15), _ => Measured {
+    kind: Kind.all[rng.below(2)],
+    offset: rng.between(-3000, 3000),
+    grade: Grade.all[rng.below(2)],
+  }))
+
+  while find_sure(books) is some(chain) {
+    before = books.shortfall()
+    for pair in chain { books.pair(pair.spring, pair.wheel) }
+    expect books.shortfall() == before - 1
+  }
+
+  made = books.tentative_pairs().size
+  expect made
+    == most_pairs(books, (spring, wheel) => model.keeps_time(spring.range, wheel.range, 60))
+
+  possible = most_pairs(books, (spring, wheel) => Outlook.possible.allows(spring, wheel, 60))
+  expect (find_hopeful(books) is not none) == (possible > made)
+}
