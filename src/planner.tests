@@ -1,0 +1,188 @@
+import random
+import ./model
+import ./outlook { Outlook }
+
+// A part's real value, and what each grade of instrument would say of it.
+data Specimen { kind: Kind, actual: Int, quick: Range, fine: Range }
+
+fn around(value: Int, error: Int) -> Range { Range { low: value - error, high: value + error } }
+
+fn specimen(kind: Kind, offset: Int) -> Specimen {
+  actual = timing.nominal + offset
+  Specimen { kind, actual, quick: around(actual, 500), fine: around(actual, 50) }
+}
+
+fn random_batch(edit rng: random.Rng) -> List<Specimen> {
+  List.filled_by(rng.below(17), _ => {
+    actual = timing.nominal + rng.between(-3000, 3000)
+    Specimen {
+      kind: Kind.all[rng.below(2)],
+      actual,
+      quick: around(actual + rng.between(-500, 500), 500),
+      fine: around(actual + rng.between(-50, 50), 50),
+    }
+  })
+}
+
+data Outcome { released: List<Pair>, remeasured: List<PartId>, books: Ledger }
+
+// Runs an order to its end, with results arriving in a random order, and checks each step against
+// its own record of where the parts are. The instruments in `silent` never answer.
+fn play(batch: [Specimen], order: Order, seed: Int = 0, silent: [InstrumentId] = []) -> Outcome {
+  var planner = Planner.new(batch.map(part => part.kind), [:quick, :quick, :fine, :fine], order)
+  var rng = random.new(seed), jobs = List<Job>(), away = Set<PartId>()
+  var released = List<Pair>(), remeasured = List<PartId>()
+  loop {
+    for step in planner.advance() {
+      match step {
+        :measure(job) => {
+          expect away.add(job.part) and jobs.all(other => other.instrument != job.instrument)
+          if planner.books.parts[job.part].grade is not none {
+            expect job.grade is :fine and not remeasured.has(job.part)
+            expect could_help(planner.books, job.part)
+            remeasured.push(job.part)
+          }
+
+          jobs.push(job)
+        }
+        :pair(chain) => expect chain.all(
+          pair => released.all(gone => gone.spring != pair.spring and gone.wheel != pair.wheel)
+        )
+        :release(pair) => {
+          expect away.add(pair.spring) and away.add(pair.wheel)
+          (stiffness, inertia) = (batch[pair.spring].actual, batch[pair.wheel].actual)
+          expect model.keeps_time(around(stiffness, 0), around(inertia, 0), order.tolerance)
+          released.push(pair)
+        }
+      }
+    }
+
+    expect planner.is_waiting() == not jobs.is_empty()
+    if jobs.is_empty() {
+      return Outcome { released, remeasured, books: planner.books }
+    }
+
+    job = jobs.remove(rng.below(jobs.size))
+    if silent.has(job.instrument) {
+      planner.record(job, none)
+    } else {
+      planner.record(
+        job,
+        if job.grade is :quick { batch[job.part].quick } else { batch[job.part].fine },
+      )
+      away.swap_remove(job.part)
+    }
+  }
+}
+
+// Whether the part is in a borderline pair that belongs to a larger set of pairs than there is now.
+fn could_help(books: Ledger, id: PartId) -> Bool {
+  parts = books.parts
+  usable = range_of(parts.size).filter(each_id => parts[each_id].is_available())
+  springs = usable.filter(each_id => parts[each_id].kind is :spring)
+  wheels = usable.filter(each_id => parts[each_id].kind is :wheel)
+  books.shortfall() > 0 and springs.any(spring => wheels.any(wheel => {
+    (id == spring or id == wheel)
+      and Outlook.possible.allows(parts[spring], parts[wheel], books.tolerance)
+      and not model.keeps_time(parts[spring].range, parts[wheel].range, books.tolerance)
+      and books.tentative_pairs().size
+        <= model.most_pairs(springs.filter(s => s != spring).map(s => {
+          wheels.filter(
+            w => w != wheel and Outlook.possible.allows(parts[s], parts[w], books.tolerance)
+          )
+        }))
+  }))
+}
+
+fn range_of(size: Size) -> List<PartId> { List<PartId>.filled_by(size, id => id) }
+
+// How many pairs these parts would make if every one of them were measured both ways.
+fn best_yield(batch: [Specimen], tolerance: Int) -> Int {
+  ranges = batch.map(part => Range {
+    low: max(part.quick.low, part.fine.low),
+    high: min(part.quick.high, part.fine.high),
+  })
+
+  ids = range_of(batch.size)
+  model.most_pairs(ids.filter(id => batch[id].kind is :spring).map(spring => {
+    ids.filter(
+      id => batch[id].kind is :wheel and model.keeps_time(ranges[spring], ranges[id], tolerance)
+    )
+  }))
+}
+
+test "an order gets as many pairs as measuring everything finely would give" (seed: u32) {
+  var rng = random.new(seed)
+  batch = random_batch(edit rng)
+  order = Order { pairs: rng.below(9), tolerance: rng.between(20, 100) }
+  expect play(batch, order, seed).released.size
+    == min(order.pairs, best_yield(batch, order.tolerance))
+}
+
+test "with early releases, an order is only short if the leftovers hold no pair" (seed: u32) {
+  var rng = random.new(seed)
+  batch = random_batch(edit rng)
+  order = Order { pairs: rng.below(9), tolerance: rng.between(20, 100), hold: rng.below(3) }
+  outcome = play(batch, order, seed)
+  leftovers =
+    range_of(batch.size).filter(id => outcome.books.parts[id].place is :tray).map(id => batch[id])
+  expect outcome.released.size == order.pairs or best_yield(leftovers, order.tolerance) == 0
+}
+
+test "one silent instrument costs the order only the part that it holds" (seed: u32) {
+  var rng = random.new(seed)
+  batch = random_batch(edit rng)
+  order = Order { pairs: rng.below(9), tolerance: 60 }
+  outcome = play(batch, order, seed, silent: [rng.below(4)])
+  rest =
+    range_of(batch.size).filter(id => outcome.books.parts[id].fault is none).map(id => batch[id])
+  expect rest.size >= batch.size - 1
+    and outcome.released.size == min(order.pairs, best_yield(rest, 60))
+}
+
+test "only the borderline pair is measured again" {
+  batch = [
+    // Sure.
+    specimen(:spring, 0),
+    specimen(:wheel, 100),
+    // Borderline.
+    specimen(:spring, 10_000),
+    specimen(:wheel, 11_000),
+    // Hopeless.
+    specimen(:spring, 20_000),
+    specimen(:wheel, 30_000),
+  ]
+  outcome = play(batch, Order { pairs: 3, tolerance: 60 })
+  expect outcome.released == [Pair { spring: 0, wheel: 1 }, Pair { spring: 2, wheel: 3 }]
+  expect outcome.remeasured.sorted() == [2, 3]
+}
+
+test "a borderline pair isn't measured again while unmeasured parts could fill the order" {
+  batch = [specimen(:spring, 0), specimen(:wheel, 1000)]
+    + List.filled_by(40, id => specimen(Kind.all[id % 2], 10_000))
+  outcome = play(batch, Order { pairs: 3, tolerance: 60 })
+  expect outcome.released.size == 3 and outcome.remeasured.is_empty()
+  expect outcome.books.parts.any(part => part.grade is none)
+}
+
+test "with a limit on held pairs, one is released while others are still being measured" {
+  var planner = Planner.new([:spring, :wheel, :spring, :wheel], [:quick], Order {
+    pairs: 2,
+    tolerance: 60,
+    hold: 0,
+  })
+
+  for part in 0..2 {
+    job = Job { part, instrument: 0, grade: :quick }
+    expect planner.advance() == [:measure(job)]
+    planner.record(job, around(timing.nominal, 500))
+  }
+
+  expect planner.advance().has(:release(Pair { spring: 0, wheel: 1 })) and planner.is_waiting()
+}
+
+test "the fine instruments take over if all the quick ones fail" {
+  batch = List.filled_by(6, id => specimen(Kind.all[id % 2], 0))
+  expect play(batch, Order { pairs: 3, tolerance: 60 }, silent: [0, 1]).released.size == 2
+  expect play(batch, Order { pairs: 3, tolerance: 60 }, silent: [0, 1, 2, 3]).released.is_empty()
+}
