@@ -1,12 +1,15 @@
 import cli
 import io
 import random
+import system
 import ./batch { Percent }
 import ./ledger { Kind }
+import ./pairing
 
 // Pairs watch springs with balance wheels.
 type Command =
-  | sample(Sample)  // print a made-up batch
+  | pair(batch: cli.FileOrDash, pairing.Options)  // measure a batch, and pair its parts
+  | sample(Sample)                                // print a made-up batch
 
 data Sample {
   springs: Size = 48,    // how many springs
@@ -20,6 +23,14 @@ type Spread = Percent where 0 <= it <= 100, "must be from 0 to 100"
 Command is cli.Cli
 Sample is cli.Cli { spread as "--spread PERCENT" }
 
+fn pair(file: cli.FileOrDash, options: pairing.Options) -> u8 {
+  bytes = io.reader_or_stdin(file.path()).read_all() catch e { return io.report(2, "pairer: {e}") }
+  text = bytes.utf8() else return report_bad_batch(file, "it isn't UTF-8")
+  specimens = batch.parse(text) catch e { return report_bad_batch(file, "{e}") }
+  is_filled = pairing.run(specimens, options) catch e { return report_lost_output(e) }
+  if is_filled { 0 } else { 1 }
+}
+
 fn sample(options: Sample) -> u8 {
   var rng = random.new(options.seed)
   io.with_stdout(add => {
@@ -30,15 +41,22 @@ fn sample(options: Sample) -> u8 {
       }
     }
   }) catch e {
-    return io.report(3, "pairer: output was lost: {e}")
+    return report_lost_output(e)
   }
 
   0
 }
 
+fn report_bad_batch(file: cli.FileOrDash, problem: Str) -> u8 {
+  io.report(2, "pairer: {file}: {system.unquoted_line(problem)}")
+}
+
+fn report_lost_output(e: io.Error) -> u8 { io.report(3, "pairer: output was lost: {e}") }
+
 fn main() -> u8 {
   command = cli.read<Command>("pairer") catch e { return cli.report(e) }
   match command {
+    :pair(file, options) => pair(file, options)
     :sample(options) => sample(options)
   }
 }

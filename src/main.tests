@@ -1,7 +1,20 @@
 // These tests run the real main on a simulated machine.
-import server/scenarios { CommandResult, run_command }
+import server/scenarios { CommandResult, run_command, start_command }
 
-fn with_tool(scene: fn()) { scenarios.run(main, autostart: false, scene) }
+// The A1s are a sure pair, spring A2 and wheel B1 are borderline, and the rest suit nothing.
+const small_batch = """
+  kind,position,actual
+  spring,A1,100.00
+  spring,A2,101.00
+  spring,A3,104.00
+  wheel,A1,100.00
+  wheel,B1,101.12
+  wheel,B2,102.00
+  """
+
+fn with_tool(scene: fn()) {
+  scenarios.run(main, autostart: false, files: [("batch.csv", small_batch)], scene)
+}
 
 test "sample prints a batch, which its seed repeats" with scenarios {
   with_tool(() => {
@@ -12,5 +25,62 @@ test "sample prints a batch, which its seed repeats" with scenarios {
     expect run_command("sample --seed 5") == run_command("sample --seed 5")
     expect run_command("sample --seed 5") != run_command("sample --seed 6")
     expect run_command("sample --spread 101").exit_code == 2
+  })
+}
+
+fn pairs_in(output: Str) -> List<Text> {
+  output.lines().filter(line => line.starts_with("pair ")).map(line => Text(line.cut(':').0))
+}
+
+test "an order is filled, or reported short" with scenarios {
+  with_tool(() => {
+    both: List<Text> = ["pair spring A1 with wheel A1", "pair spring A2 with wheel B1"]
+    filled = run_command("pair batch.csv --order 2")
+    expect filled.exit_code == 0 and filled.stderr == "" and pairs_in(filled.stdout) == both
+    expect filled.stdout.contains("The order is filled: 2 pairs within 60 s/day.\n")
+
+    short = run_command("pair - --order 3", input: small_batch)
+    expect short.exit_code == 1 and pairs_in(short.stdout) == both
+    expect short.stdout.contains("The order is short by 1: 2 pairs within 60 s/day.\n")
+
+    expect pairs_in(run_command("pair batch.csv --order 2 --tolerance 45").stdout) == both[..1]
+    expect run_command("pair - --order 1", input: "kind,position,actual\n").exit_code == 1
+  })
+}
+
+test "a pair is printed as soon as it's released" with scenarios {
+  with_tool(() => {
+    process = start_command("pair batch.csv --order 2 --hold 0 --quick-error 0.03 --fine-time 1h")
+    expect process.wait_for_exit(1m) is none
+    expect pairs_in(process.stdout()) == ["pair spring A1 with wheel A1"]
+    expect process.wait_for_exit(4h) == 0
+  })
+}
+
+fn refusal(message: Str) -> CommandResult {
+  CommandResult { exit_code: 2, stderr: "pairer: {message}\n" }
+}
+
+test "bad input is refused before anything is measured" with scenarios {
+  with_tool(() => {
+    expect run_command("pair x -n 1") == refusal(`"x": no such file or folder`)
+    expect run_command("pair - -n 1", input: [0xff]) == refusal("-: it isn't UTF-8")
+    expect run_command("pair - -n 1", input: "{small_batch}\nwheel,B2,99")
+      == refusal("-: wheel B2 is listed twice")
+    expect run_command("pair - -n 1", input: "{small_batch}\nwheel,B3,0")
+      == refusal("-: actual: must be above 0 and at most 1000, on line 8")
+    expect run_command("pair batch.csv -n 0") == refusal("--order: must be at least 1 (see --help)")
+    expect run_command("pair batch.csv -n 1 --fine-error 0.05")
+      == refusal("--fine-error must be below --quick-error (see --help)")
+    expect run_command("pair batch.csv -n 1 --tolerance 4")
+      == refusal("--fine-error is too large to confirm any pair within --tolerance (see --help)")
+  })
+}
+
+test "a run stops if its pairs can't be printed" with scenarios {
+  with_tool(() => {
+    process = start_command("pair batch.csv --order 2")
+    process.close_output()
+    expect process.wait_for_exit(1m) == 3
   })
 }

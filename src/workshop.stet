@@ -1,6 +1,7 @@
 // Runs the instruments side by side. One task owns the planner, and the others only measure.
 import queue
 import tasks
+import ./ledger { Ledger }
 import ./planner { Job, Planner, Step }
 import ./timing { Range }
 
@@ -13,7 +14,7 @@ data Finished { job: Job, reading: Range? }
 
 // Carries out the planner's steps, and announces each, until nothing is left to do or the task is
 // canceled. An instrument that takes longer than `patience` is given up on.
-pub fn run<E>(edit plan: Planner, patience: Duration, announce: fn(Step) fails E) {
+pub fn run<E>(edit plan: Planner, patience: Duration, announce: fn(Step, Ledger) fails E) {
   // An instrument has one job at a time, so neither queue can fill up.
   count = plan.books.loads.size
   queue.Queue<Job>.new(count).with_handle(jobs => {
@@ -37,14 +38,14 @@ fn coordinate<E>(
   edit plan: Planner,
   jobs: fn(take queue.Request<Job>) -> queue.Response<Job>,
   results: fn(take queue.Request<Finished>) -> queue.Response<Finished>,
-  announce: fn(Step) fails E,
+  announce: fn(Step, Ledger) fails E,
 ) {
   loop {
     // A put only fails after a cancel. The pairs that were released still have to be announced
     // then, and the wait below ends the run.
     for step in plan.advance() {
       if step is :measure(job) and not queue.put(jobs, job) { continue }
-      announce(step)
+      announce(step, plan.books)
     }
 
     if not plan.is_waiting() { return }

@@ -45,7 +45,7 @@ Watched is Instruments {
 
 fn released_by(edit plan: Planner, patience: Duration = 1m) -> List<Pair> {
   var released = List<Pair>()
-  run(edit plan, patience, step => if step is :release(pair) { released.push(pair) })
+  run(edit plan, patience, (step, _) => if step is :release(pair) { released.push(pair) })
   released
 }
 

@@ -1,0 +1,78 @@
+// The pair command, which connects the batch file, the planner, the instruments and the output.
+import cli
+import io
+import ./batch { Percent, Specimen }
+import ./ledger { Grade }
+import ./planner { Order, Planner }
+import ./report
+import ./simulator { Precision, Simulator }
+import ./timing { Tolerance }
+import ./workshop { Instruments }
+
+pub data Options {
+  order: Count,                 // how many pairs are wanted
+  tolerance: Tolerance = 60,    // how many seconds a day a watch may gain or lose
+  hold: Size?,                  // keep at most N pairs tentative, and release the rest early
+  quick: Count = 3,             // how many quick instruments there are
+  quick_error: Margin = 0.05,   // how far off they can be, in percent of nominal
+  quick_time: Duration = 20ms,  // how long they take, on average
+  fine: Count = 2,              // how many fine instruments there are
+  fine_error: Margin = 0.005,   // how far off they can be, in percent of nominal
+  fine_time: Duration = 200ms,  // how long they take, on average
+  seed: Int = 1,                // the same seed gives the same readings
+}
+  where fine_error < quick_error, "--fine-error must be below --quick-error",
+    can_confirm(fine_error, tolerance),
+    "--fine-error is too large to confirm any pair within --tolerance"
+
+pub type Count = Int where it >= 1, "must be at least 1"
+pub type Margin = Percent where 0 < it <= 100, "must be above 0 and at most 100"
+
+pub Options is cli.Cli {
+  order as "-n --order N",
+  tolerance as "--tolerance SECONDS",
+  quick_error as "--quick-error PERCENT",
+  fine_error as "--fine-error PERCENT"
+}
+
+// Whether a perfect pair of nominal parts would pass. If not, the run would only waste time.
+fn can_confirm(error: Margin, tolerance: Tolerance) -> Bool {
+  range = simulator.reading(timing.nominal, error.units, 0)
+  timing.fits(range, range, tolerance)
+}
+
+// Prints each pair as it's released, and returns whether the order was filled.
+pub fn run(specimens: [Specimen], options: Options) -> Bool {
+  positions = specimens.map(specimen => Text(specimen.position))
+  order = Order { pairs: options.order, tolerance: options.tolerance, hold: options.hold }
+  var plan = Planner.new(
+    specimens.map(specimen => specimen.kind),
+    instruments(options, specimens.size),
+    order,
+  )
+  with Instruments = new_simulator(specimens, options) {
+    workshop.run(edit plan, patience(options), (step, books) => {
+      if step is :release(pair) { io.write_stdout(report.pair_line(pair, books, positions)) }
+    })
+  }
+
+  io.write_stdout(report.summary(plan.books))
+  plan.books.released.size == order.pairs
+}
+
+// Instruments beyond one for each part would never be used.
+fn instruments(options: Options, part_count: Size) -> List<Grade> {
+  List.filled(min(options.quick, part_count), Grade.quick)
+    + List.filled(min(options.fine, part_count), Grade.fine)
+}
+
+fn new_simulator(specimens: [Specimen], options: Options) -> Simulator {
+  Simulator {
+    actual: specimens.map(specimen => specimen.value()),
+    quick: Precision { error: options.quick_error.units, time: options.quick_time },
+    fine: Precision { error: options.fine_error.units, time: options.fine_time },
+    seed: options.seed,
+  }
+}
+
+fn patience(options: Options) -> Duration { max(options.quick_time, options.fine_time) * 10 + 1m }
