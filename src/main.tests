@@ -42,6 +42,8 @@ test "an order is filled, or reported short" with scenarios {
     short = run_command("pair - --order 3", input: small_batch)
     expect short.exit_code == 1 and pairs_in(short.stdout) == both
     expect short.stdout.contains("The order is short by 1: 2 pairs within 60 s/day.\n")
+    expect short.stdout.contains("1 too stiff for every measured wheel:\n    A3 ")
+    expect short.stdout.contains("1 suited to no measured spring:\n    B2 ")
 
     expect pairs_in(run_command("pair batch.csv --order 2 --tolerance 45").stdout) == both[..1]
     expect run_command("pair - --order 1", input: "kind,position,actual\n").exit_code == 1

@@ -2,7 +2,8 @@
 import cli
 import io
 import ./batch { Percent, Specimen }
-import ./ledger { Grade }
+import ./ledger { Grade, Kind }
+import ./leftovers
 import ./planner { Order, Planner }
 import ./report
 import ./simulator { Precision, Simulator }
@@ -41,7 +42,8 @@ fn can_confirm(error: Margin, tolerance: Tolerance) -> Bool {
   timing.fits(range, range, tolerance)
 }
 
-// Prints each pair as it's released, and returns whether the order was filled.
+// Prints each pair as it's released, and then describes the leftovers. Returns whether the order
+// was filled.
 pub fn run(specimens: [Specimen], options: Options) -> Bool {
   positions = specimens.map(specimen => Text(specimen.position))
   order = Order { pairs: options.order, tolerance: options.tolerance, hold: options.hold }
@@ -56,7 +58,8 @@ pub fn run(specimens: [Specimen], options: Options) -> Bool {
     })
   }
 
-  io.write_stdout(report.summary(plan.books))
+  trays = Kind.all.map(kind => leftovers.describe(kind, plan.books, positions))
+  io.write_stdout("\n{report.summary(plan.books)}\n{trays.join("\n")}")
   plan.books.released.size == order.pairs
 }
 
