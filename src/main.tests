@@ -86,3 +86,25 @@ test "a run stops if its pairs can't be printed" with scenarios {
     expect process.wait_for_exit(1m) == 3
   })
 }
+
+test "--verbose shows a tentative pair being rearranged, and leaves the output alone"
+    with scenarios {
+  // Spring S2 only suits wheel W1, which spring S1 has by then.
+  input = "kind,position,actual\nspring,S1,100\nspring,S2,100.2\nwheel,W1,100.1\nwheel,W2,99.9"
+  command = "pair - --order 2 --quick 1 --quick-error 0.006"
+  with_tool(() => {
+    verbose = run_command("{command} --verbose", input: input)
+    expect verbose.stdout == run_command(command, input: input).stdout
+    expect verbose.stderr == """
+      quick instrument 1 takes spring S1
+      quick instrument 1 takes wheel W1
+      tentative: spring S1 with wheel W1
+      quick instrument 1 takes spring S2
+      quick instrument 1 takes wheel W2
+      rearranged: spring S2 with wheel W1, spring S1 with wheel W2
+      released: spring S1 with wheel W2
+      released: spring S2 with wheel W1
+
+      """
+  })
+}

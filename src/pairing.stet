@@ -21,6 +21,7 @@ pub data Options {
   fine_error: Margin = 0.005,   // how far off they can be, in percent of nominal
   fine_time: Duration = 200ms,  // how long they take, on average
   seed: Int = 1,                // the same seed gives the same readings
+  verbose: Bool,                // log each measurement and rearrangement on standard error
 }
   where fine_error < quick_error, "--fine-error must be below --quick-error",
     can_confirm(fine_error, tolerance),
@@ -31,6 +32,7 @@ pub type Margin = Percent where 0 < it <= 100, "must be above 0 and at most 100"
 
 pub Options is cli.Cli {
   order as "-n --order N",
+  verbose as "-v --verbose",
   tolerance as "--tolerance SECONDS",
   quick_error as "--quick-error PERCENT",
   fine_error as "--fine-error PERCENT"
@@ -54,6 +56,7 @@ pub fn run(specimens: [Specimen], options: Options) -> Bool {
   )
   with Instruments = new_simulator(specimens, options) {
     workshop.run(edit plan, patience(options), (step, books) => {
+      if options.verbose { io.print_error(report.progress_line(step, books, positions)) }
       if step is :release(pair) { io.write_stdout(report.pair_line(pair, books, positions)) }
     })
   }
