@@ -1,6 +1,7 @@
 import cli
 import io
 import random
+import sockets
 import system
 import ./batch { Percent }
 import ./ledger { Kind }
@@ -27,8 +28,13 @@ fn pair(file: cli.FileOrDash, options: pairing.Options) -> u8 {
   bytes = io.reader_or_stdin(file.path()).read_all() catch e { return io.report(2, "pairer: {e}") }
   text = bytes.utf8() else return report_bad_batch(file, "it isn't UTF-8")
   specimens = batch.parse(text) catch e { return report_bad_batch(file, "{e}") }
-  is_filled = pairing.run(specimens, options) catch e { return report_lost_output(e) }
-  if is_filled { 0 } else { 1 }
+  (exit_code, received) = sockets.until_signal([:int, :term, :hup], 5s, () => {
+    is_filled = pairing.run(specimens, options) catch e { return report_lost_output(e) }
+    if is_filled { u8(0) } else { 1 }
+  })
+
+  if received is some(signal) { Signals.exit_with_signal(signal) }
+  exit_code
 }
 
 fn sample(options: Sample) -> u8 {

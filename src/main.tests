@@ -108,3 +108,18 @@ test "--verbose shows a tentative pair being rearranged, and leaves the output a
       """
   })
 }
+
+test "Ctrl-C releases nothing more, and accounts for every part" with scenarios {
+  with_tool(() => {
+    process = start_command("pair batch.csv --order 2 --quick-error 0.03 --fine-time 1h")
+    expect process.wait_for_exit(1m) is none
+    process.signal(:int)
+    expect process.wait_for_exit(1s) == 130
+
+    output = process.stdout()
+    expect pairs_in(output).is_empty() and output.contains("The run was stopped early: 0 pairs")
+    expect output.contains("Leftover springs: 3 of 3")
+      and output.contains("Leftover wheels: 3 of 3")
+    expect output.contains("1 not back from an instrument")
+  })
+}

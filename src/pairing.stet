@@ -57,14 +57,17 @@ pub fn run(specimens: [Specimen], options: Options) -> Bool {
   with Instruments = new_simulator(specimens, options) {
     workshop.run(edit plan, patience(options), (step, books) => {
       if options.verbose { io.print_error(report.progress_line(step, books, positions)) }
-      if step is :release(pair) { io.write_stdout(report.pair_line(pair, books, positions)) }
+      if step is :release(pair) { print(report.pair_line(pair, books, positions)) }
     })
   }
 
   trays = Kind.all.map(kind => leftovers.describe(kind, plan.books, positions))
-  io.write_stdout("\n{report.summary(plan.books)}\n{trays.join("\n")}")
+  print("\n{report.summary(plan.books, was_stopped: plan.is_waiting())}\n{trays.join("\n")}")
   plan.books.released.size == order.pairs
 }
+
+// It works after Ctrl-C too, so that the output names each part as either paired or left over.
+fn print(text: Str) { as_cleanup(() => io.write_stdout(text)) }
 
 // Instruments beyond one for each part would never be used.
 fn instruments(options: Options, part_count: Size) -> List<Grade> {

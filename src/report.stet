@@ -18,7 +18,10 @@ fn signed(gain: F64) -> Text {
 // What `--verbose` says about a step.
 pub fn progress_line(step: Step, books: Ledger, positions: [Text]) -> Text {
   match step {
-    :measure(job) => "{job.grade.name} instrument {job.instrument + 1} takes {books.parts[job.part].kind.name} {positions[job.part]}"
+    :measure(job) => {
+      part = "{books.parts[job.part].kind.name} {positions[job.part]}"
+      "{job.grade.name} instrument {job.instrument + 1} takes {part}"
+    }
     :pair([pair]) => "tentative: {pair_name(pair, positions)}"
     :pair(chain) => "rearranged: {chain.map(pair => pair_name(pair, positions)).join(", ")}"
     :release(pair) => "released: {pair_name(pair, positions)}"
@@ -29,19 +32,23 @@ fn pair_name(pair: Pair, positions: [Text]) -> Text {
   "spring {positions[pair.spring]} with wheel {positions[pair.wheel]}"
 }
 
-pub fn summary(books: Ledger) -> Text {
-  made = books.released.size
-  outcome = if made == books.order {
-    "filled"
+pub fn summary(books: Ledger, was_stopped: Bool) -> Text {
+  missing = books.order - books.released.size
+  outcome = if was_stopped {
+    "The run was stopped early"
+  } else if missing > 0 {
+    "The order is short by {missing.with_commas()}"
   } else {
-    "short by {(books.order - made).with_commas()}"
+    "The order is filled"
   }
 
-  measured = books.parts.count(part => part.grade is not none)
-  finely = books.parts.count(part => part.grade == :fine)
+  pairs = books.released.size.with_noun("pair", "pairs")
+  parts = books.parts.size.with_noun("part", "parts")
+  measured = books.parts.count(part => part.grade is not none).with_commas()
+  finely = books.parts.count(part => part.grade == :fine).with_commas()
   """
-    The order is {outcome}: {made.with_noun("pair", "pairs")} within {books.tolerance} s/day.
-    Measured {measured.with_commas()} of {books.parts.size.with_noun("part", "parts")}, {finely.with_commas()} of them finely.
+    {outcome}: {pairs} within {books.tolerance} s/day.
+    Measured {measured} of {parts}, {finely} of them finely.
 
     """
 }
