@@ -123,3 +123,13 @@ test "Ctrl-C releases nothing more, and accounts for every part" with scenarios 
     expect output.contains("1 not back from an instrument")
   })
 }
+
+test "a huge number is either refused or works" with scenarios {
+  with_tool(() => {
+    expect run_command("pair batch.csv --order {Int.max_value()}").exit_code == 2
+    huge = 1_000_000_000_000
+    expect pairs_in(
+      run_command("pair batch.csv -n {huge} --quick {huge} --fine {huge}").stdout
+    ).size == 2
+  })
+}
