@@ -74,6 +74,12 @@ pub type Ledger {
 
   claim every pub method { @tolerance == old @tolerance and @order == old @order }
 
+  // Only a reading changes a range.
+  claim every pub method except [record] {
+    @parts.size == old @parts.size
+      and every id, part in @parts { part.range == (old @parts)[id].range }
+  }
+
 spec fn suit(one: Part, other: Part, tolerance: Tolerance) -> Bool {
   one.fault is none and one.grade is not none and match one.kind {
     :spring => other.kind == :wheel and timing.fits(one.range, other.range, tolerance)
@@ -112,6 +118,9 @@ pub fn Ledger.new(
   tolerance: Tolerance,
   order: Size,
 ) -> Ledger {
+  claim result.tolerance == tolerance and result.order == order
+  claim every part in result.parts { part.range == timing.unknown and part.grade is none }
+
   Ledger {
     tolerance,
     order,
@@ -140,6 +149,10 @@ pub fn Ledger.record(edit self, instrument: InstrumentId, grade: Grade, reading:
       some(narrowed) => @parts[id].range == narrowed
       none => @parts[id].fault == :readings_disagree
     }
+  }
+
+  claim @parts.size == old @parts.size and every id, part in @parts {
+    old @loads[instrument] == id or part.range == (old @parts)[id].range
   }
 
   id = @loads[instrument] else panic("that's required")
