@@ -49,7 +49,11 @@ pub proof fn no_hope_is_missed(
 
   best_spring = Outlook.possible.ends(spring)
   best_wheel = Outlook.possible.ends(wheel)
+
+  // The best case is no slower at its slow corner,
   timing.faster_either_way(stiffness.low, best_spring.low, best_wheel.high, inertia.high, tolerance)
+
+  // and no faster at its fast one.
   timing.faster_either_way(best_spring.high, stiffness.high, inertia.low, best_wheel.low, tolerance)
 }
 

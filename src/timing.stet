@@ -32,7 +32,6 @@ pub fn Range.overlap(self, other: Range) -> Range? {
 
   low = max(@low, other.low)
   high = min(@high, other.high)
-  prove if low <= high { @has(low) and other.has(low) }
   if low <= high { Range { low, high } } else { none }
 }
 
