@@ -12,6 +12,23 @@
 2. No part belongs to two pairs.
 3. No part is sent to two instruments at once, or to assembly while it's in an instrument.
 4. A pair that has been released for assembly is never rearranged.
-5. A slow, fine measurement is only spent on a part where it could lead to one more pair.
+5. A part is only measured again where that could lead to one more pair.
 6. We never get more pairs than we ordered, and only get fewer if no measuring or rearranging of the
    parts that are left could make another.
+
+## Other rules
+- A pair that's exactly on the tolerance is accepted.
+- Springs and wheels are measured in turn, in the file's order. Measuring stops once the order can
+  be filled, so some leftovers may be unmeasured.
+- A part gets at most one quick and one fine reading, and its range is what both allow.
+- No part is measured again while the unmeasured parts could fill the order by pairing off.
+- `--hold` releases the most closely matched pairs first, and passes over a pair while one of its
+  parts is in an instrument. The pairs that are left at the end come in their springs' order.
+- An instrument that hasn't answered after a minute plus ten times the slower reading time may still
+  hold its part, so neither is used again. If all the quick ones fail, the fine ones take over.
+- A part whose two readings don't overlap is set aside. The simulated instruments never cause this,
+  and always answer.
+- Ctrl-C leaves tentative pairs unreleased, and lists their parts with the leftovers.
+- A position is one word of ASCII, and can't be on a tray twice, even in another case.
+- `actual` has at most four decimal places, and is above 0 and at most 1000.
+- `--fine-error` has to be below `--quick-error`, and small enough for two nominal parts to pass.
