@@ -40,6 +40,7 @@ fn play(batch: [Specimen], order: Order, seed: Int = 0, silent: [InstrumentId] =
           if planner.books.parts[job.part].grade is not none {
             expect job.grade is :fine and not remeasured.has(job.part)
             expect could_help(planner.books, job.part)
+            expect jobs.count(other => other.grade is :fine) < still_lacking(planner.books)
             remeasured.push(job.part)
           }
 
@@ -73,6 +74,14 @@ fn play(batch: [Specimen], order: Order, seed: Int = 0, silent: [InstrumentId] =
       away.swap_remove(job.part)
     }
   }
+}
+
+// How many pairs the order would lack even if all the unmeasured parts paired off.
+fn still_lacking(books: Ledger) -> Int {
+  unmeasured = books.parts.filter(part => part.grade is none and part.fault is none)
+  springs = unmeasured.count(part => part.kind is :spring)
+  made = books.parts.count(part => part.partner is not none) / 2
+  books.order - made - min(springs, unmeasured.size - springs)
 }
 
 // Whether the part is in a borderline pair that belongs to a larger set of pairs than there is now.
@@ -163,6 +172,34 @@ test "a borderline pair isn't measured again while unmeasured parts could fill t
   outcome = play(batch, Order { pairs: 3, tolerance: 60 })
   expect outcome.released.size == 3 and outcome.remeasured.is_empty()
   expect outcome.books.parts.any(part => part.grade is none)
+}
+
+// A planner that has just been given all the quick readings at once.
+fn after_quick_readings(batch: [Specimen], order: Order, fine_count: Size = 1) -> Planner {
+  instruments = List.filled(batch.size, Grade.quick) + List.filled(fine_count, Grade.fine)
+  var planner = Planner.new(batch.map(part => part.kind), instruments, order)
+  for job in jobs_in(planner.advance()) { planner.record(job, batch[job.part].quick) }
+  planner
+}
+
+fn jobs_in(steps: [Step]) -> List<Job> {
+  steps.filter_map(step => if step is :measure(job) { job } else { none })
+}
+
+// Each gap makes a spring and a wheel that are that far apart, and far from all the others.
+fn couples(gaps: [Int]) -> List<Specimen> {
+  range_of(gaps.size).flat_map(at => {
+    [specimen(:spring, at * 10_000), specimen(:wheel, at * 10_000 + gaps[at])]
+  })
+}
+
+test "as many fine readings start as the order lacks pairs, and no more" {
+  // One pair is sure, and four are borderline.
+  batch = couples([0, 1000, 1000, 1000, 1000])
+  lacking = each(0..=4)
+  var planner = after_quick_readings(batch, Order { pairs: 1 + lacking, tolerance: 60 }, 5)
+  expect jobs_in(planner.advance()).size == lacking
+  expect planner.advance().is_empty()
 }
 
 test "with a limit on held pairs, one is released while others are still being measured" {
