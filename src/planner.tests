@@ -33,7 +33,12 @@ fn play(batch: [Specimen], order: Order, seed: Int = 0, silent: [InstrumentId] =
   var rng = random.new(seed), jobs = List<Job>(), away = Set<PartId>()
   var released = List<Pair>(), remeasured = List<PartId>()
   loop {
-    for step in planner.advance() {
+    steps = planner.advance()
+    if planner.is_waiting() {
+      check_hold(order.hold, releases_in(steps), planner.books, away)
+    }
+
+    for step in steps {
       match step {
         :measure(job) => {
           expect away.add(job.part) and jobs.all(other => other.instrument != job.instrument)
@@ -74,6 +79,25 @@ fn play(batch: [Specimen], order: Order, seed: Int = 0, silent: [InstrumentId] =
       away.swap_remove(job.part)
     }
   }
+}
+
+fn releases_in(steps: [Step]) -> List<Pair> {
+  steps.filter_map(step => if step is :release(pair) { pair } else { none })
+}
+
+// Checks the pairs that have just been released in the middle of a run against those that were
+// kept.
+fn check_hold(hold: Size?, gone: [Pair], books: Ledger, away: Set<PartId>) {
+  kept = books.tentative_pairs()
+  passed_over = kept.filter(pair => not away.has(pair.spring) and not away.has(pair.wheel))
+  expect gone.is_empty() or (hold is some(limit) and kept.size >= limit)
+  expect passed_over.is_empty() or kept.size <= (hold else kept.size)
+  expect gone.all(pair => passed_over.all(other => gap(books, pair) <= gap(books, other)))
+}
+
+fn gap(books: Ledger, pair: Pair) -> Int {
+  (spring, wheel) = (books.parts[pair.spring].range, books.parts[pair.wheel].range)
+  ((spring.low + spring.high) / 2 - (wheel.low + wheel.high) / 2).abs()
 }
 
 // How many pairs the order would lack even if all the unmeasured parts paired off.
@@ -216,6 +240,16 @@ test "with a limit on held pairs, one is released while others are still being m
   }
 
   expect planner.advance().has(:release(Pair { spring: 0, wheel: 1 })) and planner.is_waiting()
+}
+
+test "only the pairs beyond the limit are released, the most closely matched first" {
+  // The last pair is borderline, so the run goes on.
+  batch = couples([300, -100, -200, 0, 1000])
+  hold = each(0..=5)
+  var planner = after_quick_readings(batch, Order { pairs: 5, tolerance: 60, hold })
+  closest_first = [6, 2, 4, 0].map(spring => Pair { spring, wheel: spring + 1 })
+  expect releases_in(planner.advance()) == closest_first[..max(4 - hold, 0)]
+  expect planner.is_waiting()
 }
 
 test "the fine instruments take over if all the quick ones fail" {
