@@ -133,3 +133,95 @@ test "a huge number is either refused or works" with scenarios {
     ).size == 2
   })
 }
+
+// Parts that are all nominal. With `--quick-error 1`, any two of them are a borderline pair.
+fn nominal_batch(springs: Size, wheels: Size) -> Text {
+  run_command("sample --springs {springs} --wheels {wheels} --spread 0").stdout
+}
+
+test "--seed chooses the readings" with scenarios {
+  with_tool(() => {
+    input = nominal_batch(4, 0)
+    outputs = [5, 5, 6].map(seed => run_command("pair - -n 1 --seed {seed}", input: input).stdout)
+    expect outputs[0] == outputs[1] and outputs[0] != outputs[2]
+  })
+}
+
+fn instruments_in(log: Str, grade: Str) -> Int {
+  Set.of(log.lines()
+    .filter(line => line.starts_with(grade))
+    .map(line => { Text(line.cut_text(" takes ").0) })).size
+}
+
+test "--quick and --fine set how many instruments are used" with scenarios {
+  (quick, fine) = each((1, 4), (5, 1), (2, 3))
+  with_tool(() => {
+    command = "pair - -n 8 --quick-error 1 --quick {quick} --fine {fine} --verbose"
+    log = run_command(command, input: nominal_batch(8, 8)).stderr
+    expect instruments_in(log, "quick") == quick and instruments_in(log, "fine") == fine
+  })
+}
+
+// The widths of the leftovers' ranges, in percent.
+fn widths_in(output: Str) -> List<Text> {
+  output.lines().filter_map(line => {
+    [_, low, "to", high, ..] = line.words().list() else return none
+    ((try high.to_float()) - (try low.to_float())).to_fixed(4)
+  })
+}
+
+test "--quick-error and --fine-error set how wide the ranges are" with scenarios {
+  with_tool(() => {
+    options = "--quick-error 3 --fine-error 0.002"
+    expect widths_in(run_command("pair - -n 1 {options}", input: nominal_batch(1, 0)).stdout)
+      == ["6.0000"]
+
+    // Only fine readings of both show that these two are too far apart.
+    input = "kind,position,actual\nspring,A1,100\nwheel,A1,100.15"
+    expect widths_in(run_command("pair - -n 1 {options}", input: input).stdout)
+      == ["0.0040", "0.0040"]
+  })
+}
+
+test "--quick-time and --fine-time set how long the readings take" with scenarios {
+  // There are four quick readings and two fine ones, and each takes 50 to 150% of its time.
+  (options, least, most) = each(("--quick-time 1h", 2h, 6h), ("--fine-time 100h", 100h, 300h))
+  input = "kind,position,actual\nspring,A1,100\nwheel,A1,100\nspring,A2,200\nspring,A3,200"
+  scenarios.run(main, autostart: false, files: [("batch.csv", input)], () => {
+    process = start_command("pair batch.csv -n 1 --quick 1 --quick-error 1 {options}")
+    expect process.wait_for_exit(least) is none
+    expect process.wait_for_exit(most - least + 1s) == 0
+  })
+}
+
+test "--hold sets how many pairs wait for the end" with scenarios {
+  // Three pairs are sure, and the last has to wait for a fine reading.
+  input = """
+    kind,position,actual
+    spring,A1,100
+    spring,A2,110
+    spring,A3,120
+    spring,A4,130
+    wheel,A1,100
+    wheel,A2,110
+    wheel,A3,120
+    wheel,A4,130.17
+    """
+  hold = each(0..=3)
+  scenarios.run(main, autostart: false, files: [("batch.csv", input)], () => {
+    instruments = "--quick-error 0.03 --fine-error 0.001 --fine-time 1h"
+    process = start_command("pair batch.csv -n 4 --hold {hold} {instruments}")
+    expect process.wait_for_exit(1m) is none
+    expect pairs_in(process.stdout()).size == 3 - hold
+    expect process.wait_for_exit(4h) == 0
+  })
+}
+
+test "--spread sets the standard deviation of a sample" with scenarios {
+  with_tool(() => {
+    parts = batch.parse(run_command("sample --springs 500 --wheels 500 --spread 2").stdout)
+    offsets = parts.map(part => F64(part.value()) / 10_000.0 - 100.0)
+    expect parts.size == 1000 and (offsets.sum() / 1000.0).abs() < 0.2
+    expect 1.85 < (offsets.sum(offset => offset * offset) / 1000.0).sqrt() < 2.15
+  })
+}
