@@ -13,6 +13,8 @@ pub data Simulator { actual: List<Value>, quick: Precision, fine: Precision, see
 
 pub Simulator is Instruments {
   fn measure(self, job: Job) -> Instruments.measure {
+    claim if result is :reading(range) { range.has(@actual[job.part]) }
+
     precision = if job.grade is :quick { @quick } else { @fine }
 
     // Each reading has its own stream, so it doesn't depend on the order of the jobs.
