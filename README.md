@@ -36,7 +36,8 @@ wheel keeps perfect time, and a pair gains 86,400 × (√(stiffness / inertia) �
 
 - `--tolerance 30` sets how many seconds a day a watch may gain or lose.
 - `--hold 10` keeps only ten pairs tentative, and releases the rest to assembly while measuring goes
-  on. That can cost pairs: up to 6% in samples of 200 of each part. Without it, all wait for the end.
+  on. That can cost pairs. In 100 samples of 200 of each part, it cost from 2 to 11%, and typically
+  6%, and another batch could lose more. Without it, all wait for the end.
 - `--verbose` shows each measurement and rearrangement.
 - `pair --help` lists the options for the instruments' number, error and speed.
 
