@@ -28,10 +28,54 @@ pub fn Outlook.allows(self, spring: Part, wheel: Part, tolerance: Tolerance) -> 
   (stiffness, inertia) = (@ends(spring), @ends(wheel))
   not timing.runs_slow(stiffness.low, inertia.high, tolerance)
     and not timing.runs_fast(stiffness.high, inertia.low, tolerance)
+    and (self is not :possible or has_room(spring, wheel, tolerance))
+}
+
+// A fine range is final, and may be too wide to fit any partner, however well that's measured.
+fn has_room(spring: Part, wheel: Part, tolerance: Tolerance) -> Bool {
+  lightest = timing.lightest_wheel(spring.range.high, tolerance)
+  softest = timing.softest_spring(wheel.range.high, tolerance)
+  (spring.grade != :fine or not timing.runs_slow(spring.range.low, lightest, tolerance))
+    and (wheel.grade != :fine or not timing.runs_fast(softest, wheel.range.low, tolerance))
 }
 
 spec fn could_become(part: Part, range: Range) -> Bool {
   if part.grade == :fine { range == part.range } else { range.is_within(part.range) }
+}
+
+// Whether some fine readings would make the two fit.
+pub spec fn could_fit(spring: Part, wheel: Part, tolerance: Tolerance) -> Bool {
+  any stiffness: Range {
+    any inertia: Range {
+      could_become(spring, stiffness)
+        and could_become(wheel, inertia)
+        and timing.fits(stiffness, inertia, tolerance)
+    }
+  }
+}
+
+spec fn exactly(value: Value) -> Range { Range { low: value, high: value } }
+
+// A pair is never kept in the running unless some fine readings could make it fit.
+pub proof fn no_hope_is_false(spring: Part, wheel: Part, tolerance: Tolerance) {
+  require Outlook.possible.allows(spring, wheel, tolerance)
+  claim could_fit(spring, wheel, tolerance)
+
+  (springs, wheels) = (spring.range, wheel.range)
+  (stiffness, inertia) = match (spring.grade == :fine, wheel.grade == :fine) {
+    (true, true) => (springs, wheels)
+    (true, false) =>
+      (springs, exactly(max(wheels.low, timing.lightest_wheel(springs.high, tolerance))))
+    (false, true) =>
+      (exactly(max(springs.low, timing.softest_spring(wheels.high, tolerance))), wheels)
+    (false, false) => (
+      exactly(wheels.low.clamp(springs.low, springs.high)),
+      exactly(springs.low.clamp(wheels.low, wheels.high)),
+    )
+  }
+
+  prove could_become(spring, stiffness) and could_become(wheel, inertia)
+  prove timing.fits(stiffness, inertia, tolerance)
 }
 
 // A pair is never written off while any fine readings could still make it fit.
@@ -55,6 +99,14 @@ pub proof fn no_hope_is_missed(
 
   // and no faster at its fast one.
   timing.faster_either_way(best_spring.high, stiffness.high, inertia.low, best_wheel.low, tolerance)
+
+  // A range that fits anything has room for its lightest wheel, or its softest spring.
+  lightest = timing.lightest_wheel(stiffness.high, tolerance)
+  softest = timing.softest_spring(inertia.high, tolerance)
+  if timing.fits(stiffness, inertia, tolerance) {
+    timing.faster_either_way(stiffness.low, stiffness.low, lightest, inertia.high, tolerance)
+    timing.faster_either_way(softest, stiffness.high, inertia.low, inertia.low, tolerance)
+  }
 }
 
 // So a borderline pair always has a part that's worth measuring again.

@@ -190,6 +190,12 @@ test "only the borderline pair is measured again" {
   expect outcome.remeasured.sorted() == [2, 3]
 }
 
+test "a part isn't measured again for a partner whose fine range is too wide to fit anything" {
+  batch = [specimen(:spring, -970_000), specimen(:wheel, -970_000)]
+  outcome = play(batch, Order { pairs: 1, tolerance: 60 })
+  expect outcome.released.is_empty() and outcome.remeasured.size == 1
+}
+
 test "a borderline pair isn't measured again while unmeasured parts could fill the order" {
   batch = [specimen(:spring, 0), specimen(:wheel, 1000)]
     + List.filled_by(40, id => specimen(Kind.all[id % 2], 10_000))

@@ -99,6 +99,24 @@ pub proof fn narrowing_keeps_a_fit(wide: Range, narrow: Range, tolerance: Tolera
   }
 }
 
+// The softest spring that doesn't run slow on this wheel.
+pub fn softest_spring(inertia: Value, tolerance: Tolerance) -> Value {
+  claim every stiffness: Value {
+    runs_slow(stiffness, inertia, tolerance) == (stiffness < result)
+  }
+
+  ((day - tolerance) * (day - tolerance) * inertia).ceil_div(day * day)
+}
+
+// The lightest wheel that doesn't run fast on this spring.
+pub fn lightest_wheel(stiffness: Value, tolerance: Tolerance) -> Value {
+  claim every inertia: Value {
+    runs_fast(stiffness, inertia, tolerance) == (inertia < result)
+  }
+
+  (day * day * stiffness).ceil_div((day + tolerance) * (day + tolerance))
+}
+
 // The seconds that a watch gains in a day. It's rounded, so it's for people and not for decisions.
 pub fn daily_gain(stiffness: Value, inertia: Value) -> F64 {
   F64(day) * ((F64(stiffness) / F64(inertia)).sqrt() - 1.0)
