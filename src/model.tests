@@ -1,4 +1,5 @@
 // Slow, plain answers to compare the program with. They call none of its rules.
+import random
 import ./timing { Range }
 
 // Whether the watch is within the tolerance at every corner of the two ranges.
@@ -22,6 +23,43 @@ pub fn most_pairs(suitable: [List<Size>]) -> Int {
   }
 
   ways.map(used => used.size).max() else panic("there's always the empty way")
+}
+
+// The same by Kuhn's algorithm, which is quick enough for hundreds of parts.
+pub fn most_pairs_quickly(suitable: [List<Size>]) -> Int {
+  var spring_of = Map<Size, Size>()
+  for spring in 0..suitable.size {
+    var seen = Set<Size>()
+    _ = find_room(spring, suitable, edit spring_of, edit seen)
+  }
+
+  spring_of.size
+}
+
+fn find_room(
+  spring: Size,
+  suitable: [List<Size>],
+  edit spring_of: Map<Size, Size>,
+  edit seen: Set<Size>,
+) -> Bool {
+  for wheel in suitable[spring] {
+    if not seen.add(wheel) { continue }
+    if spring_of.get(wheel) is some(rival)
+        and not find_room(rival, suitable, edit spring_of, edit seen) {
+      continue
+    }
+
+    spring_of[wheel] = spring
+    return true
+  }
+
+  false
+}
+
+test "the quick model agrees with the exhaustive one" (seed: u32) {
+  var rng = random.new(seed)
+  suitable = List.filled_by(8, _ => List<Size>.filled_by(rng.below(4), _ => rng.below(8)))
+  expect most_pairs_quickly(suitable) == most_pairs(suitable)
 }
 
 test "the model gives up a first choice to make more pairs" {

@@ -12,9 +12,11 @@ fn specimen(kind: Kind, offset: Int) -> Specimen {
   Specimen { kind, actual, quick: around(actual, 500), fine: around(actual, 50) }
 }
 
-fn random_batch(edit rng: random.Rng) -> List<Specimen> {
-  List.filled_by(rng.below(17), _ => {
-    actual = timing.nominal + rng.between(-3000, 3000)
+fn random_batch(edit rng: random.Rng) -> List<Specimen> { batch_of(rng.below(17), 3000, edit rng) }
+
+fn batch_of(size: Size, spread: Int, edit rng: random.Rng) -> List<Specimen> {
+  List.filled_by(size, _ => {
+    actual = timing.nominal + rng.between(-spread, spread)
     Specimen {
       kind: Kind.all[rng.below(2)],
       actual,
@@ -28,8 +30,14 @@ data Outcome { released: List<Pair>, remeasured: List<PartId>, books: Ledger }
 
 // Runs an order to its end, with results arriving in a random order, and checks each step against
 // its own record of where the parts are. The instruments in `silent` never answer.
-fn play(batch: [Specimen], order: Order, seed: Int = 0, silent: [InstrumentId] = []) -> Outcome {
-  var planner = Planner.new(batch.map(part => part.kind), [:quick, :quick, :fine, :fine], order)
+fn play(
+  batch: [Specimen],
+  order: Order,
+  seed: Int = 0,
+  silent: [InstrumentId] = [],
+  instruments: [Grade] = [:quick, :quick, :fine, :fine],
+) -> Outcome {
+  var planner = Planner.new(batch.map(part => part.kind), instruments, order)
   var rng = random.new(seed), jobs = List<Job>(), away = Set<PartId>()
   var released = List<Pair>(), remeasured = List<PartId>()
   loop {
@@ -119,7 +127,7 @@ fn could_help(books: Ledger, id: PartId) -> Bool {
       and Outlook.possible.allows(parts[spring], parts[wheel], books.tolerance)
       and not model.keeps_time(parts[spring].range, parts[wheel].range, books.tolerance)
       and books.tentative_pairs().size
-        <= model.most_pairs(springs.filter(s => s != spring).map(s => {
+        <= model.most_pairs_quickly(springs.filter(s => s != spring).map(s => {
           wheels.filter(
             w => w != wheel and Outlook.possible.allows(parts[s], parts[w], books.tolerance)
           )
@@ -137,7 +145,7 @@ fn best_yield(batch: [Specimen], tolerance: Int) -> Int {
   })
 
   ids = range_of(batch.size)
-  model.most_pairs(ids.filter(id => batch[id].kind is :spring).map(spring => {
+  model.most_pairs_quickly(ids.filter(id => batch[id].kind is :spring).map(spring => {
     ids.filter(
       id => batch[id].kind is :wheel and model.keeps_time(ranges[spring], ranges[id], tolerance)
     )
@@ -171,6 +179,16 @@ test "one silent instrument costs the order only the part that it holds" (seed: 
     range_of(batch.size).filter(id => outcome.books.parts[id].fault is none).map(id => batch[id])
   expect rest.size >= batch.size - 1
     and outcome.released.size == min(order.pairs, best_yield(rest, 60))
+}
+
+test "a large batch gets the most pairs too, whatever instruments it has" (seed: u32) {
+  var rng = random.new(seed)
+  batch = batch_of(rng.between(40, 120), rng.between(5000, 30_000), edit rng)
+  instruments =
+    List.filled(rng.between(1, 8), Grade.quick) + List.filled(rng.between(1, 8), Grade.fine)
+  order = Order { pairs: rng.between(10, 60), tolerance: rng.between(20, 100) }
+  expect play(batch, order, seed, instruments: instruments).released.size
+    == min(order.pairs, best_yield(batch, order.tolerance))
 }
 
 test "only the borderline pair is measured again" {
