@@ -3,6 +3,8 @@
 // A *chain* starts at a single spring, and pairs it with a wheel. If that wheel had a partner, the
 // chain goes on to pair that spring with another wheel, until it takes a wheel that was single.
 // This is an augmenting path, so when there's none, no rearrangement has more pairs.
+part proofs/chains
+
 import ./ledger { Ledger, Pair, Part, PartId }
 import ./outlook { Outlook }
 import ./timing { Value }
@@ -59,11 +61,18 @@ fn chain_to(last_wheel: PartId, books: Ledger, reached_from: [PartId?]) -> List<
 type Wheel { id: PartId, low: Value }
 
 // The wheels that a search hasn't reached, lightest first, so that a spring needn't try them all.
-type Unreached { wheels: List<Wheel>, widest_range: Int }
+type Unreached { wheels: List<Wheel>, widest_range: Size }
 
 fn Unreached.new(books: Ledger, take wheels: List<Wheel>) -> Unreached {
+  proved require every wheel in wheels { wheel.describes(books) }
+  claim result.is_valid(books) and is_permutation(result.wheels, old wheels)
+
   var widest_range = 0
-  for wheel in wheels {
+  for at, wheel in wheels {
+    invariant every earlier in wheels[..at] {
+      books.parts[earlier.id].range.width() <= widest_range
+    }
+
     widest_range = max(widest_range, books.parts[wheel.id].range.width())
   }
 
@@ -78,6 +87,17 @@ fn Unreached.take_suitable(
   spring: Part,
   outlook: Outlook,
 ) -> List<PartId> {
+  proved require @is_valid(books)
+  claim never panics
+  claim terminates
+  claim @is_valid(books)
+
+  // It's as if every wheel had been tried.
+  claim result
+    == (old @wheels).filter(wheel => wheel.suits(books, spring, outlook)).map(wheel => wheel.id)
+  claim @wheels == (old @wheels).filter(wheel => not wheel.suits(books, spring, outlook))
+
+  spec before = @wheels
   stiffness = outlook.ends(spring)
 
   // Hope can raise a wheel's low end by the width of its range, but no further.
@@ -86,9 +106,24 @@ fn Unreached.take_suitable(
     timing.runs_fast(stiffness.high, min(wheel.low + slack, timing.largest_value), books.tolerance)
   })
 
+  prove every i in 0..start { not before[i].suits(books, spring, outlook) } by {
+    too_light(books, spring, outlook, before[i], before[start - 1].low, @widest_range)
+  }
+
+  proof filter_none(before[..start], wheel => wheel.suits(books, spring, outlook))
+  proof filter_all(before[..start], wheel => not wheel.suits(books, spring, outlook))
+
   var suitable = List<PartId>(), kept = start, end = start
   while end < @wheels.size
       and not timing.runs_slow(stiffness.low, @wheels[end].low, books.tolerance) {
+    invariant 0 <= kept <= end <= before.size and @wheels.size == before.size
+    invariant every i in end..before.size { @wheels[i] == before[i] }
+    invariant @wheels[..kept]
+      == before[..end].filter(wheel => not wheel.suits(books, spring, outlook))
+    invariant suitable
+      == before[..end].filter(wheel => wheel.suits(books, spring, outlook)).map(wheel => wheel.id)
+    decreases before.size - end
+
     wheel = @wheels[end]
     end += 1
     if outlook.allows(spring, books.parts[wheel.id], books.tolerance) {
@@ -98,6 +133,13 @@ fn Unreached.take_suitable(
       kept += 1
     }
   }
+
+  prove every i in end..before.size { not before[i].suits(books, spring, outlook) } by {
+    too_heavy(books, spring, outlook, before[i], before[end].low)
+  }
+
+  proof filter_none(before[end..], wheel => wheel.suits(books, spring, outlook))
+  proof filter_all(before[end..], wheel => not wheel.suits(books, spring, outlook))
 
   if kept < end { @wheels.remove_range(kept, end) }
   suitable
