@@ -5,54 +5,141 @@
 // This is an augmenting path, so when there's none, no rearrangement has more pairs.
 part proofs/chains
 
-import ./ledger { Ledger, Pair, Part, PartId }
+import ./ledger { Kind, Ledger, Pair, Part, PartId }
 import ./outlook { Outlook }
 import ./timing { Value }
 
-// Returns the new pairs of a chain whose pairs all fit as they are.
-pub fn find_sure(books: Ledger) -> List<Pair>? { find(books, [:sure], part => part.is_available()) }
-
-// Returns the new pairs of a chain that fine readings could confirm. It prefers likely pairs to
-// ones that are only possible, and has few that aren't sure. It avoids the parts that are in
-// instruments, since their readings may change the answer.
-pub fn find_hopeful(books: Ledger) -> List<Pair>? {
-  find(books, Outlook.all, part => part.is_available() and part.place is :tray)
+// A chain that isn't sure avoids the parts that are in instruments, since their readings may change
+// the answer.
+pub fn is_usable(part: Part, hope: Outlook) -> Bool {
+  part.is_available() and (hope is :sure or part.place is :tray)
 }
 
-// A breadth-first search from all the single springs, which only turns to an outlook when the ones
-// before it lead nowhere new.
-fn find(books: Ledger, outlooks: [Outlook], is_usable: fn(Part) -> Bool) -> List<Pair>? {
-  var springs = List<PartId>(), wheels = List<Wheel>()
-  for id, part in books.parts {
-    if not is_usable(part) { continue }
-    match part.kind {
-      :spring => if part.partner is none { springs.push(id) }
-      :wheel => wheels.push(Wheel { id, low: part.range.low })
-    }
-  }
+// Whether a chain may pair these two.
+pub spec fn can_link(books: Ledger, spring: PartId, wheel: PartId, hope: Outlook) -> Bool {
+  is_candidate(books, spring, :spring, hope)
+    and is_candidate(books, wheel, :wheel, hope)
+    and hope.allows(books.parts[spring], books.parts[wheel], books.tolerance)
+}
 
-  var unreached = Unreached.new(books, wheels)
-  var reached_from = List<PartId?>.filled(books.parts.size, none)
-  var tried = List<Size>.filled(outlooks.size, 0)  // How many of `springs` each outlook has tried.
+pub spec fn is_candidate(books: Ledger, id: PartId, kind: Kind, hope: Outlook) -> Bool {
+  id < books.parts.size and books.parts[id].kind == kind and is_usable(books.parts[id], hope)
+}
+
+pub spec fn is_chain(books: Ledger, pairs: [Pair], hope: Outlook) -> Bool {
+  pairs.size > 0
+    and (every pair in pairs { can_link(books, pair.spring, pair.wheel, hope) })
+    and pairs.all_distinct(pair => pair.wheel)
+    and books.parts[pairs[0].spring].partner is none
+    and books.parts[pairs[pairs.size - 1].wheel].partner is none
+    and every i in 1..pairs.size { books.parts[pairs[i].spring].partner == pairs[i - 1].wheel }
+}
+
+// Returns the new pairs of a chain whose pairs all fit as they are.
+pub fn find_sure(books: Ledger) -> List<Pair>? { find(books, :sure) }
+
+// Returns the new pairs of a chain that fine readings could confirm. It prefers likely pairs to
+// ones that are only possible, and has few that aren't sure.
+pub fn find_hopeful(books: Ledger) -> List<Pair>? { find(books, :possible) }
+
+// A breadth-first search from all the single springs. It uses the outlooks up to `hope`, and only
+// turns to one when the ones before it lead nowhere new.
+fn find(books: Ledger, hope: Outlook) -> List<Pair>? {
+  claim never panics
+  claim if result is some(chain) { is_chain(books, chain, hope) }
+
+  var springs = single_springs(books, hope), unreached = Unreached.new(books, hope)
+  var reached_from = List<Size?>.filled(books.parts.size, none)  // By position in `springs`.
+  var tried = List<Size>.filled(Int(hope) + 1, 0)  // How many of `springs` each outlook has tried.
   while tried.find_where(count => count < springs.size) is some(level) {
-    spring = springs[tried[level]]
+    invariant tried.size == Int(hope) + 1 and unreached.is_valid(books)
+    invariant leads_back(books, hope, springs, reached_from)
+    invariant every wheel in unreached.wheels {
+      is_candidate(books, wheel.id, :wheel, hope) and reached_from[wheel.id] is none
+    }
+
+    (at, trying) = (tried[level], Outlook.all[level])
     tried[level] += 1
-    for wheel in unreached.take_suitable(books, books.parts[spring], outlooks[level]) {
-      reached_from[wheel] = spring
-      partner = books.parts[wheel].partner else return chain_to(wheel, books, reached_from)
-      if is_usable(books.parts[partner]) { springs.push(partner) }
+    spec spring = springs[at]
+    suitable = unreached.take_suitable(books, books.parts[springs[at]], trying)
+    prove every wheel in suitable { can_link(books, spring, wheel, hope) } by {
+      outlook.later_outlooks_allow_more(
+        books.parts[spring],
+        books.parts[wheel],
+        trying,
+        hope,
+        books.tolerance,
+      )
+    }
+
+    for done, wheel in suitable {
+      invariant at < springs.size and springs[at] == spring
+      invariant leads_back(books, hope, springs, reached_from)
+      invariant every other in unreached.wheels { reached_from[other.id] is none }
+      invariant every i in done..suitable.size { reached_from[suitable[i]] is none }
+
+      reached_from[wheel] = at
+      partner =
+        books.parts[wheel].partner else return chain_to(wheel, books, springs, reached_from, hope)
+      if is_usable(books.parts[partner], hope) { springs.push(partner) }
     }
   }
 
   none
 }
 
-fn chain_to(last_wheel: PartId, books: Ledger, reached_from: [PartId?]) -> List<Pair> {
+fn single_springs(books: Ledger, hope: Outlook) -> List<PartId> {
+  claim every id: PartId {
+    result.has(id) == (is_candidate(books, id, :spring, hope) and books.parts[id].partner is none)
+  }
+
+  var springs = List<PartId>()
+  for id, part in books.parts {
+    if part.kind is :spring and part.partner is none and is_usable(part, hope) { springs.push(id) }
+  }
+
+  springs
+}
+
+fn chain_to(
+  last_wheel: PartId,
+  books: Ledger,
+  springs: [PartId],
+  reached_from: [Size?],
+  hope: Outlook,
+) -> List<Pair> {
+  proved require leads_back(books, hope, springs, reached_from)
+  proved require last_wheel < reached_from.size and reached_from[last_wheel] is not none
+  proved require books.parts[last_wheel].partner is none
+  claim never panics
+  claim terminates
+  claim is_chain(books, result, hope)
+
   var chain = List<Pair>(), next: PartId? = last_wheel
   while next is some(wheel) {
-    spring = reached_from[wheel] else panic("each wheel of a chain was reached from a spring")
-    chain.push(Pair { spring, wheel })
-    next = books.parts[spring].partner
+    invariant every pair in chain { can_link(books, pair.spring, pair.wheel, hope) }
+    invariant chain.all_distinct(pair => pair.wheel)
+    invariant if chain.is_empty() {
+      next == last_wheel
+    } else {
+      chain[0].wheel == last_wheel and next == books.parts[chain[chain.size - 1].spring].partner
+    }
+
+    invariant every i in 1..chain.size {
+      books.parts[chain[i - 1].spring].partner == chain[i].wheel
+    }
+
+    invariant if next is some(id) {
+      position(reached_from, id) >= 0 and every pair in chain {
+        position(reached_from, id) < position(reached_from, pair.wheel)
+      }
+    }
+
+    decreases if next is some(id) { position(reached_from, id) + 1 } else { 0 }
+
+    at = reached_from[wheel] else panic("each wheel of a chain was reached from a spring")
+    chain.push(Pair { spring: springs[at], wheel })
+    next = books.parts[springs[at]].partner
   }
 
   chain.reversed()
@@ -63,17 +150,25 @@ type Wheel { id: PartId, low: Value }
 // The wheels that a search hasn't reached, lightest first, so that a spring needn't try them all.
 type Unreached { wheels: List<Wheel>, widest_range: Size }
 
-fn Unreached.new(books: Ledger, take wheels: List<Wheel>) -> Unreached {
-  proved require every wheel in wheels { wheel.describes(books) }
-  claim result.is_valid(books) and is_permutation(result.wheels, old wheels)
+fn Unreached.new(books: Ledger, hope: Outlook) -> Unreached {
+  claim result.is_valid(books)
+  claim every wheel in result.wheels { is_candidate(books, wheel.id, :wheel, hope) }
 
-  var widest_range = 0
-  for at, wheel in wheels {
-    invariant every earlier in wheels[..at] {
-      books.parts[earlier.id].range.width() <= widest_range
+  var wheels = List<Wheel>(), widest_range = 0
+  for id, part in books.parts {
+    invariant every wheel in wheels {
+      wheel.id < id
+        and wheel.describes(books)
+        and is_candidate(books, wheel.id, :wheel, hope)
+        and books.parts[wheel.id].range.width() <= widest_range
     }
 
-    widest_range = max(widest_range, books.parts[wheel.id].range.width())
+    invariant wheels.all_distinct(wheel => wheel.id)
+
+    if part.kind is :wheel and is_usable(part, hope) {
+      wheels.push(Wheel { id, low: part.range.low })
+      widest_range = max(widest_range, part.range.width())
+    }
   }
 
   wheels.sort_by_int(wheel => wheel.low)
@@ -96,6 +191,8 @@ fn Unreached.take_suitable(
   claim result
     == (old @wheels).filter(wheel => wheel.suits(books, spring, outlook)).map(wheel => wheel.id)
   claim @wheels == (old @wheels).filter(wheel => not wheel.suits(books, spring, outlook))
+
+  claim result.all_distinct(id => id) and every wheel in @wheels { not result.has(wheel.id) }
 
   spec before = @wheels
   stiffness = outlook.ends(spring)

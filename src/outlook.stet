@@ -116,3 +116,33 @@ pub proof fn fine_readings_settle_a_pair(spring: Part, wheel: Part, tolerance: T
     outlook.allows(spring, wheel, tolerance) == timing.fits(spring.range, wheel.range, tolerance)
   }
 }
+
+// Each outlook allows all that the ones before it do.
+pub proof fn later_outlooks_allow_more(
+  spring: Part,
+  wheel: Part,
+  earlier: Outlook,
+  later: Outlook,
+  tolerance: Tolerance,
+) {
+  require Int(earlier) <= Int(later) and earlier.allows(spring, wheel, tolerance)
+  claim later.allows(spring, wheel, tolerance)
+
+  (stiffness, inertia) = (Outlook.likely.ends(spring), Outlook.likely.ends(wheel))
+  if earlier is :sure {
+    timing.faster_either_way(
+      spring.range.low, stiffness.low, inertia.high, wheel.range.high, tolerance,
+    )
+    timing.faster_either_way(
+      stiffness.high, spring.range.high, wheel.range.low, inertia.low, tolerance,
+    )
+  }
+
+  no_hope_is_missed(
+    spring,
+    wheel,
+    Range { low: stiffness.low, high: stiffness.high },
+    Range { low: inertia.low, high: inertia.high },
+    tolerance,
+  )
+}
