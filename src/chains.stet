@@ -35,6 +35,30 @@ pub spec fn is_chain(books: Ledger, pairs: [Pair], hope: Outlook) -> Bool {
     and every i in 1..pairs.size { books.parts[pairs[i].spring].partner == pairs[i - 1].wheel }
 }
 
+pub spec fn has_no_chain(books: Ledger, hope: Outlook) -> Bool {
+  opaque
+  every pairs: List<Pair> { not is_chain(books, pairs, hope) }
+}
+
+// Whether no rearrangement has more pairs than are tentative now.
+pub spec fn has_most_pairs(books: Ledger, hope: Outlook) -> Bool {
+  opaque
+  every pairs: List<Pair> {
+    if are_disjoint(pairs)
+        and (every pair in pairs { can_link(books, pair.spring, pair.wheel, hope) }) {
+      pairs.size <= books.parts.count(part => part.is_tentative())
+    }
+  }
+}
+
+pub spec fn are_disjoint(pairs: [Pair]) -> Bool {
+  pairs.all_distinct(pair => pair.spring) and pairs.all_distinct(pair => pair.wheel)
+}
+
+pub spec fn all_are_usable(books: Ledger, hope: Outlook) -> Bool {
+  every part in books.parts { is_usable(part, hope) == part.is_available() }
+}
+
 // Returns the new pairs of a chain whose pairs all fit as they are.
 pub fn find_sure(books: Ledger) -> List<Pair>? { find(books, :sure) }
 
@@ -46,7 +70,10 @@ pub fn find_hopeful(books: Ledger) -> List<Pair>? { find(books, :possible) }
 // turns to one when the ones before it lead nowhere new.
 fn find(books: Ledger, hope: Outlook) -> List<Pair>? {
   claim never panics
+  claim terminates
   claim if result is some(chain) { is_chain(books, chain, hope) }
+  claim if result is none { has_no_chain(books, hope) }
+  claim if result is none and all_are_usable(books, hope) { has_most_pairs(books, hope) }
 
   var springs = single_springs(books, hope), unreached = Unreached.new(books, hope)
   var reached_from = List<Size?>.filled(books.parts.size, none)  // By position in `springs`.
@@ -58,6 +85,16 @@ fn find(books: Ledger, hope: Outlook) -> List<Pair>? {
       is_candidate(books, wheel.id, :wheel, hope) and reached_from[wheel.id] is none
     }
 
+    invariant leads_on(books, hope, springs, reached_from)
+    invariant every id in 0..books.parts.size {
+      if is_candidate(books, id, :wheel, hope) { reached_from[id] is not none or unreached.has(id) }
+    }
+
+    invariant every count in tried { count <= springs.size }
+    invariant are_explored(books, hope, springs[..tried[Int(hope)]], reached_from)
+    decreases (unreached.wheels.size, untried(springs.size, tried))
+
+    spec (earlier_springs, earlier_from) = (springs, reached_from)
     (at, trying) = (tried[level], Outlook.all[level])
     tried[level] += 1
     spec spring = springs[at]
@@ -77,12 +114,21 @@ fn find(books: Ledger, hope: Outlook) -> List<Pair>? {
       invariant leads_back(books, hope, springs, reached_from)
       invariant every other in unreached.wheels { reached_from[other.id] is none }
       invariant every i in done..suitable.size { reached_from[suitable[i]] is none }
+      invariant leads_on(books, hope, springs, reached_from)
+      invariant earlier_springs.is_prefix_of(springs) and (done > 0 or springs == earlier_springs)
+      invariant every id, from in earlier_from { from is none or reached_from[id] is not none }
+      invariant every i in 0..done { reached_from[suitable[i]] is not none }
 
       reached_from[wheel] = at
       partner =
         books.parts[wheel].partner else return chain_to(wheel, books, springs, reached_from, hope)
       if is_usable(books.parts[partner], hope) { springs.push(partner) }
     }
+  }
+
+  prove has_no_chain(books, hope) by { no_chain_is_left(books, hope, springs, reached_from) }
+  prove if all_are_usable(books, hope) { has_most_pairs(books, hope) } by {
+    no_rearrangement_has_more(books, hope, springs, reached_from)
   }
 
   none
@@ -152,7 +198,7 @@ type Unreached { wheels: List<Wheel>, widest_range: Size }
 
 fn Unreached.new(books: Ledger, hope: Outlook) -> Unreached {
   claim result.is_valid(books)
-  claim every wheel in result.wheels { is_candidate(books, wheel.id, :wheel, hope) }
+  claim every id: PartId { result.has(id) == is_candidate(books, id, :wheel, hope) }
 
   var wheels = List<Wheel>(), widest_range = 0
   for id, part in books.parts {
@@ -164,6 +210,9 @@ fn Unreached.new(books: Ledger, hope: Outlook) -> Unreached {
     }
 
     invariant wheels.all_distinct(wheel => wheel.id)
+    invariant every earlier in 0..id {
+      if is_candidate(books, earlier, :wheel, hope) { wheels.any(wheel => wheel.id == earlier) }
+    }
 
     if part.kind is :wheel and is_usable(part, hope) {
       wheels.push(Wheel { id, low: part.range.low })
@@ -192,6 +241,7 @@ fn Unreached.take_suitable(
     == (old @wheels).filter(wheel => wheel.suits(books, spring, outlook)).map(wheel => wheel.id)
   claim @wheels == (old @wheels).filter(wheel => not wheel.suits(books, spring, outlook))
 
+  claim @wheels.size + result.size == old @wheels.size
   claim result.all_distinct(id => id) and every wheel in @wheels { not result.has(wheel.id) }
 
   spec before = @wheels

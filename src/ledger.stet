@@ -28,6 +28,11 @@ pub fn Part.is_available(self) -> Bool {
   @grade is not none and @fault is none and @place is not :assembly(_)
 }
 
+// Whether this is the spring of a pair that may still be rearranged.
+pub spec fn Part.is_tentative(self) -> Bool {
+  @kind is :spring and @is_available() and @partner is not none
+}
+
 pub data Pair { spring: PartId, wheel: PartId }
 
 pub type Ledger {
@@ -59,6 +64,16 @@ pub type Ledger {
       and @parts[pair.spring].partner == pair.wheel
       and @parts[pair.spring].place == :assembly(number)
       and @parts[pair.wheel].place == :assembly(number)
+  }
+
+  // A part is only away from the tray if an instrument holds it, or it was released.
+  claim every id, part in @parts {
+    match part.place {
+      :tray => true
+      :instrument(at) => at < @loads.size and @loads[at] == id
+      :assembly(at) =>
+        at < @released.size and (@released[at].spring == id or @released[at].wheel == id)
+    }
   }
 
   claim @released.size <= @order

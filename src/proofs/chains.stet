@@ -73,3 +73,119 @@ spec fn leads_back(books: Ledger, hope: Outlook, springs: [PartId], reached_from
         }
     }
 }
+
+spec fn Unreached.has(self, id: PartId) -> Bool { @wheels.any(wheel => wheel.id == id) }
+
+// The search has every single spring, and the partner of every wheel that it has reached.
+spec fn leads_on(books: Ledger, hope: Outlook, springs: [PartId], reached_from: [Size?]) -> Bool {
+  every id, part in books.parts {
+    (if is_candidate(books, id, :spring, hope) and part.partner is none { springs.has(id) })
+      and if position(reached_from, id) >= 0 {
+        part.partner is some(spring)
+          and if is_candidate(books, spring, :spring, hope) { springs.has(spring) }
+      }
+  }
+}
+
+// Every wheel that suits one of these springs has been reached.
+spec fn are_explored(
+  books: Ledger,
+  hope: Outlook,
+  springs: [PartId],
+  reached_from: [Size?],
+) -> Bool {
+  every spring in springs {
+    every wheel in 0..books.parts.size {
+      if can_link(books, spring, wheel, hope) { position(reached_from, wheel) >= 0 }
+    }
+  }
+}
+
+// A chain would start among the search's springs and never leave them, so it couldn't end.
+proof fn no_chain_is_left(books: Ledger, hope: Outlook, springs: [PartId], reached_from: [Size?]) {
+  require leads_on(books, hope, springs, reached_from)
+  require are_explored(books, hope, springs, reached_from)
+  claim has_no_chain(books, hope)
+
+  prove every pairs: List<Pair> {
+    if is_chain(books, pairs, hope) { false }
+  } by {
+    chain_stays_inside(books, hope, springs, reached_from, pairs, pairs.size - 1)
+  }
+}
+
+proof fn chain_stays_inside(
+  books: Ledger,
+  hope: Outlook,
+  springs: [PartId],
+  reached_from: [Size?],
+  pairs: [Pair],
+  at: Size,
+) {
+  require leads_on(books, hope, springs, reached_from)
+  require are_explored(books, hope, springs, reached_from)
+  require is_chain(books, pairs, hope) and at < pairs.size
+  claim position(reached_from, pairs[at].wheel) >= 0
+
+  if at > 0 {
+    chain_stays_inside(books, hope, springs, reached_from, pairs, at - 1)
+  }
+
+  prove springs.has(pairs[at].spring)
+}
+
+// König's argument. Each pair of a rearrangement displaces a different tentative spring.
+proof fn no_rearrangement_has_more(
+  books: Ledger,
+  hope: Outlook,
+  springs: [PartId],
+  reached_from: [Size?],
+) {
+  require leads_on(books, hope, springs, reached_from)
+  require are_explored(books, hope, springs, reached_from)
+  require all_are_usable(books, hope)
+  claim has_most_pairs(books, hope)
+
+  prove every pairs: List<Pair> {
+    if are_disjoint(pairs)
+        and (every pair in pairs { can_link(books, pair.spring, pair.wheel, hope) }) {
+      pairs.size <= books.parts.count(part => part.is_tentative())
+    }
+  } by {
+    prove every pair in pairs {
+      displaced(books, springs, pair) < books.parts.size
+        and books.parts[displaced(books, springs, pair)].is_tentative()
+        and if springs.has(pair.spring) {
+          books.parts[displaced(books, springs, pair)].partner == pair.wheel
+            and springs.has(displaced(books, springs, pair))
+        }
+    }
+
+    prove pairs.all_distinct(pair => displaced(books, springs, pair))
+    count_covers(books.parts, pairs.map(pair => displaced(books, springs, pair)))
+  }
+}
+
+spec fn displaced(books: Ledger, springs: [PartId], pair: Pair) -> PartId {
+  if springs.has(pair.spring) {
+    books.parts.get(pair.wheel)?.partner else pair.spring
+  } else {
+    pair.spring
+  }
+}
+
+proof fn count_covers(parts: [Part], ids: [PartId]) {
+  require ids.all_distinct(id => id)
+    and every id in ids { id < parts.size and parts[id].is_tentative() }
+  claim ids.size <= parts.count(part => part.is_tentative())
+  decreases ids.size
+
+  if ids.size > 0 {
+    count_covers(parts.with_item_at(ids[0], Part { kind: :wheel }), ids[1..])
+  }
+}
+
+// How many tries are left for the springs that have been reached, over all three outlooks.
+spec fn untried(spring_count: Int, tried: [Size]) -> Int {
+  3 * spring_count - (tried.get(0) else 0) - (tried.get(1) else 0) - (tried.get(2) else 0)
+}
