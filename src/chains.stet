@@ -46,7 +46,7 @@ pub spec fn has_most_pairs(books: Ledger, hope: Outlook) -> Bool {
   every pairs: List<Pair> {
     if are_disjoint(pairs)
         and (every pair in pairs { can_link(books, pair.spring, pair.wheel, hope) }) {
-      pairs.size <= books.parts.count(part => part.is_tentative())
+      pairs.size <= books.tentative_count()
     }
   }
 }
@@ -65,6 +65,36 @@ pub fn find_sure(books: Ledger) -> List<Pair>? { find(books, :sure) }
 // Returns the new pairs of a chain that fine readings could confirm. It prefers likely pairs to
 // ones that are only possible, and has few that aren't sure.
 pub fn find_hopeful(books: Ledger) -> List<Pair>? { find(books, :possible) }
+
+// Makes the pairs of a sure chain.
+pub fn apply(edit books: Ledger, chain: [Pair]) {
+  proved require is_chain(books, chain, :sure)
+  claim never panics
+  claim books.tentative_count() == old books.tentative_count() + 1
+  claim differ_in_partners(old books, books)
+
+  spec before = books
+  for done, pair in chain {
+    invariant differ_in_partners(before, books)
+    invariant books.tentative_count() == before.tentative_count() + Int(done == chain.size)
+    invariant done == chain.size or books.parts[chain[done].spring].partner is none
+    invariant every i in done..chain.size {
+      books.parts[chain[i].wheel].partner == before.parts[chain[i].wheel].partner
+    }
+
+    books.pair(pair.spring, pair.wheel)
+  }
+}
+
+pub spec fn differ_in_partners(one: Ledger, other: Ledger) -> Bool {
+  (one.tolerance, one.order) == (other.tolerance, other.order)
+    and one.loads == other.loads
+    and one.released == other.released
+    and one.parts.size == other.parts.size
+    and every id, part in one.parts {
+      other.parts[id] == Part { ..part, partner: other.parts[id].partner }
+    }
+}
 
 // A breadth-first search from all the single springs. It uses the outlooks up to `hope`, and only
 // turns to one when the ones before it lead nowhere new.

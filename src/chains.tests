@@ -59,7 +59,7 @@ test "chains reach the most pairs, and hope remains just when more are possible"
 
   while find_sure(books) is some(chain) {
     before = books.shortfall()
-    for pair in chain { books.pair(pair.spring, pair.wheel) }
+    apply(edit books, chain)
     expect books.shortfall() == before - 1
   }
 

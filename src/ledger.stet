@@ -76,6 +76,7 @@ pub type Ledger {
     }
   }
 
+  claim @released.size == @parts.count(part => part.kind is :spring and part.place is :assembly(_))
   claim @released.size <= @order
 
   // A released pair is never rearranged, and nothing about its parts changes.
@@ -94,6 +95,14 @@ pub type Ledger {
     @parts.size == old @parts.size
       and every id, part in @parts { part.range == (old @parts)[id].range }
   }
+
+pub spec fn Ledger.tentative_count(self) -> Int { @parts.count(part => part.is_tentative()) }
+
+pub spec fn Ledger.is_tentative(self, pair: Pair) -> Bool {
+  pair.spring < @parts.size
+    and @parts[pair.spring].is_tentative()
+    and @parts[pair.spring].partner == pair.wheel
+}
 
 spec fn suit(one: Part, other: Part, tolerance: Tolerance) -> Bool {
   one.fault is none and one.grade is not none and match one.kind {
@@ -134,6 +143,7 @@ pub fn Ledger.new(
   order: Size,
 ) -> Ledger {
   claim result.tolerance == tolerance and result.order == order
+  claim result.released.is_empty() and result.tentative_count() == 0
   claim every part in result.parts { part.range == timing.unknown and part.grade is none }
 
   Ledger {
@@ -149,6 +159,7 @@ pub fn Ledger.send(edit self, id: PartId, instrument: InstrumentId) {
   require id < @parts.size and @parts[id].place is :tray
   require instrument < @loads.size and @loads[instrument] is none
   claim @loads[instrument] == id
+  claim @tentative_count() == old @tentative_count()
 
   @parts[id].place = :instrument(instrument)
   @loads[instrument] = id
@@ -169,6 +180,8 @@ pub fn Ledger.record(edit self, instrument: InstrumentId, grade: Grade, reading:
   claim @parts.size == old @parts.size and every id, part in @parts {
     old @loads[instrument] == id or part.range == (old @parts)[id].range
   }
+
+  claim @tentative_count() <= old @tentative_count()
 
   id = @loads[instrument] else panic("that's required")
   @loads[instrument] = none
@@ -191,6 +204,7 @@ pub fn Ledger.record(edit self, instrument: InstrumentId, grade: Grade, reading:
 pub fn Ledger.give_up_on(edit self, instrument: InstrumentId) {
   require instrument < @loads.size and @loads[instrument] is not none
   claim @loads == old @loads
+  claim @tentative_count() <= old @tentative_count()
 
   id = @loads[instrument] else panic("that's required")
   separate(edit @parts, id)
@@ -203,6 +217,9 @@ pub fn Ledger.pair(edit self, spring: PartId, wheel: PartId) {
   require wheel < @parts.size and @parts[wheel].kind is :wheel and @parts[wheel].is_available()
   require timing.fits(@parts[spring].range, @parts[wheel].range, @tolerance)
   claim @parts[spring].partner == wheel
+  claim if old @parts[spring].partner is none {
+    @tentative_count() == old @tentative_count() + Int(old @parts[wheel].partner is none)
+  }
 
   separate(edit @parts, spring)
   separate(edit @parts, wheel)
@@ -217,6 +234,7 @@ pub fn Ledger.release(edit self, pair: Pair) {
   require @parts[pair.spring].partner == pair.wheel
   require @parts[pair.spring].place is :tray and @parts[pair.wheel].place is :tray
   claim @released == old @released + [pair]
+  claim @tentative_count() == old @tentative_count() - 1
 
   @parts[pair.spring].place = :assembly(@released.size)
   @parts[pair.wheel].place = :assembly(@released.size)
@@ -225,8 +243,15 @@ pub fn Ledger.release(edit self, pair: Pair) {
 
 // The pairs that may still be rearranged, in the order of their springs.
 pub fn Ledger.tentative_pairs(self) -> List<Pair> {
+  claim result.size == @tentative_count() and result.all_distinct(pair => pair.spring)
+  claim every pair in result { @is_tentative(pair) }
+
   var pairs = List<Pair>()
   for spring, part in @parts {
+    invariant pairs.size == @parts[..spring].count(earlier => earlier.is_tentative())
+    invariant every pair in pairs { pair.spring < spring and @is_tentative(pair) }
+    invariant pairs.all_distinct(pair => pair.spring)
+
     if part.kind is :spring and part.is_available() and part.partner is some(wheel) {
       pairs.push(Pair { spring, wheel })
     }
@@ -237,6 +262,8 @@ pub fn Ledger.tentative_pairs(self) -> List<Pair> {
 
 // How many pairs the order still lacks, if all the tentative ones are released.
 pub fn Ledger.shortfall(self) -> Int {
+  claim result == @order - @released.size - @tentative_count()
+
   @order - @parts.count(part => part.kind is :spring and part.partner is not none)
 }
 

@@ -76,7 +76,7 @@ pub fn Planner.is_waiting(self) -> Bool { @busy_count(:quick) + @busy_count(:fin
 
 fn Planner.make_pairs(edit self, edit steps: List<Step>) {
   while @books.shortfall() > 0 and chains.find_sure(@books) is some(chain) {
-    for pair in chain { @books.pair(pair.spring, pair.wheel) }
+    chains.apply(edit @books, chain)
     steps.push(:pair(chain))
   }
 }

@@ -149,7 +149,7 @@ proof fn no_rearrangement_has_more(
   prove every pairs: List<Pair> {
     if are_disjoint(pairs)
         and (every pair in pairs { can_link(books, pair.spring, pair.wheel, hope) }) {
-      pairs.size <= books.parts.count(part => part.is_tentative())
+      pairs.size <= books.tentative_count()
     }
   } by {
     prove every pair in pairs {
