@@ -96,6 +96,25 @@ pub spec fn differ_in_partners(one: Ledger, other: Ledger) -> Bool {
     }
 }
 
+// Whether parts have only been sent to instruments or to assembly.
+pub spec fn have_only_moved(before: Ledger, after: Ledger) -> Bool {
+  (before.tolerance, before.order) == (after.tolerance, after.order)
+    and before.parts.size == after.parts.size
+    and every id, part in before.parts {
+      after.parts[id] == Part { ..part, place: after.parts[id].place }
+        and (part.place is :tray or after.parts[id].place == part.place)
+    }
+}
+
+pub proof fn moves_make_no_chain(before: Ledger, after: Ledger) {
+  require have_only_moved(before, after)
+  claim if has_no_chain(before, :sure) { has_no_chain(after, :sure) }
+
+  prove every pairs: List<Pair> {
+    if is_chain(after, pairs, :sure) { is_chain(before, pairs, :sure) }
+  }
+}
+
 // A breadth-first search from all the single springs. It uses the outlooks up to `hope`, and only
 // turns to one when the ones before it lead nowhere new.
 fn find(books: Ledger, hope: Outlook) -> List<Pair>? {

@@ -1,7 +1,7 @@
 // Decides what to measure, pair and release next. It never waits, and knows only what the
 // instruments have reported.
 import ./chains
-import ./ledger { Grade, InstrumentId, Kind, Ledger, Pair, PartId }
+import ./ledger { Grade, InstrumentId, Kind, Ledger, Pair, Part, PartId }
 import ./timing { Range, Tolerance }
 
 pub data Order {
@@ -20,6 +20,19 @@ pub type Planner {
   hold: Size?,
   unsent: Deque<PartId>,
 }
+  claim @instruments.size == @books.loads.size
+
+  // There are never more pairs than the order has room for.
+  claim @books.released.size + @books.tentative_count() <= @books.order
+
+  // Each part that's waiting for its first reading is in the queue, once.
+  claim @unsent.items().all_distinct(id => id)
+  claim every id in @unsent { id < @books.parts.size and is_unsent(@books.parts[id]) }
+  claim every id, part in @books.parts {
+    if is_unsent(part) { @unsent.items().has(id) }
+  }
+
+spec fn is_unsent(part: Part) -> Bool { part.grade is none and part.place is :tray }
 
 pub fn Planner.new(kinds: [Kind], instruments: [Grade], order: Order) -> Planner {
   Planner {
@@ -32,12 +45,28 @@ pub fn Planner.new(kinds: [Kind], instruments: [Grade], order: Order) -> Planner
 
 // Takes springs and wheels in turn, so that pairs can form from the start.
 fn alternate(kinds: [Kind]) -> Deque<PartId> {
+  claim result.items().all_distinct(id => id)
+  claim every id: PartId { result.items().has(id) == (id < kinds.size) }
+
   var springs = List<PartId>(), wheels = List<PartId>(), both = Deque<PartId>()
   for id, kind in kinds {
+    invariant springs.all_distinct(each_id => each_id) and wheels.all_distinct(each_id => each_id)
+    invariant every other: PartId {
+      springs.has(other) == (other < id and kinds[other] is :spring)
+    }
+
+    invariant every other: PartId { wheels.has(other) == (other < id and kinds[other] is :wheel) }
+
     if kind is :spring { springs.push(id) } else { wheels.push(id) }
   }
 
   for turn in 0..max(springs.size, wheels.size) {
+    invariant both.items().all_distinct(id => id)
+    invariant every id: PartId {
+      both.items().has(id)
+        == (springs[..min(turn, springs.size)].has(id) or wheels[..min(turn, wheels.size)].has(id))
+    }
+
     if springs.get(turn) is some(id) { both.push_back(id) }
     if wheels.get(turn) is some(id) { both.push_back(id) }
   }
@@ -48,6 +77,7 @@ fn alternate(kinds: [Kind]) -> Deque<PartId> {
 // Takes in the result of a job, which is none if the instrument didn't answer.
 pub fn Planner.record(edit self, job: Job, reading: Range?) {
   require @books.loads[job.instrument] == job.part
+  claim never panics
 
   match reading {
     some(range) => @books.record(job.instrument, job.grade, range)
@@ -57,6 +87,10 @@ pub fn Planner.record(edit self, job: Job, reading: Range?) {
 
 // Does all that can be done before the next result. The run is over if no job is left after it.
 pub fn Planner.advance(edit self) -> List<Step> {
+  // So every request passes the ledger's checks.
+  claim never panics
+  claim terminates
+
   var steps = List<Step>()
   @make_pairs(edit steps)
   if @hold is some(limit) { @release_beyond(limit, edit steps) }
@@ -65,17 +99,32 @@ pub fn Planner.advance(edit self) -> List<Step> {
     @start_second_readings(edit steps)
   }
 
-  if not @is_waiting() {
-    for pair in @books.tentative_pairs() { @release(pair, edit steps) }
-  }
-
+  if not @is_waiting() { @release(@books.tentative_pairs(), edit steps) }
   steps
 }
 
-pub fn Planner.is_waiting(self) -> Bool { @busy_count(:quick) + @busy_count(:fine) > 0 }
+pub fn Planner.is_waiting(self) -> Bool {
+  claim never panics
+  claim result == @books.parts.any(part => part.place is :instrument(_) and part.fault is none)
+
+  prove every at in 0..@instruments.size {
+    if is_busy(@books, at) { busy(@books, @instruments, @instruments[at]) > 0 }
+  }
+
+  @busy_count(:quick) + @busy_count(:fine) > 0
+}
 
 fn Planner.make_pairs(edit self, edit steps: List<Step>) {
+  claim never panics
+  claim terminates
+  claim chains.differ_in_partners(old @books, @books)
+  claim @books.shortfall() == 0 or chains.has_no_chain(@books, :sure)
+
   while @books.shortfall() > 0 and chains.find_sure(@books) is some(chain) {
+    invariant chains.differ_in_partners(old @books, @books)
+    invariant @books.shortfall() >= 0
+    decreases @books.shortfall()
+
     chains.apply(edit @books, chain)
     steps.push(:pair(chain))
   }
@@ -84,6 +133,9 @@ fn Planner.make_pairs(edit self, edit steps: List<Step>) {
 // Releases the most closely matched pairs, until only `limit` are left or the rest are being
 // measured.
 fn Planner.release_beyond(edit self, limit: Size, edit steps: List<Step>) {
+  claim never panics
+  claim chains.have_only_moved(old @books, @books) and @books.shortfall() == old @books.shortfall()
+
   tentative = @books.tentative_pairs()
   if tentative.size <= limit { return }
 
@@ -96,59 +148,157 @@ fn Planner.release_beyond(edit self, limit: Size, edit steps: List<Step>) {
         @books.parts[pair.spring].range.middle() - @books.parts[pair.wheel].range.middle()
       ).abs()
     )
-  for pair in ready.first_items(tentative.size - limit) { @release(pair, edit steps) }
+  @release(ready.first_items(tentative.size - limit), edit steps)
 }
 
-fn Planner.release(edit self, pair: Pair, edit steps: List<Step>) {
-  @books.release(pair)
-  steps.push(:release(pair))
+fn Planner.release(edit self, pairs: [Pair], edit steps: List<Step>) {
+  proved require pairs.all_distinct(pair => pair.spring)
+  proved require every pair in pairs { is_ready(@books, pair) }
+  claim never panics
+  claim chains.have_only_moved(old @books, @books) and @books.shortfall() == old @books.shortfall()
+  claim @books.released == old @books.released + pairs and @books.loads == old @books.loads
+
+  for done, pair in pairs {
+    invariant chains.have_only_moved(old @books, @books)
+      and @books.shortfall() == old @books.shortfall()
+    invariant @books.released == old @books.released + pairs[..done]
+      and @books.loads == old @books.loads
+    invariant every i in done..pairs.size { is_ready(@books, pairs[i]) }
+    invariant every id, part in @books.parts {
+      is_unsent(part) == is_unsent((old @books.parts)[id])
+    }
+
+    @books.release(pair)
+    steps.push(:release(pair))
+  }
+}
+
+spec fn is_ready(books: Ledger, pair: Pair) -> Bool {
+  books.is_tentative(pair)
+    and pair.wheel < books.parts.size
+    and books.parts[pair.spring].place is :tray
+    and books.parts[pair.wheel].place is :tray
 }
 
 // The fine instruments only take new parts if all the quick ones have failed.
 fn Planner.start_first_readings(edit self, edit steps: List<Step>) {
+  claim never panics
+  claim terminates
+  claim chains.have_only_moved(old @books, @books) and @books.shortfall() == old @books.shortfall()
+
   grade: Grade = if @find_idle(:quick) is none and @busy_count(:quick) == 0 {
     :fine
   } else {
     :quick
   }
 
-  while @find_idle(grade) is some(instrument) and @unsent.pop_front() is some(part) {
-    @send(part, instrument, edit steps)
+  while @find_idle(grade) is some(instrument) and @unsent.first() is some(part) {
+    invariant chains.have_only_moved(old @books, @books)
+      and @books.shortfall() == old @books.shortfall()
+    invariant @unsent.items().all_distinct(id => id)
+    invariant every id in @unsent { id < @books.parts.size and is_unsent(@books.parts[id]) }
+    decreases @unsent.size
+
+    prove @unsent.items()[0] == part and is_unsent(@books.parts[part])
+    send(edit @books, @instruments, part, instrument, edit steps)
+    @unsent.pop_front()
   }
 }
 
 // Each fine reading is after one more pair, so it's only started for a pair that the order would
 // still lack if all the unmeasured parts paired off, and all the fine readings under way succeeded.
 fn Planner.start_second_readings(edit self, edit steps: List<Step>) {
+  proved require chains.has_no_chain(@books, :sure)
+  claim never panics
+  claim terminates
+  claim chains.have_only_moved(old @books, @books) and @books.shortfall() == old @books.shortfall()
+
   lacking = @books.shortfall() - min(@unmeasured_count(:spring), @unmeasured_count(:wheel))
   while @busy_count(:fine) < lacking and @find_idle(:fine) is some(instrument) {
+    invariant chains.have_only_moved(old @books, @books)
+      and @books.shortfall() == old @books.shortfall()
+    decreases @books.loads.count(load => load is none)
+
+    proof chains.moves_make_no_chain(old @books, @books)
     chain = chains.find_hopeful(@books) else return
-    @send(most_doubtful(@books, chain), instrument, edit steps)
+    send(edit @books, @instruments, most_doubtful(@books, chain), instrument, edit steps)
   }
 }
 
 // Picks one part from the chain's borderline pairs, since its reading may settle the matter.
 fn most_doubtful(books: Ledger, chain: [Pair]) -> PartId {
-  chain
-      .filter(
-        pair => not timing.fits(
-          books.parts[pair.spring].range,
-          books.parts[pair.wheel].range,
-          books.tolerance,
-        )
-      )
-      .flat_map(pair => [pair.spring, pair.wheel])
-      .filter(id => books.parts[id].grade == :quick)
-      .max_by(id => books.parts[id].range.width())
+  proved require chains.is_chain(books, chain, :possible) and chains.has_no_chain(books, :sure)
+  claim never panics
+  claim is_in_doubt(books, chain, result) and books.parts[result].place is :tray
+
+  var doubtful = List<PartId>()
+  for done, pair in chain {
+    invariant every id in doubtful { is_in_doubt(books, chain, id) }
+    invariant if doubtful.is_empty() {
+      every i in 0..done {
+        chains.can_link(books, chain[i].spring, chain[i].wheel, :sure)
+      }
+    }
+
+    (spring, wheel) = (books.parts[pair.spring], books.parts[pair.wheel])
+    if timing.fits(spring.range, wheel.range, books.tolerance) { continue }
+    if spring.grade == :quick { doubtful.push(pair.spring) }
+    if wheel.grade == :quick { doubtful.push(pair.wheel) }
+  }
+
+  prove not chains.is_chain(books, chain, :sure)
+  doubtful.max_by(id => books.parts[id].range.width())
     else panic("the sure chains were all used, so this one has a borderline pair")
 }
 
-fn Planner.send(edit self, part: PartId, instrument: InstrumentId, edit steps: List<Step>) {
-  @books.send(part, instrument)
-  steps.push(:measure(Job { part, instrument, grade: @instruments[instrument] }))
+// Whether the part has only had a quick reading, and is in one of the chain's borderline pairs.
+spec fn is_in_doubt(books: Ledger, chain: [Pair], id: PartId) -> Bool {
+  id < books.parts.size and books.parts[id].grade == :quick and any pair in chain {
+    (id == pair.spring or id == pair.wheel) and is_borderline(books, pair)
+  }
+}
+
+spec fn is_borderline(books: Ledger, pair: Pair) -> Bool {
+  pair.spring < books.parts.size
+    and pair.wheel < books.parts.size
+    and not timing.fits(
+      books.parts[pair.spring].range,
+      books.parts[pair.wheel].range,
+      books.tolerance,
+    )
+}
+
+fn send(
+  edit books: Ledger,
+  instruments: [Grade],
+  part: PartId,
+  instrument: InstrumentId,
+  edit steps: List<Step>,
+) {
+  proved require part < books.parts.size and books.parts[part].place is :tray
+  proved require instrument < books.loads.size == instruments.size
+    and books.loads[instrument] is none
+  claim never panics
+  claim books.parts == (old books.parts).with_item_at(part, Part {
+    ..(old books.parts)[part],
+    place: :instrument(instrument),
+  })
+
+  claim books.loads == (old books.loads).with_item_at(instrument, part)
+  claim chains.have_only_moved(old books, books) and books.shortfall() == old books.shortfall()
+  claim books.released == old books.released
+
+  books.send(part, instrument)
+  steps.push(:measure(Job { part, instrument, grade: instruments[instrument] }))
 }
 
 fn Planner.find_idle(self, grade: Grade) -> InstrumentId? {
+  claim never panics
+  claim match result {
+    some(at) => at < @instruments.size and @instruments[at] == grade and @books.loads[at] is none
+    none => every at, load in @books.loads { @instruments[at] != grade or load is not none }
+  }
+
   for instrument, load in @books.loads {
     if load is none and @instruments[instrument] == grade { return instrument }
   }
@@ -157,14 +307,30 @@ fn Planner.find_idle(self, grade: Grade) -> InstrumentId? {
 }
 
 fn Planner.busy_count(self, grade: Grade) -> Int {
+  claim never panics
+  claim result == busy(@books, @instruments, grade)
+
   var count = 0
   for instrument, load in @books.loads {
+    invariant count
+      == range_list(0, instrument).count(at => is_busy(@books, at) and @instruments[at] == grade)
+
     if @instruments[instrument] == grade and load is some(id) and @books.parts[id].fault is none {
       count += 1
     }
   }
 
   count
+}
+
+spec fn busy(books: Ledger, instruments: [Grade], grade: Grade) -> Int {
+  range_list(0, instruments.size).count(at => is_busy(books, at) and instruments[at] == grade)
+}
+
+spec fn is_busy(books: Ledger, instrument: Int) -> Bool {
+  0 <= instrument < books.loads.size
+    and books.loads[instrument] is some(id)
+    and books.parts[id].fault is none
 }
 
 fn Planner.unmeasured_count(self, kind: Kind) -> Int {
