@@ -45,6 +45,7 @@ spec fn could_become(part: Part, range: Range) -> Bool {
 
 // Whether some fine readings would make the two fit.
 pub spec fn could_fit(spring: Part, wheel: Part, tolerance: Tolerance) -> Bool {
+  opaque
   any stiffness: Range {
     any inertia: Range {
       could_become(spring, stiffness)

@@ -2,6 +2,7 @@
 // instruments have reported.
 import ./chains
 import ./ledger { Grade, InstrumentId, Kind, Ledger, Pair, Part, PartId }
+import ./outlook
 import ./timing { Range, Tolerance }
 
 pub data Order {
@@ -91,6 +92,9 @@ pub fn Planner.advance(edit self) -> List<Step> {
   claim never panics
   claim terminates
 
+  // Every reading has to meet the conditions on `send`.
+  claim never uses Ledger.send except [send]
+
   var steps = List<Step>()
   @make_pairs(edit steps)
   if @hold is some(limit) { @release_beyond(limit, edit steps) }
@@ -174,7 +178,11 @@ fn Planner.release(edit self, pairs: [Pair], edit steps: List<Step>) {
 }
 
 spec fn is_ready(books: Ledger, pair: Pair) -> Bool {
-  books.is_tentative(pair)
+  books.is_tentative(pair) and is_on_tray(books, pair)
+}
+
+spec fn is_on_tray(books: Ledger, pair: Pair) -> Bool {
+  pair.spring < books.parts.size
     and pair.wheel < books.parts.size
     and books.parts[pair.spring].place is :tray
     and books.parts[pair.wheel].place is :tray
@@ -182,6 +190,7 @@ spec fn is_ready(books: Ledger, pair: Pair) -> Bool {
 
 // The fine instruments only take new parts if all the quick ones have failed.
 fn Planner.start_first_readings(edit self, edit steps: List<Step>) {
+  proved require @books.shortfall() > 0
   claim never panics
   claim terminates
   claim chains.have_only_moved(old @books, @books) and @books.shortfall() == old @books.shortfall()
@@ -217,11 +226,14 @@ fn Planner.start_second_readings(edit self, edit steps: List<Step>) {
   while @busy_count(:fine) < lacking and @find_idle(:fine) is some(instrument) {
     invariant chains.have_only_moved(old @books, @books)
       and @books.shortfall() == old @books.shortfall()
+    invariant lacking == unprovided(@books)
     decreases @books.loads.count(load => load is none)
 
     proof chains.moves_make_no_chain(old @books, @books)
     chain = chains.find_hopeful(@books) else return
-    send(edit @books, @instruments, most_doubtful(@books, chain), instrument, edit steps)
+    part = most_doubtful(@books, chain)
+    proof a_doubtful_part_could_add_a_pair(@books, chain, part)
+    send(edit @books, @instruments, part, instrument, edit steps)
   }
 }
 
@@ -251,6 +263,47 @@ fn most_doubtful(books: Ledger, chain: [Pair]) -> PartId {
     else panic("the sure chains were all used, so this one has a borderline pair")
 }
 
+// Whether the part is in a borderline pair of a chain that fine readings could confirm.
+spec fn could_add_a_pair(books: Ledger, id: PartId) -> Bool {
+  opaque
+  any chain: List<Pair> {
+    chains.is_chain(books, chain, :possible)
+      and is_in_doubt(books, chain, id)
+      and every pair in chain { could_pair(books, pair) and is_on_tray(books, pair) }
+  }
+}
+
+// Whether these are a spring and a wheel that aren't at fault, and that fine readings could make
+// fit.
+spec fn could_pair(books: Ledger, pair: Pair) -> Bool {
+  pair.spring < books.parts.size and pair.wheel < books.parts.size and {
+    (spring, wheel) = (books.parts[pair.spring], books.parts[pair.wheel])
+    spring.kind is :spring
+      and wheel.kind is :wheel
+      and spring.fault is none
+      and wheel.fault is none
+      and outlook.could_fit(spring, wheel, books.tolerance)
+  }
+}
+
+proof fn a_doubtful_part_could_add_a_pair(books: Ledger, chain: List<Pair>, id: PartId) {
+  require chains.is_chain(books, chain, :possible) and is_in_doubt(books, chain, id)
+  claim could_add_a_pair(books, id)
+
+  prove every pair in chain { could_pair(books, pair) } by {
+    outlook.no_hope_is_false(books.parts[pair.spring], books.parts[pair.wheel], books.tolerance)
+  }
+}
+
+// How many pairs the order would lack even if all the unmeasured parts paired off.
+spec fn unprovided(books: Ledger) -> Int {
+  springs = books.parts.count(part => part.kind is :spring and is_unmeasured(part))
+  wheels = books.parts.count(part => part.kind is :wheel and is_unmeasured(part))
+  books.order - books.released.size - books.tentative_count() - min(springs, wheels)
+}
+
+spec fn is_unmeasured(part: Part) -> Bool { part.grade is none and part.fault is none }
+
 // Whether the part has only had a quick reading, and is in one of the chain's borderline pairs.
 spec fn is_in_doubt(books: Ledger, chain: [Pair], id: PartId) -> Bool {
   id < books.parts.size and books.parts[id].grade == :quick and any pair in chain {
@@ -278,6 +331,15 @@ fn send(
   proved require part < books.parts.size and books.parts[part].place is :tray
   proved require instrument < books.loads.size == instruments.size
     and books.loads[instrument] is none
+
+  // Rule 5. Nothing is measured once the order can be filled, and a second reading has to be
+  // useful.
+  proved require books.shortfall() > 0
+  proved require books.parts[part].grade is none
+    or (instruments[instrument] is :fine
+      and could_add_a_pair(books, part)
+      and busy(books, instruments, :fine) < unprovided(books))
+
   claim never panics
   claim books.parts == (old books.parts).with_item_at(part, Part {
     ..(old books.parts)[part],
@@ -286,7 +348,7 @@ fn send(
 
   claim books.loads == (old books.loads).with_item_at(instrument, part)
   claim chains.have_only_moved(old books, books) and books.shortfall() == old books.shortfall()
-  claim books.released == old books.released
+  claim books.released == old books.released and unprovided(books) == unprovided(old books)
 
   books.send(part, instrument)
   steps.push(:measure(Job { part, instrument, grade: instruments[instrument] }))
