@@ -76,6 +76,11 @@ pub type Ledger {
     }
   }
 
+  // A part that has never been read is only at fault if an instrument kept it.
+  claim every part in @parts {
+    part.fault is none or part.grade is not none or part.place is :instrument(_)
+  }
+
   claim @released.size == @parts.count(part => part.kind is :spring and part.place is :assembly(_))
   claim @released.size <= @order
 
@@ -203,7 +208,7 @@ pub fn Ledger.record(edit self, instrument: InstrumentId, grade: Grade, reading:
 // and neither is used again.
 pub fn Ledger.give_up_on(edit self, instrument: InstrumentId) {
   require instrument < @loads.size and @loads[instrument] is not none
-  claim @loads == old @loads
+  claim @loads == old @loads and @loads[instrument] is some(id) and @parts[id].fault == :no_answer
   claim @tentative_count() <= old @tentative_count()
 
   id = @loads[instrument] else panic("that's required")

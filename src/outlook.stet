@@ -110,6 +110,23 @@ pub proof fn no_hope_is_missed(
   }
 }
 
+pub proof fn what_could_fit_is_possible(spring: Part, wheel: Part, tolerance: Tolerance) {
+  require could_fit(spring, wheel, tolerance)
+  claim Outlook.possible.allows(spring, wheel, tolerance)
+
+  prove every stiffness: Range {
+    every inertia: Range {
+      if could_become(spring, stiffness)
+          and could_become(wheel, inertia)
+          and timing.fits(stiffness, inertia, tolerance) {
+        Outlook.possible.allows(spring, wheel, tolerance)
+      }
+    }
+  } by {
+    no_hope_is_missed(spring, wheel, stiffness, inertia, tolerance)
+  }
+}
+
 // So a borderline pair always has a part that's worth measuring again.
 pub proof fn fine_readings_settle_a_pair(spring: Part, wheel: Part, tolerance: Tolerance) {
   require spring.grade == :fine and wheel.grade == :fine

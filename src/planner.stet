@@ -33,9 +33,15 @@ pub type Planner {
     if is_unsent(part) { @unsent.items().has(id) }
   }
 
+  claim every pub method { @hold == old @hold }
+
 spec fn is_unsent(part: Part) -> Bool { part.grade is none and part.place is :tray }
 
 pub fn Planner.new(kinds: [Kind], instruments: [Grade], order: Order) -> Planner {
+  claim result.books.order == order.pairs and result.books.tolerance == order.tolerance
+  claim result.hold == order.hold and result.books.released.is_empty()
+  claim result.books.parts.map(part => part.kind) == kinds
+
   Planner {
     books: Ledger.new(kinds, instruments.size, order.tolerance, order.pairs),
     instruments,
@@ -79,6 +85,7 @@ fn alternate(kinds: [Kind]) -> Deque<PartId> {
 pub fn Planner.record(edit self, job: Job, reading: Range?) {
   require @books.loads[job.instrument] == job.part
   claim never panics
+  claim @books.released == old @books.released
 
   match reading {
     some(range) => @books.record(job.instrument, job.grade, range)
@@ -95,21 +102,118 @@ pub fn Planner.advance(edit self) -> List<Step> {
   // Every reading has to meet the conditions on `send`.
   claim never uses Ledger.send except [send]
 
+  // Rule 6. If the run ends short, no measuring would let two of the leftovers make a pair.
+  claim if @has_ended_short() {
+    every pair: Pair { not (is_on_tray(@books, pair) and could_pair(@books, pair)) }
+  }
+
+  // And if none was released early, no other way of pairing the whole batch could give more.
+  claim if @has_ended_short() and @hold is none and (old @books.released).is_empty() {
+    every pairs: List<Pair> {
+      if could_all_pair(@books, pairs) { pairs.size <= @books.released.size }
+    }
+  }
+
+  // Without a limit on held pairs, they all wait for the end, and then none is left behind.
+  claim if @is_waiting() {
+    @hold is not none or @books.released == old @books.released
+  } else {
+    @books.tentative_count() == 0
+  }
+
   var steps = List<Step>()
   @make_pairs(edit steps)
+  spec paired = @books
   if @hold is some(limit) { @release_beyond(limit, edit steps) }
   if @books.shortfall() > 0 {
     @start_first_readings(edit steps)
+    proof chains.moves_make_no_chain(paired, @books)
     @start_second_readings(edit steps)
   }
 
-  if not @is_waiting() { @release(@books.tentative_pairs(), edit steps) }
+  if not @is_waiting() {
+    spec (measured, is_short) = (@books, @books.shortfall() > 0 and @has_idle_fine())
+    prove if is_short { is_exhausted(measured) }
+    @release(@books.tentative_pairs(), edit steps)
+    prove @books.tentative_count() == 0 and not is_measuring(@books)
+    prove is_short == @has_ended_short()
+    proof if is_short { nothing_more_could_pair(measured, @books) }
+  }
+
   steps
+}
+
+// Whether the run is over and the order isn't filled, though a fine instrument still works.
+pub spec fn Planner.has_ended_short(self) -> Bool {
+  not is_measuring(@books) and @books.released.size < @books.order and @has_idle_fine()
+}
+
+spec fn Planner.has_idle_fine(self) -> Bool {
+  any at, grade in @instruments { grade is :fine and @books.loads[at] is none }
+}
+
+spec fn is_measuring(books: Ledger) -> Bool {
+  books.parts.any(part => part.place is :instrument(_) and part.fault is none)
+}
+
+spec fn could_all_pair(books: Ledger, pairs: [Pair]) -> Bool {
+  chains.are_disjoint(pairs) and every pair in pairs { could_pair(books, pair) }
+}
+
+// Whether every part has been measured, and there's no hope of one more pair.
+spec fn is_exhausted(books: Ledger) -> Bool {
+  not is_measuring(books)
+    and not books.parts.any(is_unmeasured)
+    and chains.has_no_chain(books, :possible)
+    and chains.has_most_pairs(books, :possible)
+}
+
+proof fn nothing_more_could_pair(before: Ledger, after: Ledger) {
+  require is_exhausted(before) and chains.have_only_moved(before, after)
+  require after.tentative_count() == 0
+  claim every pair: Pair { not (is_on_tray(after, pair) and could_pair(after, pair)) }
+  claim if before.released.is_empty() {
+    every pairs: List<Pair> {
+      if could_all_pair(after, pairs) { pairs.size <= before.tentative_count() }
+    }
+  }
+
+  prove every pair: Pair {
+    if is_on_tray(after, pair) and could_pair(after, pair) { false }
+  } by {
+    hope_is_seen(before, after, pair)
+    prove chains.is_chain(before, [pair], :possible)
+  }
+
+  prove every pairs: List<Pair> {
+    if before.released.is_empty() and could_all_pair(after, pairs) {
+      pairs.size <= before.tentative_count()
+    }
+  } by {
+    prove every pair in pairs { chains.can_link(before, pair.spring, pair.wheel, :possible) } by {
+      hope_is_seen(before, after, pair)
+    }
+  }
+}
+
+proof fn hope_is_seen(before: Ledger, after: Ledger, pair: Pair) {
+  require chains.have_only_moved(before, after) and could_pair(after, pair)
+  claim outlook.Outlook.possible.allows(
+    before.parts[pair.spring],
+    before.parts[pair.wheel],
+    before.tolerance,
+  )
+
+  outlook.what_could_fit_is_possible(
+    after.parts[pair.spring],
+    after.parts[pair.wheel],
+    after.tolerance,
+  )
 }
 
 pub fn Planner.is_waiting(self) -> Bool {
   claim never panics
-  claim result == @books.parts.any(part => part.place is :instrument(_) and part.fault is none)
+  claim result == is_measuring(@books)
 
   prove every at in 0..@instruments.size {
     if is_busy(@books, at) { busy(@books, @instruments, @instruments[at]) > 0 }
@@ -194,7 +298,10 @@ fn Planner.start_first_readings(edit self, edit steps: List<Step>) {
   claim never panics
   claim terminates
   claim chains.have_only_moved(old @books, @books) and @books.shortfall() == old @books.shortfall()
+  claim @books.released == old @books.released
+  claim is_measuring(@books) or not @has_idle_fine() or not @books.parts.any(is_unmeasured)
 
+  prove if busy(@books, @instruments, :quick) > 0 { is_measuring(@books) }
   grade: Grade = if @find_idle(:quick) is none and @busy_count(:quick) == 0 {
     :fine
   } else {
@@ -206,6 +313,8 @@ fn Planner.start_first_readings(edit self, edit steps: List<Step>) {
       and @books.shortfall() == old @books.shortfall()
     invariant @unsent.items().all_distinct(id => id)
     invariant every id in @unsent { id < @books.parts.size and is_unsent(@books.parts[id]) }
+    invariant @books.released == old @books.released
+    invariant is_measuring(@books) or @books == old @books
     decreases @unsent.size
 
     prove @unsent.items()[0] == part and is_unsent(@books.parts[part])
@@ -221,12 +330,21 @@ fn Planner.start_second_readings(edit self, edit steps: List<Step>) {
   claim never panics
   claim terminates
   claim chains.have_only_moved(old @books, @books) and @books.shortfall() == old @books.shortfall()
+  claim @books.released == old @books.released
+  claim is_measuring(@books)
+    or (@books == old @books
+      and (not @has_idle_fine()
+        or @books.shortfall() == 0
+        or @books.parts.any(is_unmeasured)
+        or is_exhausted(@books)))
 
+  prove if busy(@books, @instruments, :fine) > 0 { is_measuring(@books) }
   lacking = @books.shortfall() - min(@unmeasured_count(:spring), @unmeasured_count(:wheel))
   while @busy_count(:fine) < lacking and @find_idle(:fine) is some(instrument) {
     invariant chains.have_only_moved(old @books, @books)
       and @books.shortfall() == old @books.shortfall()
-    invariant lacking == unprovided(@books)
+    invariant lacking == unprovided(@books) and @books.released == old @books.released
+    invariant is_measuring(@books) or @books == old @books
     decreases @books.loads.count(load => load is none)
 
     proof chains.moves_make_no_chain(old @books, @books)
@@ -241,7 +359,7 @@ fn Planner.start_second_readings(edit self, edit steps: List<Step>) {
 fn most_doubtful(books: Ledger, chain: [Pair]) -> PartId {
   proved require chains.is_chain(books, chain, :possible) and chains.has_no_chain(books, :sure)
   claim never panics
-  claim is_in_doubt(books, chain, result) and books.parts[result].place is :tray
+  claim is_in_doubt(books, chain, result) and chains.is_usable(books.parts[result], :possible)
 
   var doubtful = List<PartId>()
   for done, pair in chain {
@@ -348,6 +466,7 @@ fn send(
 
   claim books.loads == (old books.loads).with_item_at(instrument, part)
   claim chains.have_only_moved(old books, books) and books.shortfall() == old books.shortfall()
+  claim if (old books.parts)[part].fault is none { is_measuring(books) }
   claim books.released == old books.released and unprovided(books) == unprovided(old books)
 
   books.send(part, instrument)
