@@ -143,7 +143,7 @@ fn find(books: Ledger, hope: Outlook) -> List<Pair>? {
     invariant are_explored(books, hope, springs[..tried[Int(hope)]], reached_from)
     decreases (unreached.wheels.size, untried(springs.size, tried))
 
-    spec (earlier_springs, earlier_from) = (springs, reached_from)
+    spec (earlier_springs, earlier_from, explored) = (springs, reached_from, tried[Int(hope)])
     (at, trying) = (tried[level], Outlook.all[level])
     tried[level] += 1
     spec spring = springs[at]
@@ -172,6 +172,14 @@ fn find(books: Ledger, hope: Outlook) -> List<Pair>? {
       partner =
         books.parts[wheel].partner else return chain_to(wheel, books, springs, reached_from, hope)
       if is_usable(books.parts[partner], hope) { springs.push(partner) }
+    }
+
+    // The springs that were explored still are,
+    prove are_explored(books, hope, earlier_springs[..explored], reached_from)
+
+    // and after the last outlook, so is this one.
+    prove every wheel in 0..books.parts.size {
+      if trying == hope and can_link(books, spring, wheel, hope) { reached_from[wheel] is not none }
     }
   }
 

@@ -253,9 +253,7 @@ pub fn Ledger.tentative_pairs(self) -> List<Pair> {
 
   var pairs = List<Pair>()
   for spring, part in @parts {
-    invariant pairs.size == @parts[..spring].count(earlier => earlier.is_tentative())
     invariant every pair in pairs { pair.spring < spring and @is_tentative(pair) }
-    invariant pairs.all_distinct(pair => pair.spring)
 
     if part.kind is :spring and part.is_available() and part.partner is some(wheel) {
       pairs.push(Pair { spring, wheel })

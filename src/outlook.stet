@@ -75,7 +75,10 @@ pub proof fn no_hope_is_false(spring: Part, wheel: Part, tolerance: Tolerance) {
     )
   }
 
+  // Those are readings that the parts could get,
   prove could_become(spring, stiffness) and could_become(wheel, inertia)
+
+  // and they fit.
   prove timing.fits(stiffness, inertia, tolerance)
 }
 
@@ -102,9 +105,9 @@ pub proof fn no_hope_is_missed(
   timing.faster_either_way(best_spring.high, stiffness.high, inertia.low, best_wheel.low, tolerance)
 
   // A range that fits anything has room for its lightest wheel, or its softest spring.
-  lightest = timing.lightest_wheel(stiffness.high, tolerance)
-  softest = timing.softest_spring(inertia.high, tolerance)
   if timing.fits(stiffness, inertia, tolerance) {
+    lightest = timing.lightest_wheel(stiffness.high, tolerance)
+    softest = timing.softest_spring(inertia.high, tolerance)
     timing.faster_either_way(stiffness.low, stiffness.low, lightest, inertia.high, tolerance)
     timing.faster_either_way(softest, stiffness.high, inertia.low, inertia.low, tolerance)
   }

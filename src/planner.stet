@@ -68,7 +68,6 @@ fn alternate(kinds: [Kind]) -> Deque<PartId> {
   }
 
   for turn in 0..max(springs.size, wheels.size) {
-    invariant both.items().all_distinct(id => id)
     invariant every id: PartId {
       both.items().has(id)
         == (springs[..min(turn, springs.size)].has(id) or wheels[..min(turn, wheels.size)].has(id))
@@ -133,10 +132,12 @@ pub fn Planner.advance(edit self) -> List<Step> {
 
   if not @is_waiting() {
     spec (measured, is_short) = (@books, @books.shortfall() > 0 and @has_idle_fine())
+
+    // With nothing being measured, the search for a hopeful chain saw every part.
     prove if is_short { is_exhausted(measured) }
+
     @release(@books.tentative_pairs(), edit steps)
     prove @books.tentative_count() == 0 and not is_measuring(@books)
-    prove is_short == @has_ended_short()
     proof if is_short { nothing_more_could_pair(measured, @books) }
   }
 
@@ -181,7 +182,6 @@ proof fn nothing_more_could_pair(before: Ledger, after: Ledger) {
   prove every pair: Pair {
     if is_on_tray(after, pair) and could_pair(after, pair) { false }
   } by {
-    hope_is_seen(before, after, pair)
     prove chains.is_chain(before, [pair], :possible)
   }
 
@@ -229,8 +229,6 @@ fn Planner.make_pairs(edit self, edit steps: List<Step>) {
   claim @books.shortfall() == 0 or chains.has_no_chain(@books, :sure)
 
   while @books.shortfall() > 0 and chains.find_sure(@books) is some(chain) {
-    invariant chains.differ_in_partners(old @books, @books)
-    invariant @books.shortfall() >= 0
     decreases @books.shortfall()
 
     chains.apply(edit @books, chain)
@@ -269,8 +267,6 @@ fn Planner.release(edit self, pairs: [Pair], edit steps: List<Step>) {
   for done, pair in pairs {
     invariant chains.have_only_moved(old @books, @books)
       and @books.shortfall() == old @books.shortfall()
-    invariant @books.released == old @books.released + pairs[..done]
-      and @books.loads == old @books.loads
     invariant every i in done..pairs.size { is_ready(@books, pairs[i]) }
     invariant every id, part in @books.parts {
       is_unsent(part) == is_unsent((old @books.parts)[id])
@@ -493,9 +489,6 @@ fn Planner.busy_count(self, grade: Grade) -> Int {
 
   var count = 0
   for instrument, load in @books.loads {
-    invariant count
-      == range_list(0, instrument).count(at => is_busy(@books, at) and @instruments[at] == grade)
-
     if @instruments[instrument] == grade and load is some(id) and @books.parts[id].fault is none {
       count += 1
     }

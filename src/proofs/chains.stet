@@ -38,6 +38,8 @@ proof fn too_light(
 
   stiffness = outlook.ends(spring).high
   inertia = outlook.ends(books.parts[wheel.id]).low
+
+  // The wheel is no heavier than `hoped`, so it runs fast too.
   timing.faster_either_way(stiffness, stiffness, inertia, hoped, books.tolerance)
 }
 
@@ -130,8 +132,6 @@ proof fn chain_stays_inside(
   if at > 0 {
     chain_stays_inside(books, hope, springs, reached_from, pairs, at - 1)
   }
-
-  prove springs.has(pairs[at].spring)
 }
 
 // König's argument. Each pair of a rearrangement displaces a different tentative spring.
@@ -152,6 +152,8 @@ proof fn no_rearrangement_has_more(
       pairs.size <= books.tentative_count()
     }
   } by {
+    // A spring outside the search is tentative itself. One inside it takes a reached wheel, whose
+    // partner is inside too.
     prove every pair in pairs {
       displaced(books, springs, pair) < books.parts.size
         and books.parts[displaced(books, springs, pair)].is_tentative()
