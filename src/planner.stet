@@ -1,5 +1,7 @@
 // Decides what to measure, pair and release next. It never waits, and knows only what the
 // instruments have reported.
+part planner_terms, proofs/planner
+
 import ./chains
 import ./ledger { Grade, InstrumentId, Kind, Ledger, Pair, Part, PartId }
 import ./outlook
@@ -144,73 +146,6 @@ pub fn Planner.advance(edit self) -> List<Step> {
   steps
 }
 
-// Whether the run is over and the order isn't filled, though a fine instrument still works.
-pub spec fn Planner.has_ended_short(self) -> Bool {
-  not is_measuring(@books) and @books.released.size < @books.order and @has_idle_fine()
-}
-
-spec fn Planner.has_idle_fine(self) -> Bool {
-  any at, grade in @instruments { grade is :fine and @books.loads[at] is none }
-}
-
-spec fn is_measuring(books: Ledger) -> Bool {
-  books.parts.any(part => part.place is :instrument(_) and part.fault is none)
-}
-
-spec fn could_all_pair(books: Ledger, pairs: [Pair]) -> Bool {
-  chains.are_disjoint(pairs) and every pair in pairs { could_pair(books, pair) }
-}
-
-// Whether every part has been measured, and there's no hope of one more pair.
-spec fn is_exhausted(books: Ledger) -> Bool {
-  not is_measuring(books)
-    and not books.parts.any(is_unmeasured)
-    and chains.has_no_chain(books, :possible)
-    and chains.has_most_pairs(books, :possible)
-}
-
-proof fn nothing_more_could_pair(before: Ledger, after: Ledger) {
-  require is_exhausted(before) and chains.have_only_moved(before, after)
-  require after.tentative_count() == 0
-  claim every pair: Pair { not (is_on_tray(after, pair) and could_pair(after, pair)) }
-  claim if before.released.is_empty() {
-    every pairs: List<Pair> {
-      if could_all_pair(after, pairs) { pairs.size <= before.tentative_count() }
-    }
-  }
-
-  prove every pair: Pair {
-    if is_on_tray(after, pair) and could_pair(after, pair) { false }
-  } by {
-    prove chains.is_chain(before, [pair], :possible)
-  }
-
-  prove every pairs: List<Pair> {
-    if before.released.is_empty() and could_all_pair(after, pairs) {
-      pairs.size <= before.tentative_count()
-    }
-  } by {
-    prove every pair in pairs { chains.can_link(before, pair.spring, pair.wheel, :possible) } by {
-      hope_is_seen(before, after, pair)
-    }
-  }
-}
-
-proof fn hope_is_seen(before: Ledger, after: Ledger, pair: Pair) {
-  require chains.have_only_moved(before, after) and could_pair(after, pair)
-  claim outlook.Outlook.possible.allows(
-    before.parts[pair.spring],
-    before.parts[pair.wheel],
-    before.tolerance,
-  )
-
-  outlook.what_could_fit_is_possible(
-    after.parts[pair.spring],
-    after.parts[pair.wheel],
-    after.tolerance,
-  )
-}
-
 pub fn Planner.is_waiting(self) -> Bool {
   claim never panics
   claim result == is_measuring(@books)
@@ -275,17 +210,6 @@ fn Planner.release(edit self, pairs: [Pair], edit steps: List<Step>) {
     @books.release(pair)
     steps.push(:release(pair))
   }
-}
-
-spec fn is_ready(books: Ledger, pair: Pair) -> Bool {
-  books.is_tentative(pair) and is_on_tray(books, pair)
-}
-
-spec fn is_on_tray(books: Ledger, pair: Pair) -> Bool {
-  pair.spring < books.parts.size
-    and pair.wheel < books.parts.size
-    and books.parts[pair.spring].place is :tray
-    and books.parts[pair.wheel].place is :tray
 }
 
 // The fine instruments only take new parts if all the quick ones have failed.
@@ -377,64 +301,6 @@ fn most_doubtful(books: Ledger, chain: [Pair]) -> PartId {
     else panic("the sure chains were all used, so this one has a borderline pair")
 }
 
-// Whether the part is in a borderline pair of a chain that fine readings could confirm.
-spec fn could_add_a_pair(books: Ledger, id: PartId) -> Bool {
-  opaque
-  any chain: List<Pair> {
-    chains.is_chain(books, chain, :possible)
-      and is_in_doubt(books, chain, id)
-      and every pair in chain { could_pair(books, pair) and is_on_tray(books, pair) }
-  }
-}
-
-// Whether these are a spring and a wheel that aren't at fault, and that fine readings could make
-// fit.
-spec fn could_pair(books: Ledger, pair: Pair) -> Bool {
-  pair.spring < books.parts.size and pair.wheel < books.parts.size and {
-    (spring, wheel) = (books.parts[pair.spring], books.parts[pair.wheel])
-    spring.kind is :spring
-      and wheel.kind is :wheel
-      and spring.fault is none
-      and wheel.fault is none
-      and outlook.could_fit(spring, wheel, books.tolerance)
-  }
-}
-
-proof fn a_doubtful_part_could_add_a_pair(books: Ledger, chain: List<Pair>, id: PartId) {
-  require chains.is_chain(books, chain, :possible) and is_in_doubt(books, chain, id)
-  claim could_add_a_pair(books, id)
-
-  prove every pair in chain { could_pair(books, pair) } by {
-    outlook.no_hope_is_false(books.parts[pair.spring], books.parts[pair.wheel], books.tolerance)
-  }
-}
-
-// How many pairs the order would lack even if all the unmeasured parts paired off.
-spec fn unprovided(books: Ledger) -> Int {
-  springs = books.parts.count(part => part.kind is :spring and is_unmeasured(part))
-  wheels = books.parts.count(part => part.kind is :wheel and is_unmeasured(part))
-  books.order - books.released.size - books.tentative_count() - min(springs, wheels)
-}
-
-spec fn is_unmeasured(part: Part) -> Bool { part.grade is none and part.fault is none }
-
-// Whether the part has only had a quick reading, and is in one of the chain's borderline pairs.
-spec fn is_in_doubt(books: Ledger, chain: [Pair], id: PartId) -> Bool {
-  id < books.parts.size and books.parts[id].grade == :quick and any pair in chain {
-    (id == pair.spring or id == pair.wheel) and is_borderline(books, pair)
-  }
-}
-
-spec fn is_borderline(books: Ledger, pair: Pair) -> Bool {
-  pair.spring < books.parts.size
-    and pair.wheel < books.parts.size
-    and not timing.fits(
-      books.parts[pair.spring].range,
-      books.parts[pair.wheel].range,
-      books.tolerance,
-    )
-}
-
 fn send(
   edit books: Ledger,
   instruments: [Grade],
@@ -495,16 +361,6 @@ fn Planner.busy_count(self, grade: Grade) -> Int {
   }
 
   count
-}
-
-spec fn busy(books: Ledger, instruments: [Grade], grade: Grade) -> Int {
-  range_list(0, instruments.size).count(at => is_busy(books, at) and instruments[at] == grade)
-}
-
-spec fn is_busy(books: Ledger, instrument: Int) -> Bool {
-  0 <= instrument < books.loads.size
-    and books.loads[instrument] is some(id)
-    and books.parts[id].fault is none
 }
 
 fn Planner.unmeasured_count(self, kind: Kind) -> Int {

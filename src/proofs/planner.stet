@@ -1,0 +1,65 @@
+// Why the planner keeps its rules.
+part of planner
+
+spec fn is_ready(books: Ledger, pair: Pair) -> Bool {
+  books.is_tentative(pair) and is_on_tray(books, pair)
+}
+
+proof fn a_doubtful_part_could_add_a_pair(books: Ledger, chain: List<Pair>, id: PartId) {
+  require chains.is_chain(books, chain, :possible) and is_in_doubt(books, chain, id)
+  claim could_add_a_pair(books, id)
+
+  prove every pair in chain { could_pair(books, pair) } by {
+    outlook.no_hope_is_false(books.parts[pair.spring], books.parts[pair.wheel], books.tolerance)
+  }
+}
+
+// Whether every part has been measured, and there's no hope of one more pair.
+spec fn is_exhausted(books: Ledger) -> Bool {
+  not is_measuring(books)
+    and not books.parts.any(is_unmeasured)
+    and chains.has_no_chain(books, :possible)
+    and chains.has_most_pairs(books, :possible)
+}
+
+proof fn nothing_more_could_pair(before: Ledger, after: Ledger) {
+  require is_exhausted(before) and chains.have_only_moved(before, after)
+  require after.tentative_count() == 0
+  claim every pair: Pair { not (is_on_tray(after, pair) and could_pair(after, pair)) }
+  claim if before.released.is_empty() {
+    every pairs: List<Pair> {
+      if could_all_pair(after, pairs) { pairs.size <= before.tentative_count() }
+    }
+  }
+
+  prove every pair: Pair {
+    if is_on_tray(after, pair) and could_pair(after, pair) { false }
+  } by {
+    prove chains.is_chain(before, [pair], :possible)
+  }
+
+  prove every pairs: List<Pair> {
+    if before.released.is_empty() and could_all_pair(after, pairs) {
+      pairs.size <= before.tentative_count()
+    }
+  } by {
+    prove every pair in pairs { chains.can_link(before, pair.spring, pair.wheel, :possible) } by {
+      hope_is_seen(before, after, pair)
+    }
+  }
+}
+
+proof fn hope_is_seen(before: Ledger, after: Ledger, pair: Pair) {
+  require chains.have_only_moved(before, after) and could_pair(after, pair)
+  claim outlook.Outlook.possible.allows(
+    before.parts[pair.spring],
+    before.parts[pair.wheel],
+    before.tolerance,
+  )
+
+  outlook.what_could_fit_is_possible(
+    after.parts[pair.spring],
+    after.parts[pair.wheel],
+    after.tolerance,
+  )
+}
