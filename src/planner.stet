@@ -100,6 +100,9 @@ pub fn Planner.advance(edit self) -> List<Step> {
   claim never panics
   claim terminates
 
+  // The steps name just the pairs that the ledger has released, each once.
+  claim @books.released == old @books.released + released_by(result)
+
   // Every reading has to meet the conditions on `send`.
   claim never uses Ledger.send except [send]
 
@@ -161,6 +164,7 @@ fn Planner.make_pairs(edit self, edit steps: List<Step>) {
   claim never panics
   claim terminates
   claim chains.differ_in_partners(old @books, @books)
+    and released_by(steps) == released_by(old steps)
   claim @books.shortfall() == 0 or chains.has_no_chain(@books, :sure)
 
   while @books.shortfall() > 0 and chains.find_sure(@books) is some(chain) {
@@ -176,6 +180,8 @@ fn Planner.make_pairs(edit self, edit steps: List<Step>) {
 fn Planner.release_beyond(edit self, limit: Size, edit steps: List<Step>) {
   claim never panics
   claim chains.have_only_moved(old @books, @books) and @books.shortfall() == old @books.shortfall()
+  claim (old @books.released).is_prefix_of(@books.released)
+  claim released_by(steps) == released_by(old steps) + @books.released[old @books.released.size..]
 
   tentative = @books.tentative_pairs()
   if tentative.size <= limit { return }
@@ -198,8 +204,10 @@ fn Planner.release(edit self, pairs: [Pair], edit steps: List<Step>) {
   claim never panics
   claim chains.have_only_moved(old @books, @books) and @books.shortfall() == old @books.shortfall()
   claim @books.released == old @books.released + pairs and @books.loads == old @books.loads
+  claim released_by(steps) == released_by(old steps) + pairs
 
   for done, pair in pairs {
+    invariant released_by(steps) == released_by(old steps) + pairs[..done]
     invariant chains.have_only_moved(old @books, @books)
       and @books.shortfall() == old @books.shortfall()
     invariant every i in done..pairs.size { is_ready(@books, pairs[i]) }
@@ -218,7 +226,7 @@ fn Planner.start_first_readings(edit self, edit steps: List<Step>) {
   claim never panics
   claim terminates
   claim chains.have_only_moved(old @books, @books) and @books.shortfall() == old @books.shortfall()
-  claim @books.released == old @books.released
+  claim @books.released == old @books.released and released_by(steps) == released_by(old steps)
   claim is_measuring(@books) or not @has_idle_fine() or not @books.parts.any(is_unmeasured)
 
   prove if busy(@books, @instruments, :quick) > 0 { is_measuring(@books) }
@@ -250,7 +258,7 @@ fn Planner.start_second_readings(edit self, edit steps: List<Step>) {
   claim never panics
   claim terminates
   claim chains.have_only_moved(old @books, @books) and @books.shortfall() == old @books.shortfall()
-  claim @books.released == old @books.released
+  claim @books.released == old @books.released and released_by(steps) == released_by(old steps)
   claim is_measuring(@books)
     or (@books == old @books
       and (not @has_idle_fine()
@@ -330,6 +338,7 @@ fn send(
   claim chains.have_only_moved(old books, books) and books.shortfall() == old books.shortfall()
   claim if (old books.parts)[part].fault is none { is_measuring(books) }
   claim books.released == old books.released and unprovided(books) == unprovided(old books)
+  claim released_by(steps) == released_by(old steps)
 
   books.send(part, instrument)
   steps.push(:measure(Job { part, instrument, grade: instruments[instrument] }))

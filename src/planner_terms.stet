@@ -83,3 +83,8 @@ spec fn is_busy(books: Ledger, instrument: Int) -> Bool {
     and books.loads[instrument] is some(id)
     and books.parts[id].fault is none
 }
+
+// The pairs that these steps send to assembly, in order.
+pub spec fn released_by(steps: [Step]) -> [Pair] {
+  steps.flat_map(step => if step is :release(pair) { [pair] } else { [] })
+}
