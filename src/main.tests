@@ -225,3 +225,14 @@ test "--spread sets the standard deviation of a sample" with scenarios {
     expect 1.85 < (offsets.sum(offset => offset * offset) / 1000.0).sqrt() < 2.15
   })
 }
+
+test "SIGTERM and SIGHUP account for the parts too" with scenarios {
+  with_tool(() => {
+    process = start_command("pair batch.csv --order 2 --quick-time 1h")
+    expect process.wait_for_exit(1m) is none
+    is_hangup = each(true, false)
+    process.signal(if is_hangup { :hup } else { :term })
+    expect process.wait_for_exit(1s) == if is_hangup { 129 } else { 143 }
+    expect process.stdout().contains("Leftover wheels: 3 of 3")
+  })
+}

@@ -241,6 +241,14 @@ fn couples(gaps: [Int]) -> List<Specimen> {
   })
 }
 
+test "of a borderline pair, the part with the wider range is measured again first" {
+  var batch = couples([1000])
+  wider = each(0, 1)
+  batch[wider].quick = around(batch[wider].actual, 600)
+  var planner = after_quick_readings(batch, Order { pairs: 1, tolerance: 60 })
+  expect jobs_in(planner.advance()).map(job => Int(job.part)) == [wider]
+}
+
 test "as many fine readings start as the order lacks pairs, and no more" {
   // One pair is sure, and four are borderline.
   batch = couples([0, 1000, 1000, 1000, 1000])
