@@ -88,6 +88,16 @@ pub fn Planner.record(edit self, job: Job, reading: Range?) {
   claim never panics
   claim @books.released == old @books.released
 
+  // The result goes to the job's part, whose range narrows to it unless the two disagree.
+  claim match reading {
+    some(range) => @books.parts[job.part].grade == job.grade
+      and match (old @books.parts[job.part].range).overlap(range) {
+        some(narrowed) => @books.parts[job.part].range == narrowed
+        none => @books.parts[job.part].fault == :readings_disagree
+      }
+    none => @books.parts[job.part].fault == :no_answer
+  }
+
   match reading {
     some(range) => @books.record(job.instrument, job.grade, range)
     none => @books.give_up_on(job.instrument)
