@@ -21,11 +21,16 @@
 - Springs and wheels are measured in turn, in the file's order. Measuring stops once the order can
   be filled, so some leftovers may be unmeasured.
 - A part gets at most one quick and one fine reading, and its range is what both allow.
-- No part is measured again while the unmeasured parts could fill the order by pairing off.
-- `--hold` releases the most closely matched pairs first, and passes over a pair while one of its
-  parts is in an instrument. The pairs that are left at the end come in their springs' order.
+- No part is measured again while the unmeasured parts could fill the order by pairing off. Nor
+  does a second reading start while there's a fine one under way for each pair that's lacking then.
+- A pair isn't borderline if one part's fine range is too wide to fit any partner.
+- Of the parts in a chain's borderline pairs, the one with the widest range is measured again first.
+- `--hold` releases only the pairs beyond its limit, starting with those whose ranges have the
+  closest middles, and passes over a pair while one of its parts is in an instrument. The pairs that
+  are left at the end come in their springs' order.
 - An instrument that hasn't answered after a minute plus ten times the slower reading time may still
   hold its part, so neither is used again. If all the quick ones fail, the fine ones take over.
+- A simulated part's real value is equally likely to be anywhere in a reading's range.
 - A part whose two readings don't overlap is set aside. The simulated instruments never cause this,
   and always answer.
 - Ctrl-C leaves tentative pairs unreleased, and lists their parts with the leftovers.

@@ -46,22 +46,46 @@ Planning for 10,000 of each part takes 15 to 35 seconds of processor time.
 
 ## What's proved, checked and tested
 
-Every move goes through the ledger in src/ledger.stet, which **checks each request as it runs**, and
-stops the program at a bad one. Given those checks, it's **proved** that in the ledger:
+These are **proved**, for any batch, any instruments and any order of results. The numbers are those
+of the rules in NOTES.md.
 
-- A released pair meets the tolerance for all values in both parts' ranges, and a range only changes
-  by that part's own readings.
-- No part is in two pairs, in two instruments, or both in an instrument and released.
-- A released pair never changes, and no more are released than were ordered.
+- **Tolerance (1).** A released pair meets the tolerance for all values in both parts' ranges. A
+  range only changes by that part's own readings, and a simulated reading holds the real value.
+- **One place (2, 3).** In the ledger, no part is in two pairs, in two instruments, or both in an
+  instrument and released.
+- **Release (4, 6).** A released pair never changes, and no more are released than were ordered. The
+  planner announces just those pairs, each once. Without `--hold`, they all wait for the end.
+- **Measuring again (5).** No reading starts once the order can be filled. A part is only measured
+  again on a fine instrument, after a quick reading, and when it's in a borderline pair of a chain
+  of swaps that fine readings could confirm, and that would add a pair. That reading only starts if
+  fewer fine ones are under way than the order would lack pairs, were all the unmeasured parts to
+  pair off.
+- **A short order (6).** If a run ends short, no fine readings could make a pair of two leftovers.
+  Without `--hold`, no other way of measuring further and pairing the batch could give more pairs.
+- **No stop midway.** Each time that the planner decides what to do next, it finishes without a
+  panic, so its requests pass all of the ledger's checks.
 
-It's also proved that a pair is only called hopeless if no fine readings could make it fit.
+Where those proofs stop:
+
+- "Could" supposes that a fine reading may be as narrow as a single value, since the planner doesn't
+  know the instruments' errors. So a part may be measured again for a pair that the real instrument
+  is too coarse to confirm.
+- The proof about a short order leaves out parts that an instrument kept or whose readings disagreed,
+  and runs in which every fine instrument has failed.
+- They cover the ledger and the planner, and not the tasks and the printing around them. They take
+  the standard library's claims on trust, and say nothing of time or memory.
+
+This is **checked at run time**: each result is for the part that its instrument holds. If it isn't,
+the program stops.
 
 These are **only tested**:
 
-- The planner's requests pass the ledger's checks, and the instruments and the output follow the
-  ledger. That's simulated with lost and late answers, and checked against the real values of 10,000
-  parts.
-- Without `--hold`, an order gets as many pairs as measuring every part finely would give it, and a
-  part is only measured again if it's in a borderline pair that could add one. Both are compared
-  with an exhaustive search on small batches.
+- The instruments get the jobs that the ledger records, their results come back, the run ends, and
+  the output follows the ledger. That's simulated with lost and late answers, and checked against
+  the real values of 10,000 parts. Whole runs of the planner are also compared with a model, on up
+  to 120 parts.
+- How many pairs `--hold` releases and which, and which borderline part is measured first.
+- That each option reaches the run, and that the simulated noise is spread across a reading's range.
 - Reading the batch, the printed rates, the leftovers' report and Ctrl-C.
+
+The claims are in src/ledger.stet, and on `advance` and `send` in src/planner.stet.
