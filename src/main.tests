@@ -236,3 +236,23 @@ test "SIGTERM and SIGHUP account for the parts too" with scenarios {
     expect process.stdout().contains("Leftover wheels: 3 of 3")
   })
 }
+
+test "a part isn't called too stiff or too light for a partner that's just like it" with scenarios {
+  // In each case, the readings are too coarse to confirm a pair that's really perfect.
+  (actual, options) = each((100, "--tolerance 5 --seed 2"), (3, "--tolerance 60"))
+  input = "kind,position,actual\nspring,A1,{actual}\nwheel,A1,{actual}"
+  with_tool(() => {
+    output = run_command("pair - -n 1 {options}", input: input).stdout
+    expect output.contains("1 may suit a leftover wheel, but can't be confirmed:\n    A1 ")
+    expect output.contains("1 may suit a leftover spring, but can't be confirmed:\n    A1 ")
+  })
+}
+
+test "a part isn't said to suit a used partner when that's only possible" with scenarios {
+  // Spring A2 would really gain 73 seconds a day.
+  input = "kind,position,actual\nspring,A1,100\nspring,A2,100.17\nwheel,A1,100"
+  with_tool(() => {
+    expect run_command("pair - -n 1 --quick-error 0.03", input: input).stdout
+      .contains("1 may suit a used wheel, but no measured leftover:\n    A2 ")
+  })
+}
