@@ -1,4 +1,6 @@
-import ./ledger { Pair }
+import random
+import ./ledger { Grade, Pair }
+import ./model
 import ./timing { Range }
 
 fn measure(edit books: Ledger, id: PartId, middle: Int) {
@@ -51,4 +53,104 @@ test "a tray with nothing to pair with isn't called too soft or too stiff" {
   expect describe(:spring, books, ["A1"]).contains("1 suited to no measured wheel")
   expect describe(:wheel, books, ["A1"])
     == "Leftover wheels: 0 of 0, with inertia in percent of nominal\n"
+}
+
+// A run that was stopped at some point, with ranges that are up to three times the tolerance wide.
+fn random_run(edit rng: random.Rng) -> Ledger {
+  kinds = List.filled_by(rng.between(2, 12), _ => Kind.all[rng.below(2)])
+  var books = Ledger.new(kinds, 1, 60, kinds.size)
+  (spread, widest) = (rng.between(0, 8000), rng.between(0, 4000))
+  for id in 0..kinds.size {
+    if rng.below(8) == 0 { continue }
+    low = timing.nominal + rng.between(0, spread)
+    books.send(id, 0)
+    books.record(0, Grade.all[rng.below(2)], Range { low, high: low + rng.between(0, widest) })
+  }
+
+  for _ in 0..20 {
+    pair = Pair { spring: rng.below(kinds.size), wheel: rng.below(kinds.size) }
+    (spring, wheel) = (books.parts[pair.spring], books.parts[pair.wheel])
+    if spring.kind is :spring
+        and wheel.kind is :wheel
+        and spring.is_available()
+        and wheel.is_available()
+        and model.keeps_time(spring.range, wheel.range, 60) {
+      books.pair(pair.spring, pair.wheel)
+      books.release(pair)
+    }
+  }
+
+  books
+}
+
+// What the readings show of one part on another.
+data Finding { is_low: Bool, is_high: Bool, could_confirm: Bool, is_used: Bool }
+
+fn finding(part: Part, other: Part) -> Finding {
+  (spring, wheel) = if part.kind is :spring { (part, other) } else { (other, part) }
+  must_lose = model.gain(spring.range.high, wheel.range.low) < -60.0
+  must_gain = model.gain(spring.range.low, wheel.range.high) > 60.0
+  Finding {
+    is_low: if part.kind is :spring { must_lose } else { must_gain },
+    is_high: if part.kind is :spring { must_gain } else { must_lose },
+    could_confirm: Outlook.possible.allows(spring, wheel, 60),
+    is_used: other.place is :assembly(_),
+  }
+}
+
+fn true_heading(part: Part, books: Ledger) -> Text {
+  if part.grade is none { return "not measured" }
+
+  (partner, low, high) = if part.kind is :spring {
+    ("wheel", "soft", "stiff")
+  } else {
+    ("spring", "light", "heavy")
+  }
+
+  findings = books.parts
+    .filter(other => other.kind != part.kind and other.grade is not none)
+    .map(other => finding(part, other))
+  may_suit = findings.filter(it => not it.is_low and not it.is_high)
+  if may_suit.any(it => not it.is_used and it.could_confirm) {
+    "spare, and may suit a leftover {partner}"
+  } else if may_suit.any(it => not it.is_used) {
+    "may suit a leftover {partner}, but can't be confirmed"
+  } else if not may_suit.is_empty() {
+    "may suit a used {partner}, but no measured leftover"
+  } else if not findings.is_empty() and findings.all(it => it.is_low) {
+    "too {low} for every measured {partner}"
+  } else if not findings.is_empty() and findings.all(it => it.is_high) {
+    "too {high} for every measured {partner}"
+  } else {
+    "suited to no measured {partner}"
+  }
+}
+
+// Each position in a report, with the heading that it's under.
+fn listed_in(report: Str) -> List<(Text, Text)> {
+  var listed = List<(Text, Text)>(), heading = ""
+  for line in report.lines() {
+    if line.ends_with(":") { heading = line.trim().trim_suffix(":").cut(' ').1 else "" }
+    for word in line.words() {
+      if word.starts_with("P") { listed.push((word, heading)) }
+    }
+  }
+
+  listed
+}
+
+test "a leftover's reason is true wherever in their ranges the parts really are" (seed: u32) {
+  var rng = random.new(seed)
+  books = random_run(edit rng)
+  positions = List.filled_by(books.parts.size, id => "P{id}")
+  for kind in Kind.all {
+    var expected = List<(Text, Text)>()
+    for id, part in books.parts {
+      if part.kind == kind and part.place is :tray {
+        expected.push((positions[id], true_heading(part, books)))
+      }
+    }
+
+    expect listed_in(describe(kind, books, positions)).sorted() == expected.sorted()
+  }
 }

@@ -2,10 +2,15 @@
 import random
 import ./timing { Range }
 
+// The seconds that a watch gains in a day.
+pub fn gain(stiffness: Int, inertia: Int) -> F64 {
+  86400.0 * (F64(stiffness) / F64(inertia)).sqrt() - 86400.0
+}
+
 // Whether the watch is within the tolerance at every corner of the two ranges.
 pub fn keeps_time(spring: Range, wheel: Range, tolerance: Int) -> Bool {
   [spring.low, spring.high].all(stiffness => [wheel.low, wheel.high].all(inertia => {
-    (86400.0 * (F64(stiffness) / F64(inertia)).sqrt() - 86400.0).abs() <= F64(tolerance)
+    gain(stiffness, inertia).abs() <= F64(tolerance)
   }))
 }
 
