@@ -33,6 +33,8 @@
 - A simulated part's real value is equally likely to be anywhere in a reading's range.
 - A part whose two readings don't overlap is set aside. The simulated instruments never cause this,
   and always answer.
+- A leftover is only called too soft, stiff, light or heavy, or suited to nothing, if that's so
+  wherever in their ranges the parts really are. Otherwise the report says what it may suit.
 - Ctrl-C leaves tentative pairs unreleased, and lists their parts with the leftovers.
 - A position is one word of ASCII, and can't be on a tray twice, even in another case.
 - `actual` has at most four decimal places, and is above 0 and at most 1000.

@@ -5,15 +5,16 @@ import ./outlook { Outlook }
 import ./timing { Tolerance }
 
 // Each reason is worded for a spring, and for a wheel.
-table Reason    | spring: Str                            | wheel: Str {
-  too_low       | "too soft for every measured wheel"    | "too light for every measured spring"
-  too_high      | "too stiff for every measured wheel"   | "too heavy for every measured spring"
-  unsuited      | "suited to no measured wheel"          | "suited to no measured spring"
-  outnumbered   | "suited only to wheels that were used" | "suited only to springs that were used"
-  spare         | "spare, and may suit a leftover wheel" | "spare, and may suit a leftover spring"
-  unmeasured    | "not measured"                         | "not measured"
-  disputed      | "set aside, as readings disagreed"     | "set aside, as readings disagreed"
-  in_instrument | "not back from an instrument"          | "not back from an instrument"
+table Reason    | spring: Str                                         | wheel: Str {
+  too_low       | "too soft for every measured wheel"                 | "too light for every measured spring"
+  too_high      | "too stiff for every measured wheel"                | "too heavy for every measured spring"
+  unsuited      | "suited to no measured wheel"                       | "suited to no measured spring"
+  outnumbered   | "may suit a used wheel, but no measured leftover"   | "may suit a used spring, but no measured leftover"
+  unconfirmed   | "may suit a leftover wheel, but can't be confirmed" | "may suit a leftover spring, but can't be confirmed"
+  spare         | "spare, and may suit a leftover wheel"              | "spare, and may suit a leftover spring"
+  unmeasured    | "not measured"                                      | "not measured"
+  disputed      | "set aside, as readings disagreed"                  | "set aside, as readings disagreed"
+  in_instrument | "not back from an instrument"                       | "not back from an instrument"
 }
 
 // `others` are the parts of the other kind whose ranges can be trusted.
@@ -22,22 +23,30 @@ fn reason(part: Part, others: [Part], tolerance: Tolerance) -> Reason {
   if part.fault is not none { return :disputed }
   if part.grade is none { return :unmeasured }
 
-  if others.any(other => other.place is not :assembly(_) and may_suit(part, other, tolerance)) {
-    return :spare
-  }
-
+  left = others.filter(other => other.place is not :assembly(_))
+  if left.any(other => could_confirm(part, other, tolerance)) { return :spare }
+  if left.any(other => may_suit(part, other, tolerance)) { return :unconfirmed }
   if others.any(other => may_suit(part, other, tolerance)) { return :outnumbered }
   if others.is_empty() { return :unsuited }
-  if others.all(other => part.range.middle() < other.range.middle()) { return :too_low }
-  if others.all(other => part.range.middle() > other.range.middle()) { return :too_high }
+
+  // Each of the others is now known to be too far away, on one side or the other.
+  if others.all(other => part.range.high < other.range.low) { return :too_low }
+  if others.all(other => part.range.low > other.range.high) { return :too_high }
   :unsuited
 }
 
-fn may_suit(part: Part, other: Part, tolerance: Tolerance) -> Bool {
+// Whether fine readings could make the two fit.
+fn could_confirm(part: Part, other: Part, tolerance: Tolerance) -> Bool {
   match part.kind {
     :spring => Outlook.possible.allows(part, other, tolerance)
     :wheel => Outlook.possible.allows(other, part, tolerance)
   }
+}
+
+// Whether the two may really keep time, even if no instrument can show it. That's so if their
+// ranges could fit, were neither of them final.
+fn may_suit(part: Part, other: Part, tolerance: Tolerance) -> Bool {
+  could_confirm(Part { ..part, grade: :quick }, Part { ..other, grade: :quick }, tolerance)
 }
 
 fn is_trusted(part: Part) -> Bool { part.grade is not none and part.fault is none }

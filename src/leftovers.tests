@@ -31,7 +31,7 @@ test "each leftover is listed under its reason" {
         P5    103.9500 to 104.0500
       1 suited to no measured wheel:
         P3    100.4500 to 100.5500
-      1 suited only to wheels that were used:
+      1 may suit a used wheel, but no measured leftover:
         P1     99.9600 to 100.0600
       1 spare, and may suit a leftover wheel:
         P2    100.9500 to 101.0500
