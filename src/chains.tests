@@ -70,3 +70,35 @@ test "chains reach the most pairs, and hope remains just when more are possible"
   possible = most_pairs(books, (spring, wheel) => Outlook.possible.allows(spring, wheel, 60))
   expect (find_hopeful(books) is not none) == (possible > made)
 }
+
+// Tight clusters of springs and wheels, `gap` apart, with those that happen to fit already paired.
+fn clusters(size: Size, gap: Int, grades: [Grade]) -> Ledger {
+  var rng = random.new(gap)
+  var books = ledger_of(List.filled_by(2 * size, id => Measured {
+    kind: Kind.all[id % 2],
+    offset: (id % 2) * gap + rng.between(-50, 50),
+    grade: grades[rng.below(grades.size)],
+  }))
+
+  for spring in 0..2 * size by 2 {
+    if timing.fits(books.parts[spring].range, books.parts[spring + 1].range, 60) {
+      books.pair(spring, spring + 1)
+    }
+  }
+
+  books
+}
+
+// A search that tried each spring on each wheel that it nearly suits would run out of time.
+test "a search of a huge batch is quick, however narrowly its parts miss each other" {
+  set_time_limit(60s)
+  grades: List<Grade> = each([:quick], [:fine], [:quick, :fine])
+  for gap in -2600..=2600 by 200 {
+    books = clusters(20_000, gap, grades)
+    for chain in [find_sure(books), find_hopeful(books)] {
+      expect (chain else []).all(pair => {
+        Outlook.possible.allows(books.parts[pair.spring], books.parts[pair.wheel], 60)
+      })
+    }
+  }
+}
