@@ -7,7 +7,7 @@ part proofs/chains
 
 import ./ledger { Kind, Ledger, Pair, Part, PartId }
 import ./outlook { Outlook }
-import ./timing { Value }
+import ./rack { Rack, Terms }
 
 // A chain that isn't sure avoids the parts that are in instruments, since their readings may change
 // the answer.
@@ -124,30 +124,31 @@ fn find(books: Ledger, hope: Outlook) -> List<Pair>? {
   claim if result is none { has_no_chain(books, hope) }
   claim if result is none and all_are_usable(books, hope) { has_most_pairs(books, hope) }
 
-  var springs = single_springs(books, hope), unreached = Unreached.new(books, hope)
+  var springs = single_springs(books, hope), racks = List<Rack>()  // One for each outlook so far.
   var reached_from = List<Size?>.filled(books.parts.size, none)  // By position in `springs`.
   var tried = List<Size>.filled(Int(hope) + 1, 0)  // How many of `springs` each outlook has tried.
   while tried.find_where(count => count < springs.size) is some(level) {
-    invariant tried.size == Int(hope) + 1 and unreached.is_valid(books)
+    invariant racks.size <= tried.size == Int(hope) + 1
     invariant leads_back(books, hope, springs, reached_from)
-    invariant every wheel in unreached.wheels {
-      is_candidate(books, wheel.id, :wheel, hope) and reached_from[wheel.id] is none
-    }
-
     invariant leads_on(books, hope, springs, reached_from)
-    invariant every id in 0..books.parts.size {
-      if is_candidate(books, id, :wheel, hope) { reached_from[id] is not none or unreached.has(id) }
+    invariant every i in racks.size..tried.size { tried[i] == 0 }
+    invariant every i, rack in racks {
+      is_rack_for(books, hope, Outlook.all[i], rack, reached_from)
     }
 
     invariant every count in tried { count <= springs.size }
     invariant are_explored(books, hope, springs[..tried[Int(hope)]], reached_from)
-    decreases (unreached.wheels.size, untried(springs.size, tried))
+    decreases (reached_from.count(from => from is none), untried(springs.size, tried))
 
     spec (earlier_springs, earlier_from, explored) = (springs, reached_from, tried[Int(hope)])
     (at, trying) = (tried[level], Outlook.all[level])
+    if level == racks.size {
+      racks.push(unreached_wheels(books, hope, trying, reached_from))
+    }
+
     tried[level] += 1
     spec spring = springs[at]
-    suitable = unreached.take_suitable(books, books.parts[springs[at]], trying)
+    suitable = racks[level].take_suitable(books.parts, books.parts[springs[at]])
     prove every wheel in suitable { can_link(books, spring, wheel, hope) } by {
       outlook.later_outlooks_allow_more(
         books.parts[spring],
@@ -161,13 +162,12 @@ fn find(books: Ledger, hope: Outlook) -> List<Pair>? {
     for done, wheel in suitable {
       invariant at < springs.size and springs[at] == spring
       invariant leads_back(books, hope, springs, reached_from)
-      invariant every other in unreached.wheels { reached_from[other.id] is none }
-      invariant every i in done..suitable.size { reached_from[suitable[i]] is none }
       invariant leads_on(books, hope, springs, reached_from)
       invariant earlier_springs.is_prefix_of(springs) and (done > 0 or springs == earlier_springs)
       invariant every id, from in earlier_from { from is none or reached_from[id] is not none }
       invariant every i in 0..done { reached_from[suitable[i]] is not none }
 
+      if reached_from[wheel] is not none { continue }  // Another outlook got there first.
       reached_from[wheel] = at
       partner =
         books.parts[wheel].partner else return chain_to(wheel, books, springs, reached_from, hope)
@@ -202,6 +202,27 @@ fn single_springs(books: Ledger, hope: Outlook) -> List<PartId> {
   }
 
   springs
+}
+
+fn unreached_wheels(books: Ledger, hope: Outlook, trying: Outlook, reached_from: [Size?]) -> Rack {
+  proved require reached_from.size == books.parts.size
+  claim never panics
+  claim terminates
+  claim is_rack_for(books, hope, trying, result, reached_from)
+
+  var wheels = List<PartId>()
+  for id, part in books.parts {
+    invariant every other: PartId {
+      wheels.has(other)
+        == (other < id and is_candidate(books, other, :wheel, hope) and reached_from[other] is none)
+    }
+
+    if part.kind is :wheel and is_usable(part, hope) and reached_from[id] is none {
+      wheels.push(id)
+    }
+  }
+
+  Rack.new(books.parts, wheels, Terms { kind: :wheel, outlook: trying, tolerance: books.tolerance })
 }
 
 fn chain_to(
@@ -246,105 +267,4 @@ fn chain_to(
   }
 
   chain.reversed()
-}
-
-type Wheel { id: PartId, low: Value }
-
-// The wheels that a search hasn't reached, lightest first, so that a spring needn't try them all.
-type Unreached { wheels: List<Wheel>, widest_range: Size }
-
-fn Unreached.new(books: Ledger, hope: Outlook) -> Unreached {
-  claim result.is_valid(books)
-  claim every id: PartId { result.has(id) == is_candidate(books, id, :wheel, hope) }
-
-  var wheels = List<Wheel>(), widest_range = 0
-  for id, part in books.parts {
-    invariant every wheel in wheels {
-      wheel.id < id
-        and wheel.describes(books)
-        and is_candidate(books, wheel.id, :wheel, hope)
-        and books.parts[wheel.id].range.width() <= widest_range
-    }
-
-    invariant wheels.all_distinct(wheel => wheel.id)
-    invariant every earlier in 0..id {
-      if is_candidate(books, earlier, :wheel, hope) { wheels.any(wheel => wheel.id == earlier) }
-    }
-
-    if part.kind is :wheel and is_usable(part, hope) {
-      wheels.push(Wheel { id, low: part.range.low })
-      widest_range = max(widest_range, part.range.width())
-    }
-  }
-
-  wheels.sort_by_int(wheel => wheel.low)
-  Unreached { wheels, widest_range }
-}
-
-// Removes and returns the wheels that suit the spring.
-fn Unreached.take_suitable(
-  edit self,
-  books: Ledger,
-  spring: Part,
-  outlook: Outlook,
-) -> List<PartId> {
-  proved require @is_valid(books)
-  claim never panics
-  claim terminates
-  claim @is_valid(books)
-
-  // It's as if every wheel had been tried.
-  claim result
-    == (old @wheels).filter(wheel => wheel.suits(books, spring, outlook)).map(wheel => wheel.id)
-  claim @wheels == (old @wheels).filter(wheel => not wheel.suits(books, spring, outlook))
-
-  claim @wheels.size + result.size == old @wheels.size
-  claim result.all_distinct(id => id) and every wheel in @wheels { not result.has(wheel.id) }
-
-  spec before = @wheels
-  stiffness = outlook.ends(spring)
-
-  // Hope can raise a wheel's low end by the width of its range, but no further.
-  slack = if outlook is :sure { 0 } else { @widest_range }
-  start = @wheels.partition_point(wheel => {
-    timing.runs_fast(stiffness.high, min(wheel.low + slack, timing.largest_value), books.tolerance)
-  })
-
-  prove every i in 0..start { not before[i].suits(books, spring, outlook) } by {
-    too_light(books, spring, outlook, before[i], before[start - 1].low, @widest_range)
-  }
-
-  proof filter_none(before[..start], wheel => wheel.suits(books, spring, outlook))
-  proof filter_all(before[..start], wheel => not wheel.suits(books, spring, outlook))
-
-  var suitable = List<PartId>(), kept = start, end = start
-  while end < @wheels.size
-      and not timing.runs_slow(stiffness.low, @wheels[end].low, books.tolerance) {
-    invariant 0 <= kept <= end <= before.size and @wheels.size == before.size
-    invariant every i in end..before.size { @wheels[i] == before[i] }
-    invariant @wheels[..kept]
-      == before[..end].filter(wheel => not wheel.suits(books, spring, outlook))
-    invariant suitable
-      == before[..end].filter(wheel => wheel.suits(books, spring, outlook)).map(wheel => wheel.id)
-    decreases before.size - end
-
-    wheel = @wheels[end]
-    end += 1
-    if outlook.allows(spring, books.parts[wheel.id], books.tolerance) {
-      suitable.push(wheel.id)
-    } else {
-      @wheels[kept] = wheel
-      kept += 1
-    }
-  }
-
-  prove every i in end..before.size { not before[i].suits(books, spring, outlook) } by {
-    too_heavy(books, spring, outlook, before[i], before[end].low)
-  }
-
-  proof filter_none(before[end..], wheel => wheel.suits(books, spring, outlook))
-  proof filter_all(before[end..], wheel => not wheel.suits(books, spring, outlook))
-
-  if kept < end { @wheels.remove_range(kept, end) }
-  suitable
 }

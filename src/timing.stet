@@ -117,6 +117,24 @@ pub fn lightest_wheel(stiffness: Value, tolerance: Tolerance) -> Value {
   (day * day * stiffness).ceil_div((day + tolerance) * (day + tolerance))
 }
 
+// The stiffest spring that doesn't run fast on this wheel. It may be stiffer than any real one.
+pub fn stiffest_spring(inertia: Value, tolerance: Tolerance) -> Int {
+  claim every stiffness: Value {
+    runs_fast(stiffness, inertia, tolerance) == (stiffness > result)
+  }
+
+  (day + tolerance) * (day + tolerance) * inertia / (day * day)
+}
+
+// The heaviest wheel that doesn't run slow on this spring. It may be heavier than any real one.
+pub fn heaviest_wheel(stiffness: Value, tolerance: Tolerance) -> Int {
+  claim every inertia: Value {
+    runs_slow(stiffness, inertia, tolerance) == (inertia > result)
+  }
+
+  day * day * stiffness / ((day - tolerance) * (day - tolerance))
+}
+
 // The seconds that a watch gains in a day. It's rounded, so it's for people and not for decisions.
 pub fn daily_gain(stiffness: Value, inertia: Value) -> F64 {
   F64(day) * ((F64(stiffness) / F64(inertia)).sqrt() - 1.0)

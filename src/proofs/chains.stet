@@ -1,57 +1,23 @@
 // Why the search for a chain is right.
 part of chains
 
-spec fn Wheel.describes(self, books: Ledger) -> Bool {
-  @id < books.parts.size and @low == books.parts[@id].range.low
-}
-
-spec fn Wheel.suits(self, books: Ledger, spring: Part, outlook: Outlook) -> Bool {
-  opaque
-  @id < books.parts.size and outlook.allows(spring, books.parts[@id], books.tolerance)
-}
-
-spec fn Unreached.is_valid(self, books: Ledger) -> Bool {
-  @wheels.all_distinct(wheel => wheel.id)
-    and @wheels.sorted((one, other) => one.low < other.low)
-    and every wheel in @wheels {
-      wheel.describes(books) and books.parts[wheel.id].range.width() <= @widest_range
-    }
-}
-
-// The binary search skips no wheel that suits the spring,
-proof fn too_light(
+// The rack has only wheels that a chain may use, and all those that the search hasn't reached.
+spec fn is_rack_for(
   books: Ledger,
-  spring: Part,
-  outlook: Outlook,
-  wheel: Wheel,
-  low: Value,
-  widest_range: Size,
-) {
-  require wheel.describes(books) and wheel.low <= low
-  require books.parts[wheel.id].range.width() <= widest_range
-
-  spec hoped = min(low + (if outlook is :sure { 0 } else { widest_range }), timing.largest_value)
-
-  require timing.runs_fast(outlook.ends(spring).high, hoped, books.tolerance)
-
-  claim not wheel.suits(books, spring, outlook)
-
-  stiffness = outlook.ends(spring).high
-  inertia = outlook.ends(books.parts[wheel.id]).low
-
-  // The wheel is no heavier than `hoped`, so it runs fast too.
-  timing.faster_either_way(stiffness, stiffness, inertia, hoped, books.tolerance)
-}
-
-// and nor does stopping at the first one that's too heavy.
-proof fn too_heavy(books: Ledger, spring: Part, outlook: Outlook, wheel: Wheel, low: Value) {
-  require wheel.describes(books) and low <= wheel.low
-  require timing.runs_slow(outlook.ends(spring).low, low, books.tolerance)
-  claim not wheel.suits(books, spring, outlook)
-
-  stiffness = outlook.ends(spring).low
-  inertia = outlook.ends(books.parts[wheel.id]).high
-  timing.faster_either_way(stiffness, stiffness, low, inertia, books.tolerance)
+  hope: Outlook,
+  trying: Outlook,
+  rack: Rack,
+  reached_from: [Size?],
+) -> Bool {
+  rack.terms == Terms { kind: :wheel, outlook: trying, tolerance: books.tolerance }
+    and rack.is_from(books.parts)
+    and every id in 0..books.parts.size {
+      if is_candidate(books, id, :wheel, hope) {
+        rack.has(books.parts, id) or position(reached_from, id) >= 0
+      } else {
+        not rack.has(books.parts, id)
+      }
+    }
 }
 
 // Where the spring that reached a wheel is in the search's list, or -1 if none has.
@@ -75,8 +41,6 @@ spec fn leads_back(books: Ledger, hope: Outlook, springs: [PartId], reached_from
         }
     }
 }
-
-spec fn Unreached.has(self, id: PartId) -> Bool { @wheels.any(wheel => wheel.id == id) }
 
 // The search has every single spring, and the partner of every wheel that it has reached.
 spec fn leads_on(books: Ledger, hope: Outlook, springs: [PartId], reached_from: [Size?]) -> Bool {
