@@ -154,3 +154,22 @@ test "a leftover's reason is true wherever in their ranges the parts really are"
     expect listed_in(describe(kind, books, positions)).sorted() == expected.sorted()
   }
 }
+
+// A report that tried each leftover on each part of the other kind would run out of time.
+test "a huge batch is described quickly, whatever the reasons for its leftovers" {
+  set_time_limit(60s)
+  (size, grade) = (20_000, each(Grade.all))
+  for gap in [-20_000, -2000, 0, 2000, 20_000] {
+    var books = Ledger.new(List.filled_by(2 * size, id => Kind.all[id % 2]), 1, 60, size)
+    for id in 0..2 * size {
+      low = timing.nominal + (id % 2) * gap + id % 101
+      books.send(id, 0)
+      books.record(0, grade, Range { low, high: low + 1000 })
+    }
+
+    positions = List.filled_by(2 * size, id => "P{id}")
+    for kind in Kind.all {
+      expect listed_in(describe(kind, books, positions)).size == size
+    }
+  }
+}
