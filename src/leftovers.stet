@@ -1,8 +1,8 @@
 // Tells the metallurgists what wasn't used, and why.
 import ./batch { Percent }
 import ./ledger { Kind, Ledger, Part, PartId }
-import ./outlook { Outlook }
-import ./timing { Tolerance }
+import ./rack { Rack, Terms }
+import ./timing { Value }
 
 // Each reason is worded for a spring, and for a wheel.
 table Reason    | spring: Str                                         | wheel: Str {
@@ -17,36 +17,57 @@ table Reason    | spring: Str                                         | wheel: S
   in_instrument | "not back from an instrument"                       | "not back from an instrument"
 }
 
-// `others` are the parts of the other kind whose ranges can be trusted.
-fn reason(part: Part, others: [Part], tolerance: Tolerance) -> Reason {
-  if part.place is :instrument(_) { return :in_instrument }
-  if part.fault is not none { return :disputed }
-  if part.grade is none { return :unmeasured }
-
-  left = others.filter(other => other.place is not :assembly(_))
-  if left.any(other => could_confirm(part, other, tolerance)) { return :spare }
-  if left.any(other => may_suit(part, other, tolerance)) { return :unconfirmed }
-  if others.any(other => may_suit(part, other, tolerance)) { return :outnumbered }
-  if others.is_empty() { return :unsuited }
-
-  // Each of the others is now known to be too far away, on one side or the other.
-  if others.all(other => part.range.high < other.range.low) { return :too_low }
-  if others.all(other => part.range.low > other.range.high) { return :too_high }
-  :unsuited
+// How the parts of one kind stand with the trusted parts of the other.
+data Prospects {
+  could_pair: Set<PartId>,         // Fine readings could make them fit a leftover.
+  may_suit_leftover: Set<PartId>,  // They may really keep time with one, confirmed or not.
+  may_suit_any: Set<PartId>,       // The same, but counting the parts that were used too.
+  lowest: Value?,                  // The ends of all the others' ranges.
+  highest: Value?,
 }
 
-// Whether fine readings could make the two fit.
-fn could_confirm(part: Part, other: Part, tolerance: Tolerance) -> Bool {
-  match part.kind {
-    :spring => Outlook.possible.allows(part, other, tolerance)
-    :wheel => Outlook.possible.allows(other, part, tolerance)
+fn Prospects.new(kind: Kind, books: Ledger) -> Prospects {
+  terms = Terms { kind, outlook: :possible, tolerance: books.tolerance }
+  others = books.parts.filter(part => part.kind != kind and is_trusted(part))
+
+  // Two parts may really keep time if their ranges could fit, were neither of them final.
+  unsettled =
+    books.parts.map(part => if part.grade == :fine { Part { ..part, grade: :quick } } else { part })
+
+  Prospects {
+    could_pair: suited(books.parts, terms, Part.is_available),
+    may_suit_leftover: suited(unsettled, terms, Part.is_available),
+    may_suit_any: suited(unsettled, terms, is_trusted),
+    lowest: others.map(part => part.range.low).min(),
+    highest: others.map(part => part.range.high).max(),
   }
 }
 
-// Whether the two may really keep time, even if no instrument can show it. That's so if their
-// ranges could fit, were neither of them final.
-fn may_suit(part: Part, other: Part, tolerance: Tolerance) -> Bool {
-  could_confirm(Part { ..part, grade: :quick }, Part { ..other, grade: :quick }, tolerance)
+// The parts of the terms' kind that suit a part of the other kind for which `counts` is true.
+fn suited(parts: [Part], terms: Terms, counts: fn(Part) -> Bool) -> Set<PartId> {
+  ids = List<PartId>.filled_by(parts.size, id => id).filter(id => parts[id].kind == terms.kind)
+  var rack = Rack.new(parts, ids, terms), found = Set<PartId>()
+  for other in parts {
+    invariant rack.terms == terms and rack.is_from(parts)
+
+    if other.kind != terms.kind and counts(other) { found.extend(rack.take_suitable(parts, other)) }
+  }
+
+  found
+}
+
+fn reason(id: PartId, part: Part, prospects: Prospects) -> Reason {
+  if part.place is :instrument(_) { return :in_instrument }
+  if part.fault is not none { return :disputed }
+  if part.grade is none { return :unmeasured }
+  if prospects.could_pair.has(id) { return :spare }
+  if prospects.may_suit_leftover.has(id) { return :unconfirmed }
+  if prospects.may_suit_any.has(id) { return :outnumbered }
+
+  // Each of the others is now known to be too far away, on one side or the other.
+  if prospects.lowest is some(lowest) and part.range.high < lowest { return :too_low }
+  if prospects.highest is some(highest) and part.range.low > highest { return :too_high }
+  :unsuited
 }
 
 fn is_trusted(part: Part) -> Bool { part.grade is not none and part.fault is none }
@@ -60,11 +81,11 @@ pub fn describe(kind: Kind, books: Ledger, positions: [Text]) -> Text {
   text.add(statistics("all measured", tray))
   text.add(statistics("left over", left))
 
-  others = books.parts.filter(part => part.kind != kind and is_trusted(part))
+  prospects = Prospects.new(kind, books)
   var groups = List<List<PartId>>.filled(Reason.all.size, [])
   for id, part in books.parts {
     if part.kind == kind and part.place is not :assembly(_) {
-      groups[Int(reason(part, others, books.tolerance))].push(id)
+      groups[Int(reason(id, part, prospects))].push(id)
     }
   }
 

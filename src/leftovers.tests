@@ -1,6 +1,7 @@
 import random
 import ./ledger { Grade, Pair }
 import ./model
+import ./outlook { Outlook }
 import ./timing { Range }
 
 fn measure(edit books: Ledger, id: PartId, middle: Int) {
