@@ -256,3 +256,10 @@ test "a part isn't said to suit a used partner when that's only possible" with s
       .contains("1 may suit a used wheel, but no measured leftover:\n    A2 ")
   })
 }
+
+test "a negative order isn't told to be 0, which is refused too" with scenarios {
+  with_tool(() => {
+    expect run_command("pair batch.csv -n -1")
+      == refusal("--order must be at least 1, and not too large (see --help)")
+  })
+}
