@@ -263,3 +263,19 @@ test "a negative order isn't told to be 0, which is refused too" with scenarios 
       == refusal("--order must be at least 1, and not too large (see --help)")
   })
 }
+
+test "each least value that --help gives is the least that's accepted" with scenarios {
+  (name, command) = each(("pair", "pair batch.csv"), ("sample", "sample"))
+  with_tool(() => {
+    help = run_command("{name} --help").stdout
+    lines = help.lines().filter(line => line.contains("(at least "))
+    expect not lines.is_empty()
+    for line in lines {
+      option = line.words().first_where(word => word.starts_with("--")) else panic("it has a name")
+      least = line.cut_text("(at least ").1?.cut(')').0.to_int() else panic("it's a number")
+      order = if name == "pair" and option != "--order" { "--order 1" } else { "" }
+      expect run_command("{command} {order} {option} {least}").exit_code != 2
+      expect run_command("{command} {order} {option} {least - 1}").exit_code == 2
+    }
+  })
+}
