@@ -71,7 +71,8 @@ test "bad input is refused before anything is measured" with scenarios {
       == refusal("-: wheel B2 is listed twice")
     expect run_command("pair - -n 1", input: "{small_batch}\nwheel,B3,0")
       == refusal("-: actual: must be above 0 and at most 1000, on line 8")
-    expect run_command("pair batch.csv -n 0") == refusal("--order: must be at least 1 (see --help)")
+    expect run_command("pair batch.csv -n 0")
+      == refusal("--order must be at least 1, and not too large (see --help)")
     expect run_command("pair batch.csv -n 1 --fine-error 0.05")
       == refusal("--fine-error must be below --quick-error (see --help)")
     expect run_command("pair batch.csv -n 1 --tolerance 4")

@@ -27,7 +27,8 @@ pub data Options {
     can_confirm(fine_error, tolerance),
     "--fine-error is too large to confirm any pair within --tolerance"
 
-pub type Count = Size where it >= 1, "must be at least 1"
+// It isn't built on Size, since --help would then give Size's least value.
+pub type Count = Int where 1 <= it <= 1 << 56
 pub type Margin = Percent where 0 < it <= 100, "must be above 0 and at most 100"
 
 pub Options is cli.Cli {
