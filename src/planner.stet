@@ -42,7 +42,7 @@ spec fn is_unsent(part: Part) -> Bool { part.grade is none and part.place is :tr
 pub fn Planner.new(kinds: [Kind], instruments: [Grade], order: Order) -> Planner {
   claim result.books.order == order.pairs and result.books.tolerance == order.tolerance
   claim result.hold == order.hold and result.books.released.is_empty()
-  claim result.books.parts.map(part => part.kind) == kinds
+  claim result.books.parts == kinds.map(kind => Part { kind })
 
   Planner {
     books: Ledger.new(kinds, instruments.size, order.tolerance, order.pairs),
@@ -93,9 +93,15 @@ pub fn Planner.record(edit self, job: Job, reading: Range?) {
     some(range) => @books.parts[job.part].grade == job.grade
       and match (old @books.parts[job.part].range).overlap(range) {
         some(narrowed) => @books.parts[job.part].range == narrowed
+          and @books.parts[job.part].fault == old @books.parts[job.part].fault
         none => @books.parts[job.part].fault == :readings_disagree
       }
     none => @books.parts[job.part].fault == :no_answer
+  }
+
+  // No other part is narrowed, regraded or set aside.
+  claim @books.parts.size == old @books.parts.size and every id, part in @books.parts {
+    id == job.part or is_known_alike(part, (old @books.parts)[id])
   }
 
   match reading {
@@ -112,6 +118,10 @@ pub fn Planner.advance(edit self) -> List<Step> {
 
   // The steps name just the pairs that the ledger has released, each once.
   claim @books.released == old @books.released + released_by(result)
+
+  // It makes up no reading and sets no part aside, either of which would empty the rules below.
+  claim @books.parts.size == old @books.parts.size
+    and every id, part in @books.parts { is_known_alike(part, (old @books.parts)[id]) }
 
   // Every reading has to meet the conditions on `send`.
   claim never uses Ledger.send except [send]

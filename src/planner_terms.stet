@@ -14,6 +14,11 @@ spec fn is_measuring(books: Ledger) -> Bool {
   books.parts.any(part => part.place is :instrument(_) and part.fault is none)
 }
 
+// Whether the two differ in nothing but their places and partners.
+spec fn is_known_alike(one: Part, other: Part) -> Bool {
+  one == Part { ..other, place: one.place, partner: one.partner }
+}
+
 // Whether these are a spring and a wheel that aren't at fault, and that fine readings could make
 // fit.
 spec fn could_pair(books: Ledger, pair: Pair) -> Bool {
