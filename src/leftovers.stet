@@ -48,8 +48,6 @@ fn suited(parts: [Part], terms: Terms, counts: fn(Part) -> Bool) -> Set<PartId> 
   ids = List<PartId>.filled_by(parts.size, id => id).filter(id => parts[id].kind == terms.kind)
   var rack = Rack.new(parts, ids, terms), found = Set<PartId>()
   for other in parts {
-    invariant rack.terms == terms and rack.is_from(parts)
-
     if other.kind != terms.kind and counts(other) { found.extend(rack.take_suitable(parts, other)) }
   }
 

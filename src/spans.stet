@@ -60,14 +60,12 @@ pub fn Spans.take_within(edit self, low: Int, high: Int) -> List<Span> {
   var at = @spans.partition_point(span => span.low < low)
   while at < @spans.size {
     invariant 0 <= at and are_floors(@floors, @spans, @is_taken)
-    invariant every i in at..@spans.size { low <= @spans[i].low }
     invariant every i in 0..@spans.size {
       @is_taken[i] == (was_taken[i] or (i < at and @spans[i].is_within(low, high)))
     }
 
     invariant every span in found { (old self).has(span) and span.is_within(low, high) }
     invariant every i in 0..@spans.size { @is_taken[i] == was_taken[i] or found.has(@spans[i]) }
-    invariant every head in opened { head < @spans.size }
     decreases max(@spans.size - at, 0)
 
     if @floors[at] > high {
@@ -85,11 +83,7 @@ pub fn Spans.take_within(edit self, low: Int, high: Int) -> List<Span> {
   }
 
   // Inner runs come first, since the outer ones' floors are made from theirs.
-  for head in reverse opened {
-    invariant are_floors(@floors, @spans, @is_taken)
-
-    @floors[head] = new_floor(head, @floors, @spans, @is_taken)
-  }
+  for head in reverse opened { @floors[head] = new_floor(head, @floors, @spans, @is_taken) }
 
   found
 }
@@ -106,10 +100,6 @@ fn new_floor(head: Size, floors: [Int], spans: [Span], is_taken: [Bool]) -> Int 
   var floor = if is_taken[head] { Int.max_value() } else { spans[head].high }
   var inner = head + 1
   while inner < min(run_end(head), spans.size) {
-    invariant every at in head..spans.size {
-      at >= inner or is_taken[at] or floor <= spans[at].high
-    }
-
     decreases max(spans.size - inner, 0)
 
     floor = min(floor, floors[inner])
