@@ -6,6 +6,13 @@
   pairs stay tentative until measuring ends, unless the user chooses that risk with `--hold`.
 - **What is shared?** The spec says "shared instruments". Here, every instrument takes both springs
   and wheels, one part at a time.
+- **Should a long shot get a fine reading?** Here it does, if any reading could help, however lucky.
+  That wastes readings on parts far below nominal, where the fine instruments are too coarse: 100 of
+  each at 3% of nominal took 199 fine readings, and made no pair. Telling the planner the fine
+  instruments' error would let it skip those, but would give up the few pairs that luck confirms.
+- **How long may it take to stop?** Here, it's killed five seconds after Ctrl-C, and says so. If
+  nobody is reading its output then, or it's planning for thousands of instruments, the rest of the
+  output is lost. It could instead wait until a second Ctrl-C, but SIGTERM might then never end it.
 
 ## Rules that must always hold
 1. Every pair keeps time within the tolerance, wherever in their measured ranges its parts really are.

@@ -42,7 +42,8 @@ wheel keeps perfect time, and a pair gains 86,400 × (√(stiffness / inertia) �
 - `pair --help` lists the options for the instruments' number, error and speed.
 
 It exits with 0 if the order is filled, 1 if it's short, 2 for bad input and 3 if output was lost.
-Planning for 10,000 of each part takes 15 to 35 seconds of processor time.
+Planning for 10,000 of each part takes about 10 to 40 seconds of processor time, and that grows with
+the square of the batch.
 
 ## What's proved, checked and tested
 
@@ -71,7 +72,7 @@ Where those proofs stop:
   know the instruments' errors. So a part may be measured again for a pair that the real instrument
   is too coarse to confirm.
 - The proof about a short order leaves out parts that an instrument kept or whose readings disagreed,
-  and runs in which every fine instrument has failed.
+  and runs in which every fine instrument has failed. It's proved that no other part is set aside.
 - They cover the ledger and the planner, and not the tasks and the printing around them. They take
   the standard library's claims on trust, and say nothing of time or memory.
 
@@ -86,6 +87,8 @@ These are **only tested**:
   to 120 parts.
 - How many pairs `--hold` releases and which, and which borderline part is measured first.
 - That each option reaches the run, and that the simulated noise is spread across a reading's range.
-- Reading the batch, the printed rates, the leftovers' report and Ctrl-C.
+- Reading the batch, the printed rates, the leftovers' report and Ctrl-C. The leftovers' reasons are
+  compared with a model.
+- That the search and the report stay quick on large, tight batches.
 
-The claims are in src/ledger.stet, and on `advance` and `send` in src/planner.stet.
+The claims are in src/ledger.stet, and on `record`, `advance` and `send` in src/planner.stet.
