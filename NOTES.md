@@ -1,18 +1,9 @@
 # Notes
 
 ## Open questions
-- **When should a pair be released?** The spec doesn't say. A pair that leaves early can take the
-  only partner of another part, and so leave short an order that the batch could have filled. So
-  pairs stay tentative until measuring ends, unless the user chooses that risk with `--hold`.
-- **What is shared?** The spec says "shared instruments". Here, every instrument takes both springs
-  and wheels, one part at a time.
-- **Should a long shot get a fine reading?** Here it does, if any reading could help, however lucky.
-  That wastes readings on parts far below nominal, where the fine instruments are too coarse: 100 of
-  each at 3% of nominal took 199 fine readings, and made no pair. Telling the planner the fine
-  instruments' error would let it skip those, but would give up the few pairs that luck confirms.
-- **How long may it take to stop?** Here, it's killed five seconds after Ctrl-C, and says so. If
-  nobody is reading its output then, or it's planning for thousands of instruments, the rest of the
-  output is lost. It could instead wait until a second Ctrl-C, but SIGTERM might then never end it.
+- **Should a later run name a pair that was saved but never printed?** A kill or a closed output can
+  come between the two. The record can't tell such a pair from a printed one, so here it stays
+  released, and only the record's `partner` column shows it.
 
 ## Rules that must always hold
 1. Every pair keeps time within the tolerance, wherever in their measured ranges its parts really are.
@@ -22,8 +13,16 @@
 5. A part is only measured again where that could lead to one more pair.
 6. We never get more pairs than we ordered, and only get fewer if no measuring or rearranging of the
    parts that are left could make another.
+7. Over all the runs on one record, however they end or overlap, no part is in two pairs, and a
+   released pair never changes. A pair is saved before its line is printed.
+8. A recorded reading is never taken again, and a recorded range never widens.
+
+Rules 1, 5 and 6 hold for recorded parts too, with the tolerance and the order of the present run.
 
 ## Other rules
+- Every instrument takes both springs and wheels, one part at a time.
+- A long shot gets a fine reading, if any reading could help, however lucky.
+- The program is killed five seconds after Ctrl-C, and says so. The rest of the output is then lost.
 - A pair that's exactly on the tolerance is accepted.
 - Springs and wheels are measured in turn, in the file's order. Measuring stops once the order can
   be filled, so some leftovers may be unmeasured.
@@ -38,11 +37,25 @@
 - An instrument that hasn't answered after a minute plus ten times the slower reading time may still
   hold its part, so neither is used again. If all the quick ones fail, the fine ones take over.
 - A simulated part's real value is equally likely to be anywhere in a reading's range.
-- A part whose two readings don't overlap is set aside. The simulated instruments never cause this,
-  and always answer.
+- A part whose two readings don't overlap is set aside. Without a record, the simulated instruments
+  never cause this. They always answer.
 - A leftover is only called too soft, stiff, light or heavy, or suited to nothing, if that's so
   wherever in their ranges the parts really are. Otherwise the report says what it may suit.
 - Ctrl-C leaves tentative pairs unreleased, and lists their parts with the leftovers.
 - A position is one word of ASCII, and can't be on a tray twice, even in another case.
 - `actual` has at most four decimal places, and is above 0 and at most 1000.
 - `--fine-error` has to be below `--quick-error`, and small enough for two nominal parts to pass.
+
+With `--record`:
+- Parts that were released earlier appear nowhere in the output or its counts, and their pairs aren't
+  judged again. Nor do parts that are only in the record, which stay there unchanged.
+- A recorded range is trusted whatever `actual` says, so a fine reading may disagree with it. The
+  part is then `disputed` for good, keeps its quick range, and counts as finely measured.
+- Recorded parts are paired before anything is measured.
+- A part that wasn't back from an instrument keeps its earlier reading, if any, and the next run
+  takes it to be on its tray.
+- The record's header has to be just its six columns, in order, since a save would lose any other.
+- The record is saved when pairs are released and when the run ends, so a kill can lose the readings
+  since then. Nothing is printed after a save that fails.
+- A save also fails if something else has replaced or removed the record during the run.
+- A seed gives a part the same readings, whichever other parts were released earlier.
