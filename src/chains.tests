@@ -7,7 +7,7 @@ import ./timing { Range }
 data Measured { kind: Kind, offset: Int, grade: Grade = :quick }
 
 fn ledger_of(parts: [Measured]) -> Ledger {
-  var books = Ledger.new(parts.map(part => part.kind), 1, 60, parts.size)
+  var books = Ledger.new(parts.map(part => Part { kind: part.kind }), 1, 60, parts.size)
   for id, part in parts {
     (value, error) = (timing.nominal + part.offset, if part.grade is :quick { 500 } else { 50 })
     books.send(id, 0)

@@ -28,6 +28,11 @@ pub fn Part.is_available(self) -> Bool {
   @grade is not none and @fault is none and @place is not :assembly(_)
 }
 
+// Whether a run may start with this part. Earlier readings may have narrowed it or set it aside.
+pub fn Part.can_start(self) -> Bool {
+  @place is :tray and @partner is none and (@fault is none or @grade is not none)
+}
+
 // Whether this is the spring of a pair that may still be rearranged.
 pub spec fn Part.is_tentative(self) -> Bool {
   @kind is :spring and @is_available() and @partner is not none
@@ -95,6 +100,12 @@ pub type Ledger {
 
   claim every pub method { @tolerance == old @tolerance and @order == old @order }
 
+  // A range never widens.
+  claim every pub method {
+    @parts.size == old @parts.size
+      and every id, part in @parts { part.range.is_within((old @parts)[id].range) }
+  }
+
   // Only a reading changes a range.
   claim every pub method except [record] {
     @parts.size == old @parts.size
@@ -142,21 +153,17 @@ pub proof fn no_part_is_in_two_instruments(ledger: Ledger, one: InstrumentId, ot
 }
 
 pub fn Ledger.new(
-  kinds: [Kind],
+  parts: [Part],
   instrument_count: Size,
   tolerance: Tolerance,
   order: Size,
 ) -> Ledger {
+  require parts.all(part => part.can_start())
   claim result.tolerance == tolerance and result.order == order
   claim result.released.is_empty() and result.tentative_count() == 0
-  claim every part in result.parts { part.range == timing.unknown and part.grade is none }
+  claim result.parts == parts
 
-  Ledger {
-    tolerance,
-    order,
-    parts: kinds.map(kind => Part { kind }),
-    loads: List<PartId?>.filled(instrument_count, none),
-  }
+  Ledger { tolerance, order, parts, loads: List<PartId?>.filled(instrument_count, none) }
 }
 
 // Moves a part from the tray to an empty instrument.

@@ -1,4 +1,6 @@
-fn one_of_each() -> Ledger { Ledger.new([:spring, :wheel], 2, 60, 1) }
+import ./model
+
+fn one_of_each() -> Ledger { Ledger.new(model.unmeasured([:spring, :wheel]), 2, 60, 1) }
 
 test "a part goes to an instrument, and comes back with a narrower range" {
   var ledger = one_of_each()
@@ -33,7 +35,7 @@ const near_nominal = Range { low: 999_900, high: 1_000_100 }
 
 // Springs 0 and 1 each fit both of wheels 2 and 3.
 fn four_alike() -> Ledger {
-  var ledger = Ledger.new([:spring, :spring, :wheel, :wheel], 1, 60, 2)
+  var ledger = Ledger.new(model.unmeasured([:spring, :spring, :wheel, :wheel]), 1, 60, 2)
   for id in 0..4 {
     ledger.send(id, 0)
     ledger.record(0, :quick, near_nominal)

@@ -10,7 +10,12 @@ fn measure(edit books: Ledger, id: PartId, middle: Int) {
 }
 
 test "each leftover is listed under its reason" {
-  var books = Ledger.new(List.filled(10, Kind.spring) + List.filled(3, Kind.wheel), 1, 60, 1)
+  var books = Ledger.new(
+    model.unmeasured(List.filled(10, Kind.spring) + List.filled(3, Kind.wheel)),
+    1,
+    60,
+    1,
+  )
   springs = [1_000_000, 1_000_100, 1_010_000, 1_005_000, 990_000, 1_040_000, 1_030_000, 1_000_000]
   for id, middle in springs { measure(edit books, id, middle) }
   for id, middle in [1_000_000, 1_011_000, 1_020_000] { measure(edit books, 10 + id, middle) }
@@ -49,7 +54,7 @@ test "each leftover is listed under its reason" {
 }
 
 test "a tray with nothing to pair with isn't called too soft or too stiff" {
-  var books = Ledger.new([:spring], 1, 60, 1)
+  var books = Ledger.new(model.unmeasured([:spring]), 1, 60, 1)
   measure(edit books, 0, 1_000_000)
   expect describe(:spring, books, ["A1"]).contains("1 suited to no measured wheel")
   expect describe(:wheel, books, ["A1"])
@@ -59,7 +64,7 @@ test "a tray with nothing to pair with isn't called too soft or too stiff" {
 // A run that was stopped at some point, with ranges that are up to three times the tolerance wide.
 fn random_run(edit rng: random.Rng) -> Ledger {
   kinds = List.filled_by(rng.between(2, 12), _ => Kind.all[rng.below(2)])
-  var books = Ledger.new(kinds, 1, 60, kinds.size)
+  var books = Ledger.new(model.unmeasured(kinds), 1, 60, kinds.size)
   (spread, widest) = (rng.between(0, 8000), rng.between(0, 4000))
   for id in 0..kinds.size {
     if rng.below(8) == 0 { continue }
@@ -161,7 +166,8 @@ test "a huge batch is described quickly, whatever the reasons for its leftovers"
   set_time_limit(60s)
   (size, grade) = (20_000, each(Grade.all))
   for gap in [-20_000, -2000, 0, 2000, 20_000] {
-    var books = Ledger.new(List.filled_by(2 * size, id => Kind.all[id % 2]), 1, 60, size)
+    var books =
+      Ledger.new(model.unmeasured(List.filled_by(2 * size, id => Kind.all[id % 2])), 1, 60, size)
     for id in 0..2 * size {
       low = timing.nominal + (id % 2) * gap + id % 101
       books.send(id, 0)

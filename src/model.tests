@@ -1,6 +1,9 @@
 // Slow, plain answers to compare the program with. They call none of its rules.
 import random
+import ./ledger { Kind, Part }
 import ./timing { Range }
+
+pub fn unmeasured(kinds: [Kind]) -> List<Part> { kinds.map(kind => Part { kind }) }
 
 // The seconds that a watch gains in a day.
 pub fn gain(stiffness: Int, inertia: Int) -> F64 {

@@ -2,7 +2,7 @@
 import cli
 import io
 import ./batch { Percent, Specimen }
-import ./ledger { Grade, Kind }
+import ./ledger { Grade, Kind, Part }
 import ./leftovers
 import ./planner { Order, Planner }
 import ./report
@@ -51,7 +51,7 @@ pub fn run(specimens: [Specimen], options: Options) -> Bool {
   positions = specimens.map(specimen => Text(specimen.position))
   order = Order { pairs: options.order, tolerance: options.tolerance, hold: options.hold }
   var plan = Planner.new(
-    specimens.map(specimen => specimen.kind),
+    specimens.map(specimen => Part { kind: specimen.kind }),
     instruments(options, specimens.size),
     order,
   )

@@ -39,34 +39,42 @@ pub type Planner {
 
 spec fn is_unsent(part: Part) -> Bool { part.grade is none and part.place is :tray }
 
-pub fn Planner.new(kinds: [Kind], instruments: [Grade], order: Order) -> Planner {
+pub fn Planner.new(parts: [Part], instruments: [Grade], order: Order) -> Planner {
+  require parts.all(part => part.can_start())
   claim result.books.order == order.pairs and result.books.tolerance == order.tolerance
   claim result.hold == order.hold and result.books.released.is_empty()
-  claim result.books.parts == kinds.map(kind => Part { kind })
+  claim result.books.parts == parts
 
   Planner {
-    books: Ledger.new(kinds, instruments.size, order.tolerance, order.pairs),
+    books: Ledger.new(parts, instruments.size, order.tolerance, order.pairs),
     instruments,
     hold: order.hold,
-    unsent: alternate(kinds),
+    unsent: alternate(parts),
   }
 }
 
-// Takes springs and wheels in turn, so that pairs can form from the start.
-fn alternate(kinds: [Kind]) -> Deque<PartId> {
+// Takes the unmeasured springs and wheels in turn, so that pairs can form from the start.
+fn alternate(parts: [Part]) -> Deque<PartId> {
   claim result.items().all_distinct(id => id)
-  claim every id: PartId { result.items().has(id) == (id < kinds.size) }
+  claim every id: PartId {
+    result.items().has(id) == (id < parts.size and parts[id].grade is none)
+  }
 
   var springs = List<PartId>(), wheels = List<PartId>(), both = Deque<PartId>()
-  for id, kind in kinds {
+  for id, part in parts {
     invariant springs.all_distinct(each_id => each_id) and wheels.all_distinct(each_id => each_id)
     invariant every other: PartId {
-      springs.has(other) == (other < id and kinds[other] is :spring)
+      springs.has(other)
+        == (other < id and parts[other].kind is :spring and parts[other].grade is none)
     }
 
-    invariant every other: PartId { wheels.has(other) == (other < id and kinds[other] is :wheel) }
+    invariant every other: PartId {
+      wheels.has(other)
+        == (other < id and parts[other].kind is :wheel and parts[other].grade is none)
+    }
 
-    if kind is :spring { springs.push(id) } else { wheels.push(id) }
+    if part.grade is not none { continue }
+    if part.kind is :spring { springs.push(id) } else { wheels.push(id) }
   }
 
   for turn in 0..max(springs.size, wheels.size) {

@@ -3,7 +3,20 @@ import ./model
 import ./outlook { Outlook }
 
 // A part's real value, and what each grade of instrument would say of it.
-data Specimen { kind: Kind, actual: Int, quick: Range, fine: Range }
+// `recorded` is the latest reading that it had before this order.
+data Specimen { kind: Kind, actual: Int, quick: Range, fine: Range, recorded: Grade? = none }
+
+fn Specimen.part(self) -> Part {
+  match @recorded {
+    none => Part { kind: @kind }
+    some(:quick) => Part { kind: @kind, range: @quick, grade: :quick }
+    some(:fine) => Part { kind: @kind, range: @final_range(), grade: :fine }
+  }
+}
+
+fn Specimen.final_range(self) -> Range {
+  Range { low: max(@quick.low, @fine.low), high: min(@quick.high, @fine.high) }
+}
 
 fn around(value: Int, error: Int) -> Range { Range { low: value - error, high: value + error } }
 
@@ -37,7 +50,7 @@ fn play(
   silent: [InstrumentId] = [],
   instruments: [Grade] = [:quick, :quick, :fine, :fine],
 ) -> Outcome {
-  var planner = Planner.new(batch.map(part => part.kind), instruments, order)
+  var planner = Planner.new(batch.map(Specimen.part), instruments, order)
   var rng = random.new(seed), jobs = List<Job>(), away = Set<PartId>()
   var released = List<Pair>(), remeasured = List<PartId>()
   loop {
@@ -139,11 +152,7 @@ fn range_of(size: Size) -> List<PartId> { List<PartId>.filled_by(size, id => id)
 
 // How many pairs these parts would make if every one of them were measured both ways.
 fn best_yield(batch: [Specimen], tolerance: Int) -> Int {
-  ranges = batch.map(part => Range {
-    low: max(part.quick.low, part.fine.low),
-    high: min(part.quick.high, part.fine.high),
-  })
-
+  ranges = batch.map(Specimen.final_range)
   ids = range_of(batch.size)
   model.most_pairs_quickly(ids.filter(id => batch[id].kind is :spring).map(spring => {
     ids.filter(
@@ -191,6 +200,24 @@ test "a large batch gets the most pairs too, whatever instruments it has" (seed:
     == min(order.pairs, best_yield(batch, order.tolerance))
 }
 
+test "with earlier readings, an order gets as many pairs, and repeats none of them" (seed: u32) {
+  var rng = random.new(seed)
+  grades: List<Grade?> = [none, :quick, :fine]
+  batch = random_batch(edit rng).map(part => Specimen { ..part, recorded: grades[rng.below(3)] })
+  order = Order { pairs: rng.below(9), tolerance: rng.between(20, 100) }
+  outcome = play(batch, order, seed)
+  expect outcome.released.size == min(order.pairs, best_yield(batch, order.tolerance))
+  expect outcome.remeasured.all(id => batch[id].recorded != :fine)
+}
+
+test "nothing is measured if the parts with earlier readings fill the order" {
+  parts = model.unmeasured([:spring, :wheel])
+    + couples([0]).map(part => Specimen { ..part, recorded: :quick }.part())
+  var planner = Planner.new(parts, [:quick, :fine], Order { pairs: 1, tolerance: 60 })
+  pair = Pair { spring: 2, wheel: 3 }
+  expect planner.advance() == [:pair([pair]), :release(pair)]
+}
+
 test "only the borderline pair is measured again" {
   batch = [
     // Sure.
@@ -225,7 +252,7 @@ test "a borderline pair isn't measured again while unmeasured parts could fill t
 // A planner that has just been given all the quick readings at once.
 fn after_quick_readings(batch: [Specimen], order: Order, fine_count: Size = 1) -> Planner {
   instruments = List.filled(batch.size, Grade.quick) + List.filled(fine_count, Grade.fine)
-  var planner = Planner.new(batch.map(part => part.kind), instruments, order)
+  var planner = Planner.new(batch.map(Specimen.part), instruments, order)
   for job in jobs_in(planner.advance()) { planner.record(job, batch[job.part].quick) }
   planner
 }
@@ -259,7 +286,7 @@ test "as many fine readings start as the order lacks pairs, and no more" {
 }
 
 test "with a limit on held pairs, one is released while others are still being measured" {
-  var planner = Planner.new([:spring, :wheel, :spring, :wheel], [:quick], Order {
+  var planner = Planner.new(model.unmeasured([:spring, :wheel, :spring, :wheel]), [:quick], Order {
     pairs: 2,
     tolerance: 60,
     hold: 0,

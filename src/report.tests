@@ -1,8 +1,9 @@
+import ./model
 import ./timing { Range }
 
 // The first spring and the wheel are a released pair. One more spring is measured, and one isn't.
 fn finished_run() -> Ledger {
-  var books = Ledger.new([:spring, :wheel, :spring, :spring], 1, 60, 3)
+  var books = Ledger.new(model.unmeasured([:spring, :wheel, :spring, :spring]), 1, 60, 3)
   books.send(0, 0)
   books.record(0, :quick, Range { low: 1_000_000, high: 1_001_000 })
   books.send(1, 0)

@@ -12,7 +12,7 @@ fn actual(id: Size) -> Value { timing.nominal + offsets[id] }
 
 fn new_plan(hold: Size? = none) -> Planner {
   kinds = List.filled_by(offsets.size, id => Kind.all[id % 2])
-  Planner.new(kinds, [:quick, :quick, :quick, :fine, :fine], Order {
+  Planner.new(model.unmeasured(kinds), [:quick, :quick, :quick, :fine, :fine], Order {
     pairs: 5,
     tolerance: 60,
     hold,
