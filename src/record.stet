@@ -1,8 +1,9 @@
 // What earlier orders measured and released, as it's kept in the record's file.
 import csv
 import system
-import ./batch { Actual, Position }
-import ./ledger { Kind }
+import ./batch { Actual, Percent, Position, Specimen }
+import ./ledger { Kind, Ledger, Part }
+import ./timing { Range }
 
 pub type Reading = quick | fine | disputed
 
@@ -36,6 +37,17 @@ fn Line.partner_key(self) -> Key? {
 pub type Record { lines: Map<Key, Line> }
   // Partners name each other, so no part is in two pairs.
   claim every key, line in @lines { key == line.key() and is_named_back(line, @lines) }
+
+  // No line is lost, no range widens, and nothing about a released part changes.
+  claim every pub method {
+    every key, was in old @lines {
+      @lines.get(key) is some(now)
+        and was.low <= now.low
+        and now.high <= was.high
+        and (now == was or (was.partner is none and was.reading is not :disputed))
+        and (now.reading is not :quick or was.reading is :quick)
+    }
+  }
 
 fn is_named_back(line: Line, lines: Map<Key, Line>) -> Bool {
   key = line.partner_key() else return true
@@ -82,4 +94,81 @@ pub fn Record.text(self) -> Text {
   }
 
   sheet.take_text()
+}
+
+fn Record.line(self, specimen: Specimen) -> read Line? {
+  @lines.get(key_of(specimen.kind, specimen.position))
+}
+
+pub fn Record.has_released(self, specimen: Specimen) -> Bool {
+  @line(specimen)?.partner is not none
+}
+
+// What a run knows of this part before it measures anything.
+pub fn Record.part(self, specimen: Specimen) -> Part {
+  claim result.kind == specimen.kind and result.can_start()
+  claim match @line(specimen) {
+    some(line) => result.range.low == line.low.units
+      and result.range.high == line.high.units
+      and reading_of(result) == line.reading
+    none => result.grade is none
+  }
+
+  line = @line(specimen) else return Part { kind: specimen.kind }
+  Part {
+    kind: specimen.kind,
+    range: Range { low: line.low.units, high: line.high.units },
+    grade: if line.reading is :quick { :quick } else { :fine },
+    fault: if line.reading is :disputed { :readings_disagree } else { none },
+  }
+}
+
+// A part that an instrument has kept still has its earlier reading.
+fn reading_of(part: Part) -> Reading? {
+  if part.fault == :readings_disagree { return :disputed }
+  match try part.grade {
+    :quick => :quick
+    :fine => :fine
+  }
+}
+
+// Takes in a run's readings and released pairs so far. `specimens` are the ledger's parts.
+pub fn Record.update(edit self, specimens: [Specimen], books: Ledger) {
+  for id, part in books.parts {
+    reading = reading_of(part) else continue
+    (low, high) = (Percent.units(part.range.low), Percent.units(part.range.high))
+    @add_reading(Line { kind: part.kind, position: specimens[id].position, reading, low, high })
+  }
+
+  for pair in books.released {
+    @add_pair(specimens[pair.spring].position, specimens[pair.wheel].position)
+  }
+}
+
+fn Record.add_reading(edit self, take line: Line) {
+  require line.partner is none
+
+  if @lines.get(line.key()) is some(was) {
+    if (was.reading, was.low, was.high) == (line.reading, line.low, line.high) { return }
+    if was.partner is not none or was.reading is not :quick {
+      panic("only a quick part that's on its tray is measured again")
+    }
+
+    if line.low < was.low or line.high > was.high { panic("a reading never widens a range") }
+  }
+
+  @lines[line.key()] = line
+}
+
+fn Record.add_pair(edit self, spring_position: Position, wheel_position: Position) {
+  (spring_key, wheel_key) = (key_of(:spring, spring_position), key_of(:wheel, wheel_position))
+  (some(spring), some(wheel)) =
+    (@lines.get(spring_key), @lines.get(wheel_key)) else panic("a released part has been measured")
+  if spring.partner_key() == wheel_key { return }
+  if spring.partner is not none or wheel.partner is not none {
+    panic("a part that was released earlier takes no part")
+  }
+
+  @lines[spring_key] = Line { ..spring, partner: wheel_position }
+  @lines[wheel_key] = Line { ..wheel, partner: spring_position }
 }

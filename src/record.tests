@@ -1,3 +1,5 @@
+import ./ledger { Pair }
+
 const example = """
   kind,position,reading,low,high,partner
   spring,A1,fine,99.9950,100.0050,b7
@@ -59,4 +61,59 @@ test "a partner has to name the part back" {
   expect parse("{example}spring,A2,fine,99,100,{partner}\n") fails Problem.not_named_back(
     "spring A2"
   )
+}
+
+fn specimen(kind: Kind, position: Position) -> Specimen { Specimen { kind, position, actual: 50 } }
+
+test "a run starts from what's recorded, whatever a part really is" {
+  record = parse(example)
+  expect record.has_released(specimen(:spring, "a1"))
+    and record.has_released(specimen(:wheel, "B7"))
+  expect not record.has_released(specimen(:wheel, "A1"))
+    and not record.has_released(specimen(:wheel, "B8"))
+  expect record.part(specimen(:wheel, "A1")) == Part { kind: :wheel }
+  expect record.part(specimen(:wheel, "b8")) == Part {
+    kind: :wheel,
+    range: Range { low: 1_002_000, high: 1_003_000 },
+    grade: :fine,
+    fault: :readings_disagree,
+  }
+}
+
+test "an update adds a run's readings and released pairs, and keeps the rest" {
+  quick = "quick,99.9500,100.0500,"
+  var record =
+    parse("{example}spring,c1,{quick}\nwheel,C1,{quick}\nwheel,C2,{quick}\nwheel,C3,{quick}")
+  specimens = [
+    specimen(:spring, "C1"),  // It gets a fine reading, and is released
+    specimen(:wheel, "C1"),   // with this.
+    specimen(:wheel, "C2"),   // Its fine reading disagrees.
+    specimen(:wheel, "C3"),   // An instrument keeps it.
+    specimen(:wheel, "C4"),   // Its first reading isn't back.
+    specimen(:spring, "C5"),  // It's only in a tentative pair
+    specimen(:wheel, "C5"),   // with this.
+  ]
+  var books = Ledger.new(specimens.map(each_one => record.part(each_one)), 2, 60, 2)
+  for (id, low) in [(0, 1_000_450), (2, 1_000_501), (5, 990_000), (6, 990_000)] {
+    books.send(id, 0)
+    books.record(0, :fine, Range { low, high: low + 100 })
+  }
+
+  books.send(3, 0)
+  books.give_up_on(0)
+  books.send(4, 1)
+  books.pair(0, 1)
+  books.pair(5, 6)
+  books.release(Pair { spring: 0, wheel: 1 })
+
+  for _ in 0..each(1, 2) { record.update(specimens, books) }
+  expect record.text() == example + """
+    spring,C1,fine,100.0450,100.0500,C1
+    wheel,C1,quick,99.9500,100.0500,C1
+    wheel,C2,disputed,99.9500,100.0500,
+    wheel,C3,quick,99.9500,100.0500,
+    spring,C5,fine,99.0000,99.0100,
+    wheel,C5,fine,99.0000,99.0100,
+
+    """
 }
