@@ -55,7 +55,7 @@ pub fn run(specimens: [Specimen], options: Options) -> Bool {
     instruments(options, specimens.size),
     order,
   )
-  with Instruments = new_simulator(specimens, options) {
+  outcome = with Instruments = new_simulator(specimens, options) {
     workshop.run(edit plan, patience(options), (step, books) => {
       if options.verbose { io.print_error(report.progress_line(step, books, positions)) }
       if step is :release(pair) { print(report.pair_line(pair, books, positions)) }
@@ -63,7 +63,7 @@ pub fn run(specimens: [Specimen], options: Options) -> Bool {
   }
 
   trays = Kind.all.map(kind => leftovers.describe(kind, plan.books, positions))
-  print("\n{report.summary(plan.books, was_stopped: plan.is_waiting())}\n{trays.join("\n")}")
+  print("\n{report.summary(plan.books, was_stopped: outcome.was_stopped)}\n{trays.join("\n")}")
   plan.books.released.size == order.pairs
 }
 

@@ -45,7 +45,7 @@ Watched is Instruments {
 
 fn released_by(edit plan: Planner, patience: Duration = 1m) -> List<Pair> {
   var released = List<Pair>()
-  run(edit plan, patience, (step, _) => if step is :release(pair) { released.push(pair) })
+  _ = run(edit plan, patience, (step, _) => if step is :release(pair) { released.push(pair) })
   released
 }
 
@@ -95,6 +95,25 @@ test "after a cancel, each released pair has been announced, and no instrument i
   var plan = new_plan(hold: 0)
   released = tasks.limit_waits(500ms * each(0..30), () => released_by(edit plan))
   expect released == plan.books.released and plan.books.parts.all(part => part.fault is none)
+}
+
+test "after a cancel, every result that came back is in the ledger, and is counted"
+    with Floor = Room {}, Instruments = Watched {} {
+  // Results pile up while a pair is announced slowly.
+  var plan = new_plan(hold: 0)
+  outcome = tasks.limit_waits(700ms * each(0..60), () => run(edit plan, 1m, (step, _) => {
+    if step is :release(_) { _ = tasks.sleep(12s) }
+  }))
+
+  back =
+    Instruments.measure.calls.filter(call => call.result is :reading(_)).map(call => call.args.job)
+  expect outcome.readings.map(grade => Int(grade)).sorted()
+    == back.map(job => Int(job.grade)).sorted()
+  for id, part in plan.books.parts {
+    expect part.grade == back.last_where(job => job.part == id)?.grade
+  }
+
+  expect outcome.was_stopped or plan.books.released.size == 4
 }
 
 test "the simulator takes its time, and gives a range around the real value" (
