@@ -6,6 +6,7 @@ import system
 import ./batch { Percent }
 import ./ledger { Kind }
 import ./pairing
+import ./record_file { RecordFile, Unsaved }
 
 // Pairs watch springs with balance wheels.
 type Command =
@@ -28,8 +29,25 @@ fn pair(file: cli.FileOrDash, options: pairing.Options) -> u8 {
   bytes = io.reader_or_stdin(file.path()).read_all() catch e { return io.report(2, "pairer: {e}") }
   text = bytes.utf8() else return report_bad_batch(file, "it isn't UTF-8")
   specimens = batch.parse(text) catch e { return report_bad_batch(file, "{e}") }
+  var record: RecordFile? = none
+  if options.record is some(name) {
+    record = record_file.open(name.path()) catch e {
+      return match e {
+        io.Error { reason: :busy, .. } => report_bad_record(name, "another run is using it")
+        io.Error(cause) => io.report(2, "pairer: {cause}")
+        else => report_bad_record(name, "{e}")
+      }
+    }
+  }
+
   (exit_code, received) = sockets.until_signal([:int, :term, :hup], 5s, () => {
-    is_filled = pairing.run(specimens, options) catch e { return report_lost_output(e) }
+    is_filled = pairing.run(specimens, options, edit record) catch e {
+      return match e {
+        io.Error(cause) => report_lost_output(cause)
+        Unsaved(unsaved) => io.report(3, "pairer: the record couldn't be saved: {unsaved.cause}")
+      }
+    }
+
     if is_filled { u8(0) } else { 1 }
   })
 
@@ -54,6 +72,10 @@ fn sample(options: Sample) -> u8 {
 }
 
 fn report_bad_batch(file: cli.FileOrDash, problem: Str) -> u8 {
+  io.report(2, "pairer: {file}: {system.unquoted_line(problem)}")
+}
+
+fn report_bad_record(file: cli.File, problem: Str) -> u8 {
   io.report(2, "pairer: {file}: {system.unquoted_line(problem)}")
 }
 

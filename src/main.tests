@@ -1,5 +1,6 @@
 // These tests run the real main on a simulated machine.
-import server/scenarios { CommandResult, run_command, start_command }
+import server/scenarios { CommandResult, read_file, run_command, start_command, write_file }
+import ./record { header }
 
 // The A1s are a sure pair, spring A2 and wheel B1 are borderline, and the rest suit nothing.
 const small_batch = """
@@ -278,5 +279,237 @@ test "each least value that --help gives is the least that's accepted" with scen
       expect run_command("{command} {order} {option} {least}").exit_code != 2
       expect run_command("{command} {order} {option} {least - 1}").exit_code == 2
     }
+  })
+}
+
+fn with_files(batch: Str, record: Str?, scene: fn()) {
+  scenarios.run(main, autostart: false, files: [("batch.csv", batch)], () => {
+    if record is some(text) { write_file("record.csv", text) }
+    scene()
+  })
+}
+
+const three_of_each = """
+  kind,position,actual
+  spring,A1,100
+  wheel,B1,100
+  spring,A2,101
+  wheel,B2,101.5
+  spring,A3,103
+  wheel,B3,97
+
+  """
+
+test "a second order uses the first one's readings, and none of its pairs" with scenarios {
+  with_files(three_of_each, none, () => {
+    expect run_command("pair batch.csv -n 2 --quick 1 --fine 1 --record record.csv")
+      == CommandResult {
+        exit_code: 1,
+        stdout: """
+          pair spring A1 with wheel B1: -31.0 to +55.4 s/day
+
+          The order is short by 1: 1 pair within 60 s/day.
+          Measured 6 of 6 parts, 0 of them finely.
+          New readings: 6 quick, 0 fine.
+
+          Leftover springs: 2 of 3, with stiffness in percent of nominal
+            all measured: mean 101.340, standard deviation 1.244
+            left over: mean 101.999, standard deviation 1.007
+            1 too stiff for every measured wheel:
+              A3    102.9564 to 103.0564
+            1 suited to no measured wheel:
+              A2    100.9419 to 101.0419
+
+          Leftover wheels: 2 of 3, with inertia in percent of nominal
+            all measured: mean 99.498, standard deviation 1.902
+            left over: mean 99.251, standard deviation 2.290
+            1 too light for every measured spring:
+              B3     96.9112 to  97.0112
+            1 suited to no measured spring:
+              B2    101.4911 to 101.5911
+
+          """,
+      }
+
+    expect run_command("pair batch.csv -n 1 --tolerance 400 --record record.csv") == CommandResult {
+      exit_code: 0,
+      stdout: """
+        pair spring A2 with wheel B2: -276.5 to -191.4 s/day
+
+        The order is filled: 1 pair within 400 s/day.
+        Measured 4 of 4 parts, 0 of them finely.
+        New readings: 0 quick, 0 fine.
+
+        Leftover springs: 1 of 2, with stiffness in percent of nominal
+          all measured: mean 101.999, standard deviation 1.007
+          left over: mean 103.006, standard deviation 0.000
+          1 too stiff for every measured wheel:
+            A3    102.9564 to 103.0564
+
+        Leftover wheels: 1 of 2, with inertia in percent of nominal
+          all measured: mean 99.251, standard deviation 2.290
+          left over: mean 96.961, standard deviation 0.000
+          1 too light for every measured spring:
+            B3     96.9112 to  97.0112
+
+        """,
+    }
+  })
+}
+
+test "recorded parts are paired first, and those off the trays are kept for later" with scenarios {
+  batch = """
+    kind,position,actual
+    spring,A1,100
+    spring,A2,100.1
+    spring,A3,100
+    spring,A4,101
+    spring,A5,100
+    wheel,B1,100.05
+    wheel,B2,99.9
+    wheel,B3,100
+
+    """
+  record = """
+    kind,position,reading,low,high,partner
+    wheel,B1,fine,100.0450,100.0550,
+    spring,a1,fine,99.9950,100.0050,
+    spring,A2,fine,100.0950,100.1050,
+    wheel,B2,fine,99.8950,99.9050,
+    spring,A3,quick,99.9000,100.1000,b3
+    wheel,B3,quick,99.9000,100.1000,A3
+    spring,A4,fine,100.9950,101.0050,
+    wheel,B4,quick,100.9700,101.0700,
+
+    """
+  with_files("", record, () => {
+    expect run_command("pair - -n 2 --record record.csv", input: batch) == CommandResult {
+      exit_code: 0,
+      stdout: """
+        pair spring A1 with wheel B2: +38.9 to +47.6 s/day
+        pair spring A2 with wheel B1: +17.3 to +25.9 s/day
+
+        The order is filled: 2 pairs within 60 s/day.
+        Measured 5 of 6 parts, 5 of them finely.
+        New readings: 0 quick, 0 fine.
+
+        Leftover springs: 2 of 4, with stiffness in percent of nominal
+          all measured: mean 100.367, standard deviation 0.450
+          left over: mean 101.000, standard deviation 0.000
+          1 too stiff for every measured wheel:
+            A4    100.9950 to 101.0050  fine
+          1 not measured:
+            A5
+
+        Leftover wheels: 0 of 2, with inertia in percent of nominal
+          all measured: mean 99.975, standard deviation 0.075
+
+        """,
+    }
+
+    expect run_command("pair - -n 1 --hold 0 --record record.csv", input: batch + "wheel,B4,101")
+      == CommandResult {
+        exit_code: 0,
+        stdout: """
+          pair spring A4 with wheel B4: -32.1 to +15.0 s/day
+
+          The order is filled: 1 pair within 60 s/day.
+          Measured 2 of 3 parts, 1 of them finely.
+          New readings: 0 quick, 0 fine.
+
+          Leftover springs: 1 of 2, with stiffness in percent of nominal
+            all measured: mean 101.000, standard deviation 0.000
+            1 not measured:
+              A5
+
+          Leftover wheels: 0 of 1, with inertia in percent of nominal
+            all measured: mean 101.020, standard deviation 0.000
+
+          """,
+      }
+  })
+}
+
+test "a fine reading narrows a recorded range, or sets its part aside for good" with scenarios {
+  batch = """
+    kind,position,actual
+    spring,A1,100.048
+    wheel,B1,100.12
+    spring,A2,102.5
+    wheel,B2,102.12
+
+    """
+  record = """
+    kind,position,reading,low,high,partner
+    spring,A1,quick,99.9500,100.0500,
+    wheel,B1,fine,100.1150,100.1250,
+    spring,A2,quick,101.9500,102.0500,
+    wheel,B2,fine,102.1150,102.1250,
+
+    """
+  with_files(batch, record, () => {
+    expect run_command("pair batch.csv -n 2 --quick 1 --fine 1 --record record.csv")
+      == CommandResult {
+        exit_code: 1,
+        stdout: """
+          pair spring A1 with wheel B1: -36.4 to -28.1 s/day
+
+          The order is short by 1: 1 pair within 60 s/day.
+          Measured 4 of 4 parts, 4 of them finely.
+          New readings: 0 quick, 2 fine.
+
+          Leftover springs: 1 of 2, with stiffness in percent of nominal
+            all measured: mean 100.045, standard deviation 0.000
+            1 set aside, as readings disagreed:
+              A2
+
+          Leftover wheels: 1 of 2, with inertia in percent of nominal
+            all measured: mean 101.120, standard deviation 1.000
+            left over: mean 102.120, standard deviation 0.000
+            1 too heavy for every measured spring:
+              B2    102.1150 to 102.1250  fine
+
+          """,
+      }
+
+    expect read_file("record.csv")?.contains("spring,A2,disputed,101.9500,102.0500,\n") == true
+    expect run_command("pair batch.csv -n 1 --tolerance 600 --record record.csv") == CommandResult {
+      exit_code: 1,
+      stdout: """
+
+        The order is short by 1: 0 pairs within 600 s/day.
+        Measured 2 of 2 parts, 2 of them finely.
+        New readings: 0 quick, 0 fine.
+
+        Leftover springs: 1 of 1, with stiffness in percent of nominal
+          1 set aside, as readings disagreed:
+            A2
+
+        Leftover wheels: 1 of 1, with inertia in percent of nominal
+          all measured: mean 102.120, standard deviation 0.000
+          left over: mean 102.120, standard deviation 0.000
+          1 suited to no measured spring:
+            B2    102.1150 to 102.1250  fine
+
+        """,
+    }
+  })
+}
+
+test "a damaged record is refused, and left alone" with scenarios {
+  fine = "fine,99.9950,100.0050"
+  (lines, problem) = each(
+    (
+      "spring,A1,{fine},B1\nspring,A2,{fine},B1\nwheel,B1,{fine},A1\n",
+      "the partner of spring A2 doesn't name it back",
+    ),
+    ("wheel,Z9,quick,100.0500,99.9500,\n", "low is above high, on line 2"),
+    ("wheel,Z9,{fine},\nwheel,z9,{fine},\n", "wheel z9 is listed twice"),
+  )
+  text = "{header}\n{lines}"
+  with_files(three_of_each, text, () => {
+    expect run_command("pair batch.csv -n 1 --record record.csv")
+      == refusal("record.csv: {problem}")
+    expect read_file("record.csv") == text
   })
 }

@@ -2,9 +2,10 @@
 import cli
 import io
 import ./batch { Percent, Specimen }
-import ./ledger { Grade, Kind, Part }
+import ./ledger { Grade, Kind, Ledger, Part }
 import ./leftovers
 import ./planner { Order, Planner }
+import ./record_file { RecordFile }
 import ./report
 import ./simulator { Precision, Simulator }
 import ./timing { Tolerance }
@@ -14,6 +15,7 @@ pub data Options {
   order: Count,                 // how many pairs are wanted
   tolerance: Tolerance = 60,    // how many seconds a day a watch may gain or lose
   hold: Size?,                  // keep at most N pairs tentative, and release the rest early
+  record: cli.File?,            // go on from the readings and pairs in FILE, and add to them
   quick: Count = 3,             // how many quick instruments there are
   quick_error: Margin = 0.05,   // how far off they can be, in percent of nominal
   quick_time: Duration = 20ms,  // how long they take, on average
@@ -33,6 +35,7 @@ pub type Margin = Percent where 0 < it <= 100, "must be above 0 and at most 100"
 
 pub Options is cli.Cli {
   order as "-n --order N",
+  record as "--record FILE",
   verbose as "-v --verbose",
   tolerance as "--tolerance SECONDS",
   quick_error as "--quick-error PERCENT",
@@ -47,24 +50,44 @@ fn can_confirm(error: Margin, tolerance: Tolerance) -> Bool {
 
 // Prints each pair as it's released, and then describes the leftovers. Returns whether the order
 // was filled.
-pub fn run(specimens: [Specimen], options: Options) -> Bool {
+pub fn run(trays: [Specimen], options: Options, edit record: RecordFile?) -> Bool {
+  rows = List<Size>
+    .filled_by(trays.size, row => row)
+    .filter(row => record?.known.has_released(trays[row]) != true)
+  specimens = rows.map(row => trays[row])
   positions = specimens.map(specimen => Text(specimen.position))
   order = Order { pairs: options.order, tolerance: options.tolerance, hold: options.hold }
   var plan = Planner.new(
-    specimens.map(specimen => Part { kind: specimen.kind }),
+    specimens.map(specimen => record?.known.part(specimen) else Part { kind: specimen.kind }),
     instruments(options, specimens.size),
     order,
   )
-  outcome = with Instruments = new_simulator(specimens, options) {
+
+  // Pairs that are released together are all in the ledger by the first one's step, and share a
+  // save.
+  var saved_pairs = 0
+  outcome = with Instruments = new_simulator(specimens, rows, options) {
     workshop.run(edit plan, patience(options), (step, books) => {
+      if step is :release(_) and saved_pairs < books.released.size {
+        save(edit record, specimens, books)
+        saved_pairs = books.released.size
+      }
+
       if options.verbose { io.print_error(report.progress_line(step, books, positions)) }
       if step is :release(pair) { print(report.pair_line(pair, books, positions)) }
     })
   }
 
-  trays = Kind.all.map(kind => leftovers.describe(kind, plan.books, positions))
-  print("\n{report.summary(plan.books, was_stopped: outcome.was_stopped)}\n{trays.join("\n")}")
+  save(edit record, specimens, plan.books)
+  var summary = report.summary(plan.books, was_stopped: outcome.was_stopped)
+  if record is not none { summary.add(report.new_readings(outcome.readings)) }
+  descriptions = Kind.all.map(kind => leftovers.describe(kind, plan.books, positions))
+  print("\n{summary}\n{descriptions.join("\n")}")
   plan.books.released.size == order.pairs
+}
+
+fn save(edit record: RecordFile?, specimens: [Specimen], books: Ledger) {
+  if edit record is some(file) { file.save(specimens, books) }
 }
 
 // It works after Ctrl-C too, so that the output names each part as either paired or left over.
@@ -76,9 +99,10 @@ fn instruments(options: Options, part_count: Size) -> List<Grade> {
     + List.filled(min(options.fine, part_count), Grade.fine)
 }
 
-fn new_simulator(specimens: [Specimen], options: Options) -> Simulator {
+fn new_simulator(specimens: [Specimen], rows: [Size], options: Options) -> Simulator {
   Simulator {
     actual: specimens.map(specimen => specimen.value()),
+    rows,
     quick: Precision { error: options.quick_error.units, time: options.quick_time },
     fine: Precision { error: options.fine_error.units, time: options.fine_time },
     seed: options.seed,

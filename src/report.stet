@@ -1,5 +1,5 @@
 // The words that people read.
-import ./ledger { Ledger, Pair }
+import ./ledger { Grade, Ledger, Pair }
 import ./planner { Step }
 import ./timing
 
@@ -51,4 +51,10 @@ pub fn summary(books: Ledger, was_stopped: Bool) -> Text {
     Measured {measured} of {parts}, {finely} of them finely.
 
     """
+}
+
+pub fn new_readings(readings: [Grade]) -> Text {
+  quick = readings.count(grade => grade is :quick).with_commas()
+  fine = readings.count(grade => grade is :fine).with_commas()
+  "New readings: {quick} quick, {fine} fine.\n"
 }

@@ -9,7 +9,13 @@ import ./workshop { Instruments }
 // A reading is off by at most `error`, and takes `time` on average.
 pub data Precision { error: Value, time: Duration }
 
-pub data Simulator { actual: List<Value>, quick: Precision, fine: Precision, seed: Int }
+pub data Simulator {
+  actual: List<Value>,
+  rows: List<Size>,  // Each part's place in the batch, counting those that were released earlier.
+  quick: Precision,
+  fine: Precision,
+  seed: Int,
+}
 
 pub Simulator is Instruments {
   fn measure(self, job: Job) -> Instruments.measure {
@@ -18,7 +24,7 @@ pub Simulator is Instruments {
     precision = if job.grade is :quick { @quick } else { @fine }
 
     // Each reading has its own stream, so it doesn't depend on the order of the jobs.
-    var rng = random.stream(@seed, job.part * Grade.all.size + Int(job.grade))
+    var rng = random.stream(@seed, @rows[job.part] * Grade.all.size + Int(job.grade))
     range =
       reading(@actual[job.part], precision.error, rng.between(-precision.error, precision.error))
     match tasks.sleep(precision.time * rng.between(50, 150) / 100) {

@@ -4,6 +4,7 @@ const part_count = 1000
 fn misses(grade: Grade, seed: Int = 1) -> List<Int> {
   instruments = Simulator {
     actual: List<Value>.filled(part_count, timing.nominal),
+    rows: List<Size>.filled_by(part_count, row => row),
     quick: Precision { error: 500, time: 1s },
     fine: Precision { error: 50, time: 1m },
     seed,

@@ -122,6 +122,7 @@ test "the simulator takes its time, and gives a range around the real value" (
 ) {
   instruments = Simulator {
     actual: [value],
+    rows: [0],
     quick: Precision { error: 500, time: 1s },
     fine: Precision { error: 50, time: 1m },
     seed,

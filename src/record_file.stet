@@ -1,0 +1,26 @@
+// The record on disk, which belongs to one run from its start to its end.
+import io
+import ./batch { Specimen }
+import ./ledger { Ledger }
+import ./locked_file { LockedFile }
+import ./record { Record }
+
+pub type RecordFile { pub readonly known: Record, file: LockedFile }
+
+pub data Unsaved { cause: io.Error }
+
+pub fn open(path: Path) -> RecordFile {
+  var file = locked_file.open(path)
+  text = file.read_text()
+  known = record.parse(text)
+
+  // Only a save shows that saving works, and that has to be known before anything is measured.
+  file.save(if text.is_empty() { known.text() } else { text })
+  RecordFile { known, file }
+}
+
+// It works after Ctrl-C too. `specimens` are the ledger's parts.
+pub fn RecordFile.save(edit self, specimens: [Specimen], books: Ledger) {
+  @known.update(specimens, books)
+  as_cleanup(() => @file.save(@known.text())) catch cause { fail Unsaved { cause } }
+}
