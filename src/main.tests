@@ -1,4 +1,5 @@
 // These tests run the real main on a simulated machine.
+import tasks
 import server/scenarios { CommandResult, read_file, run_command, start_command, write_file }
 import ./record { header }
 
@@ -511,5 +512,143 @@ test "a damaged record is refused, and left alone" with scenarios {
     expect run_command("pair batch.csv -n 1 --record record.csv")
       == refusal("record.csv: {problem}")
     expect read_file("record.csv") == text
+  })
+}
+
+// The pairs in the record, which has to be valid, as they'd be printed.
+fn recorded_pairs() -> List<Text> {
+  recorded_lines().filter_map(line => {
+    ["spring", spring, _, _, _, wheel] = line.split(',').list() else return none
+    if wheel.is_empty() { none } else { "pair spring {spring} with wheel {wheel}" }
+  })
+}
+
+fn recorded_lines() -> List<Text> {
+  record.parse(read_file("record.csv") else "").text().lines()[1..].map(line => Text(line))
+}
+
+// Any spring suits any wheel, after fine readings. One pair has gone, and one wheel is off the
+// tray.
+fn with_earlier_order(scene: fn()) {
+  batch = "kind,position,actual\n"
+    + ["A1", "A2", "A3", "A4"].map(at => "spring,{at},100\nwheel,{at},100\n").join("")
+  with_files(batch, "{header}\n{earlier_lines.join("\n")}\n", scene)
+}
+
+const earlier_lines: List<Text> = [
+  "spring,A1,fine,99.9950,100.0050,A2",
+  "wheel,A2,fine,99.9950,100.0050,A1",
+  "wheel,z9,quick,99.9000,100.1000,",
+]
+
+const next_order = "pair batch.csv --record record.csv --quick-error 0.1"
+
+// Checks the record against what all the runs since `with_earlier_order` have printed.
+fn check_record(outputs: [Text]) {
+  printed = ["pair spring A1 with wheel A2"] + outputs.flat_map(output => pairs_in(output))
+  expect Set.of(printed).size == printed.size and printed.all(pair => recorded_pairs().has(pair))
+  expect earlier_lines.all(line => recorded_lines().has(line))
+}
+
+test "whatever fails, the record keeps what it had and every printed pair" with scenarios {
+  with_earlier_order(() => {
+    hold = each("", "--hold 0")
+    first = simulate(() => run_command("{next_order} -n 2 {hold}"))
+    if first.exit_code == 0 { expect pairs_in(first.stdout).size == 2 }
+    scenarios.power_loss()
+    check_record([first.stdout])
+
+    second = run_command("{next_order} -n 4")
+    expect second.exit_code == 1 and recorded_pairs().size == 4
+    check_record([first.stdout, second.stdout])
+  })
+}
+
+test "runs that overlap never share a part" with scenarios {
+  with_earlier_order(() => {
+    command = "{next_order} -n 1 --hold 0 --quick-time 0s --fine-time 0s"
+    results = simulate(only: [], () => tasks.map_index(3, _ => run_command(command)))
+    filled = results.count(result => result.exit_code == 0)
+    expect filled + results.count(result => result == in_use) == 3
+    expect filled > 0 and recorded_pairs().size == 1 + filled
+    check_record(results.map(result => result.stdout))
+  })
+}
+
+const in_use = refusal("record.csv: another run is using it")
+
+test "a run that's paused at any step can't be overtaken by another" with scenarios {
+  with_earlier_order(() => {
+    command = "{next_order} -n 1 --quick 1 --fine 1"
+    scenarios.check_concurrent(command, command, busy: ["another run is using it"])
+  })
+}
+
+// Spring A1 and wheel A1 are released at once, and A2 and B1 wait an hour for fine readings.
+const slow_order =
+  "pair batch.csv -n 2 --record record.csv --hold 0 --quick-error 0.03 --fine-time 1h"
+
+test "a record is in use until its run ends, even by a kill" with scenarios {
+  with_tool(() => {
+    process = start_command(slow_order)
+    expect process.wait_for_exit(1m) is none
+    before = read_file("record.csv")
+    expect run_command(slow_order) == in_use and read_file("record.csv") == before
+
+    process.signal(:kill)
+    expect process.wait_for_exit(1s) is not none
+    expect recorded_pairs() == ["pair spring A1 with wheel A1"]
+    expect pairs_in(run_command("pair batch.csv -n 2 --record record.csv").stdout)
+      == ["pair spring A2 with wheel B1"]
+  })
+}
+
+test "Ctrl-C saves every reading, and no tentative pair" with scenarios {
+  with_tool(() => {
+    process = start_command(slow_order.replace("--hold 0", ""))
+    expect process.wait_for_exit(1m) is none
+    process.signal(:int)
+    expect process.wait_for_exit(1s) == 130
+    expect process.stdout().contains("New readings: 6 quick, 0 fine.\n")
+    expect recorded_lines().count(line => line.contains(",quick,")) == 6
+    expect recorded_pairs().is_empty()
+  })
+}
+
+test "a record that can't be read or written is refused before anything is measured"
+    with scenarios {
+  with_tool(() => {
+    command = "pair batch.csv -n 1 --verbose --record"
+    expect run_command("{command} no/record.csv")
+      == refusal(`"no/record.csv": no such file or folder`)
+    expect run_command("{command} batch.csv")
+      == refusal("batch.csv: line 1 isn't the header {header}")
+    expect read_file("batch.csv") == small_batch
+
+    write_file("binary.csv", [0xff])
+    expect run_command("{command} binary.csv") == refusal(`"binary.csv": it isn't UTF-8 text`)
+
+    write_file("record.csv", "")
+    scenarios.set_disk_fault(:full)
+    expect run_command("{command} record.csv") == refusal(`"record.csv": the disk is full`)
+    expect read_file("record.csv") == ""
+  })
+}
+
+test "a save that fails stops the run, and its pair isn't printed" with scenarios {
+  with_tool(() => {
+    process = start_command(slow_order)
+    expect process.wait_for_exit(1m) is none
+    scenarios.set_disk_fault(:full)
+    expect process.wait_for_exit(4h) == 3
+    expect process.stderr().contains(`the record couldn't be saved: "record.csv"`)
+    expect process.stdout().lines().size == 1 and recorded_pairs() == pairs_in(process.stdout())
+  })
+}
+
+test "a part's readings don't depend on which others were released earlier" with scenarios {
+  with_files(three_of_each, "{header}\nspring,A1,fine,99,101,B1\nwheel,B1,fine,99,101,A1", () => {
+    expect run_command("pair batch.csv -n 1 --record record.csv").stdout
+      .contains("    A3    102.9564 to 103.0564\n")
   })
 }
