@@ -195,12 +195,29 @@ fn Planner.make_pairs(edit self, edit steps: List<Step>) {
     and released_by(steps) == released_by(old steps)
   claim @books.shortfall() == 0 or chains.has_no_chain(@books, :sure)
 
-  while @books.shortfall() > 0 and chains.find_sure(@books) is some(chain) {
+  loop {
     decreases @books.shortfall()
 
-    chains.apply(edit @books, chain)
+    chain = @make_pair() else return
     steps.push(:pair(chain))
   }
+}
+
+// Makes one more tentative pair, if the order needs it and no reading is needed. Returns its chain.
+pub fn Planner.make_pair(edit self) -> List<Pair>? {
+  claim never panics
+  claim terminates
+  claim chains.differ_in_partners(old @books, @books)
+  claim if result is none {
+    @books.shortfall() == 0 or chains.has_no_chain(@books, :sure)
+  } else {
+    @books.shortfall() == old @books.shortfall() - 1
+  }
+
+  if @books.shortfall() == 0 { return none }
+  chain = try chains.find_sure(@books)
+  chains.apply(edit @books, chain)
+  chain
 }
 
 // Releases the most closely matched pairs, until only `limit` are left or the rest are being

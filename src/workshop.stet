@@ -60,6 +60,12 @@ fn coordinate<E>(
   results: fn(take queue.Request<Finished>) -> queue.Response<Finished>,
   announce: fn(Step, Ledger) fails E,
 ) -> Bool {
+  // Pairing thousands of recorded parts takes seconds, and a cancel is only noticed at a wait.
+  while plan.make_pair() is some(chain) {
+    announce(:pair(chain), plan.books)
+    if not tasks.yield_now() { return false }
+  }
+
   loop {
     // A put only fails after a cancel. The pairs that were released still have to be announced
     // then, and the wait below ends the run.

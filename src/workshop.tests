@@ -1,5 +1,5 @@
 import sim
-import ./ledger { Kind, Pair }
+import ./ledger { Kind, Pair, Part }
 import ./model
 import ./planner { Order }
 import ./simulator { Precision, Simulator }
@@ -114,6 +114,15 @@ test "after a cancel, every result that came back is in the ledger, and is count
   }
 
   expect outcome.was_stopped or plan.books.released.size == 4
+}
+
+test "a cancel while recorded parts are being paired releases none of them"
+    with Floor = Room {}, Instruments = Watched {} {
+  range = simulator.reading(timing.nominal, 50, 0)
+  parts = List.filled_by(10, id => Part { kind: Kind.all[id % 2], range, grade: :fine })
+  var plan = Planner.new(parts, [:quick, :fine], Order { pairs: 5, tolerance: 60 })
+  outcome = tasks.limit_waits(2500ms, () => run(edit plan, 1m, (_, _) => { _ = tasks.sleep(1s) }))
+  expect outcome.was_stopped and plan.books.released.is_empty()
 }
 
 test "the simulator takes its time, and gives a range around the real value" (
