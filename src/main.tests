@@ -652,3 +652,19 @@ test "a part's readings don't depend on which others were released earlier" with
       .contains("    A3    102.9564 to 103.0564\n")
   })
 }
+
+test "if the output is lost, the record has the pair, and the results that came back meanwhile"
+    with scenarios {
+  // The first pair is saved slowly, and the other quick instruments finish during that.
+  input = "kind,position,actual\n"
+    + [1, 2, 3, 4].map(at => "spring,A{at},{at}00\nwheel,A{at},{at}00\n").join("")
+  with_files(input, none, () => {
+    process =
+      start_command("pair batch.csv -n 4 --record record.csv --hold 0 --quick 8 --quick-time 1m")
+    process.close_output()
+    expect process.wait_for_exit(1s) is none
+    scenarios.set_disk_fault(:slow(2m))
+    expect process.wait_for_exit(1h) == 3
+    expect recorded_pairs().size == 1 and recorded_lines().size == 8
+  })
+}

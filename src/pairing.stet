@@ -63,8 +63,7 @@ pub fn run(trays: [Specimen], options: Options, edit record: RecordFile?) -> Boo
     order,
   )
 
-  // Pairs that are released together are all in the ledger by the first one's step, and share a
-  // save.
+  // Pairs that are released together share a save, as the ledger has them all by the first's step.
   var saved_pairs = 0
   outcome = with Instruments = new_simulator(specimens, rows, options) {
     workshop.run(edit plan, patience(options), (step, books) => {
@@ -75,7 +74,11 @@ pub fn run(trays: [Specimen], options: Options, edit record: RecordFile?) -> Boo
 
       if options.verbose { io.print_error(report.progress_line(step, books, positions)) }
       if step is :release(pair) { print(report.pair_line(pair, books, positions)) }
-    })
+    }) catch io.Error(lost_output) {
+      // Ctrl-C can end the output's reader too, and the readings still have to be kept.
+      save(edit record, specimens, plan.books)
+      fail lost_output
+    }
   }
 
   save(edit record, specimens, plan.books)

@@ -18,7 +18,8 @@ pub data Outcome {
 }
 
 // Carries out the planner's steps, and announces each, until nothing is left to do or the task is
-// canceled. An instrument that takes longer than `patience` is given up on.
+// canceled. An instrument that takes longer than `patience` is given up on. However it ends, the
+// plan has every result that came back.
 pub fn run<E>(
   edit plan: Planner,
   patience: Duration,
@@ -43,7 +44,10 @@ pub fn run<E>(
             if not queue.try_put(results, Finished { job, reading }) { panic("there's room") }
           }
         }),
-      )
+      ) catch e {
+        take_in(queue.drain(results), edit plan, edit readings)
+        fail e
+      }
 
       // These came back just before a cancel.
       take_in(queue.drain(results), edit plan, edit readings)
