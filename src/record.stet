@@ -75,6 +75,8 @@ pub fn parse(text: Str) -> Record {
 
   var lines = Map<Key, Line>()
   for line in csv.decode<Line>(text, ',') {
+    invariant every key, earlier in lines { key == earlier.key() }
+
     if lines.has(line.key()) { fail Problem.repeated(line.name()) }
     lines[line.key()] = line
   }
