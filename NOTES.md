@@ -22,7 +22,8 @@ Rules 1, 5 and 6 hold for recorded parts too, with the tolerance and the order o
 ## Other rules
 - Every instrument takes both springs and wheels, one part at a time.
 - A long shot gets a fine reading, if any reading could help, however lucky.
-- The program is killed five seconds after Ctrl-C, and says so. The rest of the output is then lost.
+- The program is killed five seconds after Ctrl-C, and says so. The rest of the output is then lost,
+  and so are unsaved readings, as after any kill. A reader that has stalled can cause that.
 - A pair that's exactly on the tolerance is accepted.
 - Springs and wheels are measured in turn, in the file's order. Measuring stops once the order can
   be filled, so some leftovers may be unmeasured.
@@ -56,6 +57,6 @@ With `--record`:
   takes it to be on its tray.
 - The record's header has to be just its six columns, in order, since a save would lose any other.
 - The record is saved when pairs are released and when the run ends, so a kill can lose the readings
-  since then. Nothing is printed after a save that fails.
+  since then. No more output follows a save that fails.
 - A save also fails if something else has replaced or removed the record during the run.
 - A seed gives a part the same readings, whichever other parts were released earlier.

@@ -38,12 +38,46 @@ wheel keeps perfect time, and a pair gains 86,400 × (√(stiffness / inertia) �
 - `--hold 10` keeps only ten pairs tentative, and releases the rest to assembly while measuring goes
   on. That can cost pairs. In 100 samples of 200 of each part, it cost from 2 to 11%, and typically
   6%, and another batch could lose more. Without it, all wait for the end.
+- `--record FILE` goes on from earlier orders, as shown below.
 - `--verbose` shows each measurement and rearrangement.
 - `pair --help` lists the options for the instruments' number, error and speed.
 
-It exits with 0 if the order is filled, 1 if it's short, 2 for bad input and 3 if output was lost.
-Planning for 10,000 of each part takes about 10 to 40 seconds of processor time, and that grows with
-the square of the batch.
+It exits with 0 if the order is filled, 1 if it's short, 2 for bad input or a record that it can't
+use, and 3 if output was lost or a save failed. Planning for 10,000 of each part takes about 10 to
+40 seconds of processor time, and that grows with the square of the batch.
+
+## Several orders from the same trays
+
+Give each order the same record. A missing or empty file starts a new one.
+
+    tmp/main sample --springs 200 --wheels 200 > tmp/trays.csv
+    tmp/main pair tmp/trays.csv --order 100 --record tmp/record.csv
+    tmp/main pair tmp/trays.csv --order 50 --record tmp/record.csv
+
+The second order leaves out the first one's pairs, and repeats none of its readings. It pairs the
+recorded parts before it measures anything, and its summary is something like this:
+
+    The order is filled: 50 pairs within 60 s/day.
+    Measured 162 of 200 parts, 0 of them finely.
+    New readings: 129 quick, 0 fine.
+
+The record has a line for each measured part. `reading` is its latest, or `disputed` if its fine
+reading disagreed with its quick one. `partner` is filled in once the pair is released.
+
+    kind,position,reading,low,high,partner
+    spring,A1,fine,99.9950,100.0050,B7
+    wheel,B7,quick,99.9500,100.0500,A1
+    wheel,B8,disputed,100.2000,100.3000,
+
+**To put new parts in used positions, delete the old parts' lines** between runs. For a released
+pair, delete both lines, and take a position that stays empty out of the batch, or it will be
+measured as a new part.
+
+- One run at a time can use a record. Another is refused, as is a record that's damaged.
+- A pair is saved before it's printed. So after a kill or lost output, the record may have released
+  pairs that weren't printed. Look for those in its `partner` column.
+- With `--hold`, the whole file is saved at each release. For 10,000 of each part, that adds about
+  25 seconds, or more on a slow disk.
 
 ## What's proved, checked and tested
 
@@ -51,7 +85,8 @@ These are **proved**, for any batch, any instruments and any order of results. T
 of the rules in NOTES.md.
 
 - **Tolerance (1).** A released pair meets the tolerance for all values in both parts' ranges. A
-  range only changes by that part's own readings, and a simulated reading holds the real value.
+  range only changes by that part's own readings, and a simulated reading holds the real value. A
+  recorded range is taken on trust.
 - **One place (2, 3).** In the ledger, no part is in two pairs, in two instruments, or both in an
   instrument and released.
 - **Release (4, 6).** A released pair never changes, and no more are released than were ordered. The
@@ -63,6 +98,9 @@ of the rules in NOTES.md.
   pair off.
 - **A short order (6).** If a run ends short, no fine readings could make a pair of two leftovers.
   Without `--hold`, no other way of measuring further and pairing the batch could give more pairs.
+- **Recorded parts (8).** The record gives a part its recorded range and reading to start with, and
+  no range widens in a run. All of the above holds whatever readings the parts start with. Finding a
+  part's line is only tested.
 - **No stop midway.** Each time that the planner decides what to do next, it finishes without a
   panic, so its requests pass all of the ledger's checks.
 
@@ -76,8 +114,11 @@ Where those proofs stop:
 - They cover the ledger and the planner, and not the tasks and the printing around them. They take
   the standard library's claims on trust, and say nothing of time or memory.
 
-This is **checked at run time**: each result is for the part that its instrument holds. If it isn't,
-the program stops.
+These are **checked at run time**, and the program stops if one is broken:
+
+- Each result is for the part that its instrument holds.
+- In a record, partners name each other, so no part is in two pairs. No update loses a line, widens
+  a range, or changes a released or disputed part (7, 8). It's proved that these checks miss nothing.
 
 These are **only tested**:
 
@@ -85,10 +126,14 @@ These are **only tested**:
   the output follows the ledger. That's simulated with lost and late answers, and checked against
   the real values of 10,000 parts. Whole runs of the planner are also compared with a model, on up
   to 120 parts.
+- That a run leaves out the parts released earlier, and that its results and pairs reach the record,
+  each pair before it's printed. The file's format, locking and saving are tested too, with
+  simulated kills, power cuts, full disks and overlapping runs, and with real kills and overlaps.
 - How many pairs `--hold` releases and which, and which borderline part is measured first.
 - That each option reaches the run, and that the simulated noise is spread across a reading's range.
 - Reading the batch, the printed rates, the leftovers' report and Ctrl-C. The leftovers' reasons are
   compared with a model.
 - That the search and the report stay quick on large, tight batches.
 
-The claims are in src/ledger.stet, and on `record`, `advance` and `send` in src/planner.stet.
+The claims are in src/ledger.stet and src/record.stet, and on `record`, `advance` and `send` in
+src/planner.stet.
