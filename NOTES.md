@@ -1,9 +1,9 @@
 # Notes
 
 ## Open questions
-- **Should a later run name a pair that was saved but never printed?** A kill or a closed output can
-  come between the two. The record can't tell such a pair from a printed one, so here it stays
-  released, and only the record's `partner` column shows it.
+- **At the time limit, should a tentative pair be released if one of its parts is in an instrument?**
+  The ticket releases the tentative pairs, but rule 3 forbids this one. So here it's broken up, and
+  the parts on the trays are rearranged to make up for it if they can.
 
 ## Rules that must always hold
 1. Every pair keeps time within the tolerance, wherever in their measured ranges its parts really are.
@@ -12,10 +12,14 @@
 4. A pair that has been released for assembly is never rearranged.
 5. A part is only measured again where that could lead to one more pair.
 6. We never get more pairs than we ordered, and only get fewer if no measuring or rearranging of the
-   parts that are left could make another.
+   parts that are left could make another. If time runs out, more measuring might have, but no
+   rearranging of the parts on the trays could.
 7. Over all the runs on one record, however they end or overlap, no part is in two pairs, and a
    released pair never changes. A pair is saved before its line is printed.
 8. A recorded reading is never taken again, and a recorded range never widens.
+9. No reading starts once the time is up, and the run then ends without waiting for an instrument.
+10. A time limit that isn't reached changes nothing.
+11. Each part of the run is named once, in a pair or as a leftover.
 
 Rules 1, 5 and 6 hold for recorded parts too, with the tolerance and the order of the present run.
 
@@ -60,3 +64,9 @@ With `--record`:
   since then. No more output follows a save that fails.
 - A save also fails if something else has replaced or removed the record during the run.
 - A seed gives a part the same readings, whichever other parts were released earlier.
+- A later run doesn't name a pair that was saved but never printed.
+
+With `--time-limit`:
+- The limit only cuts measuring short. Pairing, saving and printing take as long as they need.
+- A part that was chosen for a reading, but not yet taken when the time ran out, stays on its tray.
+- Ctrl-C after the limit still releases nothing more, if the last pairs are still being made.
