@@ -12,7 +12,7 @@ pub type Grade = quick | fine
 pub type Place = tray | instrument(InstrumentId) | assembly(Size)  // By position in `released`.
 
 // Why a part is out of the running.
-pub type Fault = no_answer | readings_disagree
+pub type Fault = no_answer | out_of_time | readings_disagree
 
 pub data Part {
   kind: Kind,
@@ -211,16 +211,16 @@ pub fn Ledger.record(edit self, instrument: InstrumentId, grade: Grade, reading:
   }
 }
 
-// Records that an instrument didn't answer. It may still hold its part, so the part stays there,
-// and neither is used again.
-pub fn Ledger.give_up_on(edit self, instrument: InstrumentId) {
+// Records that an instrument didn't answer, or not in time. It may still hold its part, so the part
+// stays there, and neither is used again.
+pub fn Ledger.give_up_on(edit self, instrument: InstrumentId, why: Fault = :no_answer) {
   require instrument < @loads.size and @loads[instrument] is not none
-  claim @loads == old @loads and @loads[instrument] is some(id) and @parts[id].fault == :no_answer
+  claim @loads == old @loads and @loads[instrument] is some(id) and @parts[id].fault == why
   claim @tentative_count() <= old @tentative_count()
 
   id = @loads[instrument] else panic("that's required")
   separate(edit @parts, id)
-  @parts[id].fault = :no_answer
+  @parts[id].fault = why
 }
 
 // Makes a tentative pair. Any partners that the two had are left single.

@@ -35,8 +35,8 @@ fn Prospects.new(kind: Kind, books: Ledger) -> Prospects {
     books.parts.map(part => if part.grade == :fine { Part { ..part, grade: :quick } } else { part })
 
   Prospects {
-    could_pair: suited(books.parts, terms, Part.is_available),
-    may_suit_leftover: suited(unsettled, terms, Part.is_available),
+    could_pair: suited(books.parts, terms, is_trusted_leftover),
+    may_suit_leftover: suited(unsettled, terms, is_trusted_leftover),
     may_suit_any: suited(unsettled, terms, is_trusted),
     lowest: others.map(part => part.range.low).min(),
     highest: others.map(part => part.range.high).max(),
@@ -68,7 +68,12 @@ fn reason(id: PartId, part: Part, prospects: Prospects) -> Reason {
   :unsuited
 }
 
-fn is_trusted(part: Part) -> Bool { part.grade is not none and part.fault is none }
+// Running out of time casts no doubt on a part's earlier reading.
+fn is_trusted(part: Part) -> Bool {
+  part.grade is not none and part.fault is none | some(:out_of_time)
+}
+
+fn is_trusted_leftover(part: Part) -> Bool { is_trusted(part) and part.place is not :assembly(_) }
 
 // Describes one tray, and lists each of its parts that wasn't released, once, under its reason.
 pub fn describe(kind: Kind, books: Ledger, positions: [Text]) -> Text {

@@ -161,6 +161,17 @@ test "a leftover's reason is true wherever in their ranges the parts really are"
   }
 }
 
+test "a part that time ran out on is described as it is after Ctrl-C" (seed: u32) {
+  var rng = random.new(seed)
+  var books = random_run(edit rng)
+  id = books.parts.find_where(part => part.place is :tray) else return
+  positions = List.filled_by(books.parts.size, at => "P{at}")
+  books.send(id, 0)
+  after_ctrl_c = Kind.all.map(kind => describe(kind, books, positions))
+  books.give_up_on(0, :out_of_time)
+  expect Kind.all.map(kind => describe(kind, books, positions)) == after_ctrl_c
+}
+
 // A report that tried each leftover on each part of the other kind would run out of time.
 test "a huge batch is described quickly, whatever the reasons for its leftovers" {
   set_time_limit(60s)

@@ -177,6 +177,26 @@ pub fn Planner.advance(edit self) -> List<Step> {
   steps
 }
 
+// Gives up on the readings under way, when time has run out. Their parts can't go to assembly, so
+// any partners that they had are left single.
+pub fn Planner.stop_waiting(edit self) {
+  for instrument in 0..@books.loads.size {
+    if @books.loads[instrument] is some(id) and @books.parts[id].fault is none {
+      @books.give_up_on(instrument, :out_of_time)
+    }
+  }
+}
+
+// Ends the run without another reading, and releases all the pairs that can be made.
+pub fn Planner.finish(edit self) -> List<Step> {
+  require not @is_waiting()
+
+  var steps = List<Step>()
+  @make_pairs(edit steps)
+  @release(@books.tentative_pairs(), edit steps)
+  steps
+}
+
 pub fn Planner.is_waiting(self) -> Bool {
   claim never panics
   claim result == is_measuring(@books)

@@ -42,19 +42,28 @@ fn batch_of(size: Size, spread: Int, edit rng: random.Rng) -> List<Specimen> {
 data Outcome { released: List<Pair>, remeasured: List<PartId>, books: Ledger }
 
 // Runs an order to its end, with results arriving in a random order, and checks each step against
-// its own record of where the parts are. The instruments in `silent` never answer.
+// its own record of where the parts are. The instruments in `silent` never answer, and time runs
+// out after `results_in_time` results.
 fn play(
   batch: [Specimen],
   order: Order,
   seed: Int = 0,
   silent: [InstrumentId] = [],
   instruments: [Grade] = [:quick, :quick, :fine, :fine],
+  results_in_time: Int? = none,
 ) -> Outcome {
   var planner = Planner.new(batch.map(Specimen.part), instruments, order)
   var rng = random.new(seed), jobs = List<Job>(), away = Set<PartId>()
   var released = List<Pair>(), remeasured = List<PartId>()
+  var results = 0
   loop {
-    steps = planner.advance()
+    is_late = results == results_in_time
+    if is_late {
+      planner.stop_waiting()
+      jobs.clear()
+    }
+
+    steps = if is_late { planner.finish() } else { planner.advance() }
     if planner.is_waiting() {
       check_hold(order.hold, releases_in(steps), planner.books, away)
     }
@@ -89,6 +98,7 @@ fn play(
       return Outcome { released, remeasured, books: planner.books }
     }
 
+    results += 1
     job = jobs.remove(rng.below(jobs.size))
     if silent.has(job.instrument) {
       planner.record(job, none)
@@ -315,4 +325,30 @@ test "the fine instruments take over if all the quick ones fail" {
   batch = List.filled_by(6, id => specimen(Kind.all[id % 2], 0))
   expect play(batch, Order { pairs: 3, tolerance: 60 }, silent: [0, 1]).released.size == 2
   expect play(batch, Order { pairs: 3, tolerance: 60 }, silent: [0, 1, 2, 3]).released.is_empty()
+}
+
+// How many pairs these parts make, going by the ranges that they have now.
+fn sure_yield(parts: [Part], tolerance: Int) -> Int {
+  model.most_pairs_quickly(parts.filter(part => part.kind is :spring).map(spring => {
+    range_of(parts.size).filter(
+      id => parts[id].kind is :wheel and model.keeps_time(spring.range, parts[id].range, tolerance)
+    )
+  }))
+}
+
+test "when time runs out, the parts that are back make as many pairs as they can" (seed: u32) {
+  var rng = random.new(seed)
+  batch = batch_of(rng.between(4, 30), 3000, edit rng)
+  hold: Size? = if rng.below(2) == 0 { rng.below(3) } else { none }
+  order = Order { pairs: rng.between(1, 15), tolerance: rng.between(45, 100), hold }
+  for results_in_time in 0..=2 * batch.size {
+    outcome = play(batch, order, seed, results_in_time: results_in_time)
+    back = outcome.books.parts.filter(part => part.place is not :instrument(_))
+    left = back.filter(part => part.place is :tray)
+    expect outcome.released.size == order.pairs or sure_yield(left, order.tolerance) == 0
+    if hold is none {
+      expect outcome.released.size == min(order.pairs, sure_yield(back, order.tolerance))
+      expect outcome.released.map(pair => pair.spring).is_sorted()
+    }
+  }
 }
