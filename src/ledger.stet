@@ -177,6 +177,15 @@ pub fn Ledger.send(edit self, id: PartId, instrument: InstrumentId) {
   @loads[instrument] = id
 }
 
+// Undoes `send`, for a part that the instrument never took.
+pub fn Ledger.call_off(edit self, instrument: InstrumentId) {
+  require instrument < @loads.size and @loads[instrument] is some(id) and @parts[id].fault is none
+
+  id = @loads[instrument] else panic("that's required")
+  @loads[instrument] = none
+  @parts[id].place = :tray
+}
+
 // Records an instrument's reading, and returns its part to the tray.
 pub fn Ledger.record(edit self, instrument: InstrumentId, grade: Grade, reading: Range) {
   require instrument < @loads.size and @loads[instrument] is not none

@@ -118,6 +118,14 @@ pub fn Planner.record(edit self, job: Job, reading: Range?) {
   }
 }
 
+// Takes back a job that was never started.
+pub fn Planner.call_off(edit self, job: Job) {
+  require @books.loads[job.instrument] == job.part and @books.parts[job.part].fault is none
+
+  @books.call_off(job.instrument)
+  if @books.parts[job.part].grade is none { @unsent.push_front(job.part) }
+}
+
 // Does all that can be done before the next result. The run is over if no job is left after it.
 pub fn Planner.advance(edit self) -> List<Step> {
   // So every request passes the ledger's checks.

@@ -352,3 +352,17 @@ test "when time runs out, the parts that are back make as many pairs as they can
     }
   }
 }
+
+test "a job that's called off leaves its part on the tray, to be chosen again" {
+  (batch, order) = (couples([1000]), Order { pairs: 1, tolerance: 60 })
+  var planner = if each(true, false) {
+    after_quick_readings(batch, order)
+  } else {
+    Planner.new(batch.map(Specimen.part), [:quick], order)
+  }
+
+  before = planner.books
+  [job] = jobs_in(planner.advance()) else panic("one reading starts")
+  planner.call_off(job)
+  expect planner.books == before and jobs_in(planner.advance()) == [job]
+}
