@@ -82,7 +82,7 @@ pub fn run(trays: [Specimen], options: Options, edit record: RecordFile?) -> Boo
   }
 
   save(edit record, specimens, plan.books)
-  var summary = report.summary(plan.books, was_stopped: outcome.was_stopped)
+  var summary = report.summary(plan.books, was_stopped: outcome.ending is :stopped)
   if record is not none { summary.add(report.new_readings(outcome.readings)) }
   descriptions = Kind.all.map(kind => leftovers.describe(kind, plan.books, positions))
   print("\n{summary}\n{descriptions.join("\n")}")

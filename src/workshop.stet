@@ -12,20 +12,28 @@ pub port Instruments {
 
 data Finished { job: Job, reading: Range? }
 
+pub type Ending =
+  | finished     // Nothing was left to do.
+  | out_of_time  // The pairs that were ready have been released.
+  | stopped      // It was canceled with work still to do.
+
 pub data Outcome {
-  was_stopped: Bool,      // Whether it was canceled with work still to do.
+  ending: Ending,
   readings: List<Grade>,  // One for each result that came back.
 }
 
-// Carries out the planner's steps, and announces each, until nothing is left to do or the task is
-// canceled. An instrument that takes longer than `patience` is given up on. However it ends, the
-// plan has every result that came back.
+// Carries out the planner's steps, and announces each, until nothing is left to do, the measuring
+// has taken `time_limit` or the task is canceled. An instrument that takes longer than `patience`
+// is given up on. However it ends, the plan has every result that came back.
 pub fn run<E>(
   edit plan: Planner,
   patience: Duration,
+  time_limit: Duration = forever,
   announce: fn(Step, Ledger) fails E,
 ) -> Outcome {
   var readings = List<Grade>()
+  if not make_pairs(edit plan, announce) { return Outcome { ending: :stopped, readings } }
+  deadline = Clock.monotonic() + time_limit
 
   // An instrument has one job at a time, so neither queue can fill up.
   count = plan.books.loads.size
@@ -33,55 +41,99 @@ pub fn run<E>(
     queue.Queue<Finished>.new(count).with_handle(results => {
       (has_finished, _) = tasks.all(
         () => {
-          is_over = coordinate(edit plan, edit readings, jobs, results, announce)
+          is_over = coordinate(edit plan, edit readings, jobs, results, deadline, announce)
           queue.close(jobs)
           is_over
         },
-        () => tasks.each_index(count, _ => {
-          while queue.pop(jobs) is :ok(job) {
-            reading = measure(job, patience)
-            if reading is none and tasks.is_canceled() { break }
-            if not queue.try_put(results, Finished { job, reading }) { panic("there's room") }
-          }
-        }),
+        () => {
+          // Only the instruments' waits are limited, since a save or a print mustn't be cut short.
+          tasks.limit_waits(deadline - Clock.monotonic(), () => {
+            tasks.each_index(count, _ => operate(jobs, results, patience))
+          })
+
+          queue.close(results)
+        },
       ) catch e {
         take_in(queue.drain(results), edit plan, edit readings)
         fail e
       }
 
-      // These came back just before a cancel.
+      // These came back just before a cancel or the deadline.
       take_in(queue.drain(results), edit plan, edit readings)
-      Outcome { was_stopped: not has_finished, readings }
+      ending: Ending = if has_finished {
+        :finished
+      } else if tasks.is_canceled() {
+        :stopped
+      } else {
+        release_what_is_ready(edit plan, queue.drain(jobs), announce)
+      }
+
+      Outcome { ending, readings }
     })
   })
 }
 
-// Returns false if it was canceled first.
-fn coordinate<E>(
-  edit plan: Planner,
-  edit readings: List<Grade>,
-  jobs: fn(take queue.Request<Job>) -> queue.Response<Job>,
-  results: fn(take queue.Request<Finished>) -> queue.Response<Finished>,
-  announce: fn(Step, Ledger) fails E,
-) -> Bool {
-  // Pairing thousands of recorded parts takes seconds, and a cancel is only noticed at a wait.
+// Pairs the parts as they're known now. Returns false if it was canceled first.
+fn make_pairs<E>(edit plan: Planner, announce: fn(Step, Ledger) fails E) -> Bool {
+  // Pairing thousands of parts takes seconds, and a cancel is only noticed at a wait.
   while plan.make_pair() is some(chain) {
     announce(:pair(chain), plan.books)
     if not tasks.yield_now() { return false }
   }
 
+  true
+}
+
+// Returns false if it was canceled or ran out of time first.
+fn coordinate<E>(
+  edit plan: Planner,
+  edit readings: List<Grade>,
+  jobs: fn(take queue.Request<Job>) -> queue.Response<Job>,
+  results: fn(take queue.Request<Finished>) -> queue.Response<Finished>,
+  deadline: MonotonicTime,
+  announce: fn(Step, Ledger) fails E,
+) -> Bool {
   loop {
-    // A put only fails after a cancel. The pairs that were released still have to be announced
-    // then, and the wait below ends the run.
+    // A put only fails after a cancel, and a job that's put too late stays in the queue. The pairs
+    // that were released still have to be announced then, and the wait below ends the run.
     for step in plan.advance() {
-      if step is :measure(job) and not queue.put(jobs, job) { continue }
+      if step is :measure(job) and (not queue.put(jobs, job) or has_passed(deadline)) { continue }
       announce(step, plan.books)
     }
 
     if not plan.is_waiting() { return true }
     :ok(arrived) = queue.pop_many(results, plan.books.loads.size) else return false
     take_in(arrived, edit plan, edit readings)
+    if has_passed(deadline) { return false }
   }
+}
+
+fn has_passed(deadline: MonotonicTime) -> Bool { Clock.monotonic() >= deadline }
+
+// Does one job after another. After a cancel or a deadline, `pop` leaves the rest in the queue.
+fn operate(
+  jobs: fn(take queue.Request<Job>) -> queue.Response<Job>,
+  results: fn(take queue.Request<Finished>) -> queue.Response<Finished>,
+  patience: Duration,
+) {
+  while queue.pop(jobs) is :ok(job) {
+    reading = measure(job, patience)
+    if reading is none and tasks.is_canceled() { break }
+    if not queue.try_put(results, Finished { job, reading }) { panic("there's room") }
+  }
+}
+
+// Ends a run whose time is up. A cancel can still stop it, until the pairs are released.
+fn release_what_is_ready<E>(
+  edit plan: Planner,
+  unstarted: [Job],
+  announce: fn(Step, Ledger) fails E,
+) -> Ending {
+  for job in unstarted { plan.call_off(job) }
+  plan.stop_waiting()
+  if not make_pairs(edit plan, announce) or not tasks.yield_now() { return :stopped }
+  for step in plan.finish() { announce(step, plan.books) }
+  :out_of_time
 }
 
 fn take_in(arrived: [Finished], edit plan: Planner, edit readings: List<Grade>) {

@@ -20,23 +20,25 @@ fn new_plan(hold: Size? = none) -> Planner {
 }
 
 // Watches the parts from the instruments' side.
-shared port Floor = Room { enter, leave, most_at_once }
-type Room { inside: List<Job> = [], busiest: Int = 0 }
+shared port Floor = Room { enter, leave, most_at_once, last_entry }
+type Room { inside: List<Job> = [], busiest: Int = 0, entered: MonotonicTime? = none }
 
-fn Room.enter(edit self, job: Job) {
+fn Room.enter(edit self, job: Job, now: MonotonicTime) {
   expect @inside.all(other => other.part != job.part and other.instrument != job.instrument)
   @inside.push(job)
   @busiest = max(@busiest, @inside.size)
+  @entered = now
 }
 
 fn Room.leave(edit self, job: Job) { @inside.retain(other => other != job) }
 fn Room.most_at_once(self) -> Int { @busiest }
+fn Room.last_entry(self) -> MonotonicTime? { @entered }
 
 type Watched {}
 
 Watched is Instruments {
   fn measure(self, job: Job) -> Instruments.measure {
-    Floor.enter(job)
+    Floor.enter(job, Clock.monotonic())
     if tasks.sleep(if job.grade is :quick { 1s } else { 10s }) is not :woke { return :timed_out }
     Floor.leave(job)
     :reading(simulator.reading(actual(job.part), if job.grade is :quick { 500 } else { 50 }, 0))
@@ -113,7 +115,7 @@ test "after a cancel, every result that came back is in the ledger, and is count
     expect part.grade == back.last_where(job => job.part == id)?.grade
   }
 
-  expect outcome.was_stopped or plan.books.released.size == 4
+  expect outcome.ending is :stopped or plan.books.released.size == 4
 }
 
 test "a cancel while recorded parts are being paired releases none of them"
@@ -122,7 +124,104 @@ test "a cancel while recorded parts are being paired releases none of them"
   parts = List.filled_by(10, id => Part { kind: Kind.all[id % 2], range, grade: :fine })
   var plan = Planner.new(parts, [:quick, :fine], Order { pairs: 5, tolerance: 60 })
   outcome = tasks.limit_waits(2500ms, () => run(edit plan, 1m, (_, _) => { _ = tasks.sleep(1s) }))
-  expect outcome.was_stopped and plan.books.released.is_empty()
+  expect outcome.ending is :stopped and plan.books.released.is_empty()
+}
+
+// Runs the plan under a limit, where each release takes `printing` to announce. Returns the steps
+// too.
+fn run_within(
+  edit plan: Planner,
+  limit: Duration,
+  printing: Duration = 0s,
+) -> (Outcome, List<Step>) {
+  var steps = List<Step>()
+  outcome = run(edit plan, 1m, limit, (step, _) => {
+    steps.push(step)
+    if step is :release(_) and printing > 0s { expect tasks.sleep(printing) is :woke }
+  })
+
+  (outcome, steps)
+}
+
+fn releases_in(steps: [Step]) -> List<Pair> {
+  steps.filter_map(step => if step is :release(pair) { pair } else { none })
+}
+
+test "once the time is up, no reading starts, and none is waited for"
+    with Floor = Room {}, Instruments = Watched {} {
+  sim.set_max_delay(0ms)
+  var plan = new_plan(hold: each(0, 1, 5))
+  (limit, printing) = (500ms * each(1..60), each(0s, 12s))
+  started = Clock.monotonic()
+  (outcome, steps) = run_within(edit plan, limit, printing)
+
+  expect Floor.last_entry() is some(time) and time < started + limit
+  expect Clock.monotonic() <= started + limit + printing * plan.books.released.size
+  expect releases_in(steps) == plan.books.released and plan.books.tentative_pairs().is_empty()
+  expect outcome.ending is :out_of_time or plan.books.released.size == 4
+
+  // The ledger and the announcements agree with what the instruments really did.
+  calls = Instruments.measure.calls
+  expect steps.count(step => step is :measure(_)) == calls.size
+  expect outcome.readings.size == calls.count(call => call.result is :reading(_))
+  for id, part in plan.books.parts {
+    is_inside = calls.any(call => call.args.job.part == id and call.result is not :reading(_))
+    expect (part.place is :instrument(_)) == is_inside
+  }
+}
+
+test "whatever is lost or late under a time limit, only parts that are back are released"
+    with Floor = Room {}, Instruments = Watched {} {
+  var plan = new_plan(hold: each(0, 5))
+  limit = each(2s, 5s, 14s)
+  (outcome, steps) = simulate(() => run_within(edit plan, limit))
+
+  expect outcome.ending is not :stopped and releases_in(steps) == plan.books.released
+  expect plan.books.tentative_pairs().is_empty()
+  for call in Instruments.measure.calls {
+    expect call.result is :reading(_)
+      or plan.books.parts[call.args.job.part].place is :instrument(_)
+  }
+}
+
+test "a limit that isn't reached changes no step, and isn't waited for"
+    with Floor = Room {}, Instruments = Watched {} {
+  sim.set_max_delay(0ms)
+  var unlimited = new_plan(hold: each(0, 5)), limited = copy unlimited
+  started = Clock.monotonic()
+  expected = run_within(edit unlimited, forever)
+  taken = Clock.monotonic() - started
+  expect run_within(edit limited, taken + each(1ms, 1h)) == expected
+  expect Clock.monotonic() - started == taken * 2 and limited.books == unlimited.books
+}
+
+test "the time counts from when the recorded parts have been paired"
+    with Floor = Room {}, Instruments = Watched {} {
+  // Only the first pair needs readings. The others take ten seconds each to announce.
+  range = simulator.reading(timing.nominal + 50_000, 50, 0)
+  parts = model.unmeasured([:spring, :wheel])
+    + List.filled_by(4, id => Part { kind: Kind.all[id % 2], range, grade: :fine })
+  var plan = Planner.new(parts, [:quick, :quick], Order { pairs: 3, tolerance: 60 })
+  outcome = run(edit plan, 1m, 2s, (step, _) => if step is :pair(_) { _ = tasks.sleep(10s) })
+  expect outcome.ending is :finished and plan.books.released.size == 3
+}
+
+test "a cancel after the limit, while the last results are being paired, releases none of them"
+    with Floor = Room {}, Instruments = Watched {} {
+  // One pair is announced from 1 s to 21 s. The other's fine reading is back at 10 s, in time, and
+  // it's announced from 21 s to 41 s.
+  parts = model.unmeasured([:spring, :wheel]) + [
+    Part { kind: :spring, range: simulator.reading(actual(2), 500, 0), grade: :quick },
+    Part { kind: :wheel, range: simulator.reading(actual(3), 50, 0), grade: :fine },
+  ]
+  var plan = Planner.new(parts, [:quick, :quick, :fine], Order { pairs: 2, tolerance: 60 })
+  (cancel_at, ending, released) =
+    each((18s, Ending.stopped, 0), (30s, Ending.stopped, 0), (50s, Ending.out_of_time, 2))
+  outcome = tasks.limit_waits(cancel_at, () => run(edit plan, 1m, 15s, (step, _) => {
+    if step is :pair(_) { _ = tasks.sleep(20s) }
+  }))
+
+  expect outcome.ending == ending and plan.books.released.size == released
 }
 
 test "the simulator takes its time, and gives a range around the real value" (
