@@ -668,3 +668,279 @@ test "if the output is lost, the record has the pair, and the results that came 
     expect recorded_pairs().size == 1 and recorded_lines().size == 8
   })
 }
+
+test "a time limit releases the recorded pair, and the next run measures what wasn't back"
+    with scenarios {
+  batch = """
+    kind,position,actual
+    spring,A1,100
+    wheel,B1,100.02
+    spring,A2,101
+    wheel,B2,100.96
+    spring,A3,103
+    wheel,B3,97
+
+    """
+  record = """
+    kind,position,reading,low,high,partner
+    spring,A1,fine,99.9950,100.0050,
+    wheel,B1,fine,100.0150,100.0250,
+
+    """
+  with_files(batch, record, () => {
+    expect run_command(
+      "pair batch.csv -n 3 --quick 1 --quick-time 1h --time-limit 300ms --record record.csv"
+    )
+      == CommandResult {
+        exit_code: 1,
+        stdout: """
+          pair spring A1 with wheel B1: -13.0 to -4.3 s/day
+
+          Time ran out with the order short by 2: 1 pair within 60 s/day.
+          Measured 2 of 6 parts, 2 of them finely.
+          New readings: 0 quick, 0 fine.
+
+          Leftover springs: 2 of 3, with stiffness in percent of nominal
+            all measured: mean 100.000, standard deviation 0.000
+            1 not measured:
+              A3
+            1 not back from an instrument:
+              A2
+
+          Leftover wheels: 2 of 3, with inertia in percent of nominal
+            all measured: mean 100.020, standard deviation 0.000
+            2 not measured:
+              B2 B3
+
+          """,
+      }
+
+    expect run_command("pair batch.csv -n 1 --quick 1 --fine 1 --time-limit 1h --record record.csv")
+      == CommandResult {
+        exit_code: 0,
+        stdout: """
+          pair spring A2 with wheel B2: -46.7 to +38.8 s/day
+
+          The order is filled: 1 pair within 60 s/day.
+          Measured 2 of 4 parts, 0 of them finely.
+          New readings: 2 quick, 0 fine.
+
+          Leftover springs: 1 of 2, with stiffness in percent of nominal
+            all measured: mean 100.992, standard deviation 0.000
+            1 not measured:
+              A3
+
+          Leftover wheels: 1 of 2, with inertia in percent of nominal
+            all measured: mean 101.001, standard deviation 0.000
+            1 not measured:
+              B3
+
+          """,
+      }
+  })
+}
+
+test "a part that isn't back at the time limit is listed with its earlier range" with scenarios {
+  batch = """
+    kind,position,actual
+    spring,A1,100
+    wheel,B1,100
+    spring,A2,101
+    wheel,B2,101.12
+
+    """
+  with_files(batch, none, () => {
+    expect run_command(
+      "pair batch.csv -n 2 --quick 1 --fine 1 --quick-time 0s --fine-time 1h --time-limit 1s"
+    )
+      == CommandResult {
+        exit_code: 1,
+        stdout: """
+          pair spring A1 with wheel B1: -31.0 to +55.4 s/day
+
+          Time ran out with the order short by 1: 1 pair within 60 s/day.
+          Measured 4 of 4 parts, 0 of them finely.
+
+          Leftover springs: 1 of 2, with stiffness in percent of nominal
+            all measured: mean 100.506, standard deviation 0.486
+            left over: mean 100.992, standard deviation 0.000
+            1 not back from an instrument:
+              A2    100.9419 to 101.0419
+
+          Leftover wheels: 1 of 2, with inertia in percent of nominal
+            all measured: mean 100.577, standard deviation 0.585
+            left over: mean 101.161, standard deviation 0.000
+            1 spare, and may suit a leftover spring:
+              B2    101.1111 to 101.2111
+
+          """,
+      }
+  })
+}
+
+test "an order that's ready at the time limit is filled, and saved" with scenarios {
+  batch = """
+    kind,position,actual
+    spring,A1,100
+    spring,A2,102.048
+    spring,A3,98
+    wheel,B1,100
+    wheel,B2,102.12
+    wheel,B3,98
+
+    """
+  record = """
+    kind,position,reading,low,high,partner
+    spring,A1,fine,99.9950,100.0050,
+    spring,A2,quick,101.9500,102.0500,
+    spring,A3,fine,97.9950,98.0050,
+    wheel,B2,fine,102.1150,102.1250,
+
+    """
+  with_files(batch, record, () => {
+    expect run_command(
+      "pair batch.csv -n 2 --quick 1 --fine 1 --quick-time 0s --fine-time 1h --time-limit 1s --record record.csv"
+    )
+      == CommandResult {
+        exit_code: 0,
+        stdout: """
+          pair spring A1 with wheel B1: -41.5 to +6.0 s/day
+          pair spring A3 with wheel B3: -7.1 to +41.4 s/day
+
+          The order is filled: 2 pairs within 60 s/day.
+          Measured 6 of 6 parts, 3 of them finely.
+          New readings: 2 quick, 0 fine.
+
+          Leftover springs: 1 of 3, with stiffness in percent of nominal
+            all measured: mean 100.000, standard deviation 1.633
+            left over: mean 102.000, standard deviation 0.000
+            1 not back from an instrument:
+              A2    101.9500 to 102.0500
+
+          Leftover wheels: 1 of 3, with inertia in percent of nominal
+            all measured: mean 100.041, standard deviation 1.698
+            left over: mean 102.120, standard deviation 0.000
+            1 spare, and may suit a leftover spring:
+              B2    102.1150 to 102.1250  fine
+
+          """,
+      }
+
+    expect run_command("pair batch.csv -n 1 --tolerance 90 --time-limit 1ms --record record.csv")
+      == CommandResult {
+        exit_code: 0,
+        stdout: """
+          pair spring A2 with wheel B2: -74.1 to -27.5 s/day
+
+          The order is filled: 1 pair within 90 s/day.
+          Measured 2 of 2 parts, 1 of them finely.
+          New readings: 0 quick, 0 fine.
+
+          Leftover springs: 0 of 1, with stiffness in percent of nominal
+            all measured: mean 102.000, standard deviation 0.000
+
+          Leftover wheels: 0 of 1, with inertia in percent of nominal
+            all measured: mean 102.120, standard deviation 0.000
+
+          """,
+      }
+  })
+}
+
+test "the pairs at the time limit come in their springs' order, after those released early"
+    with scenarios {
+  batch = """
+    kind,position,actual
+    spring,A1,98.5
+    spring,A2,100
+    spring,A3,101
+    spring,A4,102
+    wheel,B1,101.01
+    wheel,B2,100.08
+    wheel,B3,98.54
+    wheel,B4,102
+
+    """
+  record = """
+    kind,position,reading,low,high,partner
+    spring,A1,fine,98.4950,98.5050,
+    spring,A2,fine,99.9950,100.0050,
+    spring,A3,fine,100.9950,101.0050,
+    wheel,B1,fine,101.0050,101.0150,
+    wheel,B2,fine,100.0750,100.0850,
+    wheel,B3,fine,98.5350,98.5450,
+
+    """
+  with_files(batch, record, () => {
+    expect run_command(
+      "pair batch.csv -n 4 --hold 2 --quick-time 1h --time-limit 300ms --record record.csv"
+    )
+      == CommandResult {
+        exit_code: 1,
+        stdout: """
+          pair spring A3 with wheel B1: -8.6 to +0.0 s/day
+          pair spring A1 with wheel B3: -21.9 to -13.2 s/day
+          pair spring A2 with wheel B2: -38.9 to -30.2 s/day
+
+          Time ran out with the order short by 1: 3 pairs within 60 s/day.
+          Measured 6 of 8 parts, 6 of them finely.
+          New readings: 0 quick, 0 fine.
+
+          Leftover springs: 1 of 4, with stiffness in percent of nominal
+            all measured: mean 99.833, standard deviation 1.027
+            1 not back from an instrument:
+              A4
+
+          Leftover wheels: 1 of 4, with inertia in percent of nominal
+            all measured: mean 99.877, standard deviation 1.019
+            1 not back from an instrument:
+              B4
+
+          """,
+      }
+  })
+}
+
+test "an order that ends short in time doesn't blame the time limit" with scenarios {
+  batch = """
+    kind,position,actual
+    spring,A1,100
+    wheel,B1,100
+    spring,A2,103
+    wheel,B2,97
+
+    """
+  with_files(batch, none, () => {
+    expect run_command("pair batch.csv -n 2 --quick 1 --fine 1 --time-limit 1h") == CommandResult {
+      exit_code: 1,
+      stdout: """
+        pair spring A1 with wheel B1: -31.0 to +55.4 s/day
+
+        The order is short by 1: 1 pair within 60 s/day.
+        Measured 4 of 4 parts, 0 of them finely.
+
+        Leftover springs: 1 of 2, with stiffness in percent of nominal
+          all measured: mean 101.506, standard deviation 1.486
+          left over: mean 102.992, standard deviation 0.000
+          1 too stiff for every measured wheel:
+            A2    102.9419 to 103.0419
+
+        Leftover wheels: 1 of 2, with inertia in percent of nominal
+          all measured: mean 98.517, standard deviation 1.475
+          left over: mean 97.041, standard deviation 0.000
+          1 too light for every measured spring:
+            B2     96.9911 to  97.0911
+
+        """,
+    }
+  })
+}
+
+test "a time limit has to be above zero" with scenarios {
+  with_tool(() => {
+    expect run_command("pair batch.csv -n 1 --time-limit 0s")
+      == refusal("--time-limit: must be above 0 (see --help)")
+    expect run_command("pair batch.csv -n 1 --time-limit {each("-1s", "5", "soon")}").exit_code == 2
+    expect run_command("pair --help").stdout.contains("--time-limit TIME ")
+  })
+}

@@ -15,6 +15,7 @@ pub data Options {
   order: Count,                 // how many pairs are wanted
   tolerance: Tolerance = 60,    // how many seconds a day a watch may gain or lose
   hold: Size?,                  // keep at most N pairs tentative, and release the rest early
+  time_limit: TimeLimit?,       // stop measuring after TIME, and release the pairs that are ready
   record: cli.File?,            // go on from the readings and pairs in FILE, and add to them
   quick: Count = 3,             // how many quick instruments there are
   quick_error: Margin = 0.05,   // how far off they can be, in percent of nominal
@@ -32,6 +33,7 @@ pub data Options {
 // It isn't built on Size, since --help would then give Size's least value.
 pub type Count = Int where 1 <= it <= 1 << 56
 pub type Margin = Percent where 0 < it <= 100, "must be above 0 and at most 100"
+pub type TimeLimit = Duration where it > 0s, "must be above 0"
 
 pub Options is cli.Cli {
   order as "-n --order N",
@@ -66,7 +68,7 @@ pub fn run(trays: [Specimen], options: Options, edit record: RecordFile?) -> Boo
   // Pairs that are released together share a save, as the ledger has them all by the first's step.
   var saved_pairs = 0
   outcome = with Instruments = new_simulator(specimens, rows, options) {
-    workshop.run(edit plan, patience(options), (step, books) => {
+    workshop.run(edit plan, patience(options), options.time_limit else forever, (step, books) => {
       if step is :release(_) and saved_pairs < books.released.size {
         save(edit record, specimens, books)
         saved_pairs = books.released.size
@@ -82,7 +84,7 @@ pub fn run(trays: [Specimen], options: Options, edit record: RecordFile?) -> Boo
   }
 
   save(edit record, specimens, plan.books)
-  var summary = report.summary(plan.books, was_stopped: outcome.ending is :stopped)
+  var summary = report.summary(plan.books, outcome.ending)
   if record is not none { summary.add(report.new_readings(outcome.readings)) }
   descriptions = Kind.all.map(kind => leftovers.describe(kind, plan.books, positions))
   print("\n{summary}\n{descriptions.join("\n")}")

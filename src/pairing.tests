@@ -2,6 +2,7 @@ test "an instrument gets a minute plus ten times the slower reading time" {
   expect patience(Options {
     order: 1,
     hold: none,
+    time_limit: none,
     record: none,
     verbose: false,
     quick_time: 1s,
@@ -11,6 +12,7 @@ test "an instrument gets a minute plus ten times the slower reading time" {
   expect patience(Options {
     order: 1,
     hold: none,
+    time_limit: none,
     record: none,
     verbose: false,
     quick_time: 6s,

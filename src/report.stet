@@ -2,6 +2,7 @@
 import ./ledger { Grade, Ledger, Pair }
 import ./planner { Step }
 import ./timing
+import ./workshop { Ending }
 
 // The line for assembly. `positions` has each part's place on its tray.
 pub fn pair_line(pair: Pair, books: Ledger, positions: [Text]) -> Text {
@@ -32,14 +33,13 @@ fn pair_name(pair: Pair, positions: [Text]) -> Text {
   "spring {positions[pair.spring]} with wheel {positions[pair.wheel]}"
 }
 
-pub fn summary(books: Ledger, was_stopped: Bool) -> Text {
+pub fn summary(books: Ledger, ending: Ending) -> Text {
   missing = books.order - books.released.size
-  outcome = if was_stopped {
-    "The run was stopped early"
-  } else if missing > 0 {
-    "The order is short by {missing.with_commas()}"
-  } else {
-    "The order is filled"
+  outcome = match ending {
+    :stopped => "The run was stopped early"
+    :finished | :out_of_time if missing == 0 => "The order is filled"
+    :finished => "The order is short by {missing.with_commas()}"
+    :out_of_time => "Time ran out with the order short by {missing.with_commas()}"
   }
 
   pairs = books.released.size.with_noun("pair", "pairs")

@@ -21,7 +21,7 @@ test "a pair's line gives the slowest and the fastest rate that its ranges allow
 }
 
 test "the summary counts the pairs and the measured parts" {
-  expect summary(finished_run(), was_stopped: false) == """
+  expect summary(finished_run(), :finished) == """
     The order is short by 2: 1 pair within 60 s/day.
     Measured 3 of 4 parts, 1 of them finely.
 
