@@ -944,3 +944,132 @@ test "a time limit has to be above zero" with scenarios {
     expect run_command("pair --help").stdout.contains("--time-limit TIME ")
   })
 }
+
+test "a part that's in an instrument at the time limit isn't released, and a spare stands in"
+    with scenarios {
+  // Either spring suits wheel B1. A1 has it, and is being measured again in case it suits B2.
+  batch = "kind,position,actual\nspring,A1,100\nspring,A2,99.9\nwheel,B1,99.95\nwheel,B2,100.12"
+  record = """
+    kind,position,reading,low,high,partner
+    spring,A1,quick,99.9500,100.0500,
+    spring,A2,fine,99.8950,99.9050,
+    wheel,B1,fine,99.9450,99.9550,
+    wheel,B2,fine,100.1150,100.1250,
+    """
+  with_files(batch, record, () => {
+    result =
+      run_command("pair batch.csv -n 2 --record record.csv --fine-time 1h --time-limit 1s -v")
+    expect result.stderr == """
+      tentative: spring A1 with wheel B1
+      fine instrument 4 takes spring A1
+      tentative: spring A2 with wheel B1
+      released: spring A2 with wheel B1
+
+      """
+    expect result.exit_code == 1 and pairs_in(result.stdout) == ["pair spring A2 with wheel B1"]
+    expect result.stdout.contains(
+      "1 not back from an instrument:\n    A1     99.9500 to 100.0500\n"
+    )
+    expect recorded_pairs() == pairs_in(result.stdout)
+    expect recorded_lines().has("spring,A1,quick,99.9500,100.0500,")
+  })
+}
+
+// Each part that the output names, as often as it does.
+fn parts_in(output: Str) -> List<Text> {
+  var named = List<Text>(), kind = ""
+  for line in output.lines() {
+    match line.cut(':').0.words().list() {
+      ["pair", _, spring, _, _, wheel] => named.extend(["spring {spring}", "wheel {wheel}"])
+      ["Leftover", tray] => kind = tray.trim_suffix("s")
+      [position, _, "to", ..] if line.starts_with("    ") => named.push("{kind} {position}")
+      words if line.starts_with("    ") => named.extend(words.map(position => "{kind} {position}"))
+      else => {}
+    }
+  }
+
+  named
+}
+
+test "whenever the time runs out, each part is named once, and the record has just the printed pairs"
+    with scenarios {
+  (limit, hold) = (each("1us", "50ms", "120ms", "300ms", "500ms", "800ms"), each("", "--hold 2"))
+  with_tool(() => {
+    input = run_command("sample --springs 12 --wheels 12 --spread 0.15").stdout
+    command = "pair - -n 12 --record record.csv --time-limit {limit} {hold}"
+    output = run_command(command, input: input).stdout
+    expect output.contains("Time ran out with the order short by {12 - pairs_in(output).size}: ")
+    expect parts_in(output).sorted()
+      == batch.parse(input).map(part => "{part.kind.name} {part.position}").sorted()
+    expect recorded_pairs().sorted() == pairs_in(output).sorted()
+  })
+}
+
+test "a time limit that isn't reached changes nothing" with scenarios {
+  command = "pair - -n {each(5, 13)} {each("", "--hold 2")} --quick 1 --fine 1 --verbose"
+  with_tool(() => {
+    input = run_command("sample --springs 12 --wheels 12 --spread 0.15").stdout
+    expect run_command("{command} --time-limit 100000h --record limited.csv", input: input)
+      == run_command("{command} --record unlimited.csv", input: input)
+    expect read_file("limited.csv") == read_file("unlimited.csv")
+  })
+}
+
+test "Ctrl-C before the time limit releases nothing" with scenarios {
+  with_tool(() => {
+    process =
+      start_command("pair batch.csv -n 2 --quick-error 0.03 --fine-time 1h --time-limit 61s")
+    expect process.wait_for_exit(1m) is none
+    process.signal(:int)
+    expect process.wait_for_exit(500ms) == 130
+    expect process.stdout().starts_with("\nThe run was stopped early: 0 pairs")
+  })
+}
+
+test "a save that outlasts the time limit is finished, and no reading follows it" with scenarios {
+  // The first pair is released after about two minutes, and its save takes hours.
+  with_files(three_of_each, none, () => {
+    options = "--hold 0 --quick 1 --quick-time 1m --time-limit 10m"
+    process = start_command("pair batch.csv -n 3 --record record.csv {options}")
+    expect process.wait_for_exit(1s) is none
+    scenarios.set_disk_fault(:slow(1h))
+    expect process.wait_for_exit(24h) == 1
+
+    output = process.stdout()
+    expect pairs_in(output) == ["pair spring A1 with wheel B1"] and recorded_lines().size == 2
+    expect output.contains("2 not measured:\n    A2 A3\n")
+    expect output.contains("2 not measured:\n    B2 B3\n")
+  })
+}
+
+test "Ctrl-C during a save that outlasts the time limit releases nothing more" with scenarios {
+  // Two pairs are ready after the quick readings, and one of them is held.
+  batch = "kind,position,actual\n"
+    + [1, 2, 3].map(at => "spring,A{at},{at}00\nwheel,A{at},{at}00\n").join("")
+  with_files(batch, none, () => {
+    options = "--hold 1 --quick 1 --quick-time 1s --time-limit 7s"
+    process = start_command("pair batch.csv -n 3 --record record.csv {options}")
+    expect process.wait_for_exit(100ms) is none
+    scenarios.set_disk_fault(:slow(2s))
+    expect process.wait_for_exit(6s) is none
+    process.signal(:int)
+    scenarios.set_disk_fault(:ok)
+    expect process.wait_for_exit(5s) == 130
+    expect process.stdout().contains("The run was stopped early: 1 pair ")
+    expect recorded_pairs().size == 1
+  })
+}
+
+test "whatever fails at the time limit, the record keeps what it had and every printed pair"
+    with scenarios {
+  with_earlier_order(() => {
+    options = "--quick-error 0.03 --quick 1 --quick-time 1m --time-limit 4m"
+    first = simulate(() => run_command("pair batch.csv -n 3 --record record.csv {options}"))
+    scenarios.power_loss()
+    check_record([first.stdout])
+
+    second = run_command("{next_order} -n 4")
+    expect second.exit_code == 1 and recorded_pairs().size == 4
+    check_record([first.stdout, second.stdout])
+  })
+}
