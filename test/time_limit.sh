@@ -1,0 +1,36 @@
+#!/bin/sh
+# Runs out of time on a batch of 10,000 of each part, by the real clock.
+set -eu
+
+"$PROGRAM" sample --springs 10000 --wheels 10000 > batch.csv
+
+# Checks that the time ran out, and that the output names each part once.
+check_output() {
+  [ "$(cat code)" = 1 ]
+  grep -q '^Time ran out with the order short by ' out
+  awk -F'[ :]+' '
+    $1 == "pair" { print "spring," $3; print "wheel," $6 }
+    $1 == "Leftover" { kind = substr($2, 1, length($2) - 1) }
+    /^    / { for (i = 2; i <= ($4 == "to" ? 2 : NF); i++) print kind "," $i }' out | sort > named
+  tail -n +2 batch.csv | cut -d, -f1,2 | sort | cmp - named
+}
+
+# No batch has this many pairs.
+pair() {
+  code=0
+  timeout 40 "$PROGRAM" pair batch.csv --order 10001 "$@" || code=$?
+  echo "$code" > code
+}
+
+# The fine readings would take an hour, and the record gets just the pairs that are printed.
+pair --quick 100 --fine-time 1h --time-limit 2s --record record.csv > out
+check_output
+[ "$(grep -c '^spring.*[^,]$' record.csv)" = "$(grep -c '^pair ' out)" ]
+
+# With instant instruments, the time runs out while the planner is busy.
+pair --quick-time 0s --fine-time 0s --time-limit 500ms > out
+check_output
+
+# A reader that stalls until long after the limit still gets all of the output.
+pair --quick 100 --fine-time 1h --hold 0 --time-limit 2s | { sleep 9; cat > out; }
+check_output
