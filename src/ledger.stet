@@ -180,6 +180,7 @@ pub fn Ledger.send(edit self, id: PartId, instrument: InstrumentId) {
 // Undoes `send`, for a part that the instrument never took.
 pub fn Ledger.call_off(edit self, instrument: InstrumentId) {
   require instrument < @loads.size and @loads[instrument] is some(id) and @parts[id].fault is none
+  claim @tentative_count() == old @tentative_count()
 
   id = @loads[instrument] else panic("that's required")
   @loads[instrument] = none

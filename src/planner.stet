@@ -121,6 +121,12 @@ pub fn Planner.record(edit self, job: Job, reading: Range?) {
 // Takes back a job that was never started.
 pub fn Planner.call_off(edit self, job: Job) {
   require @books.loads[job.instrument] == job.part and @books.parts[job.part].fault is none
+  claim never panics
+  claim @books.released == old @books.released
+  claim @books.parts == (old @books.parts).with_item_at(job.part, Part {
+    ..(old @books.parts)[job.part],
+    place: :tray,
+  })
 
   @books.call_off(job.instrument)
   if @books.parts[job.part].grade is none { @unsent.push_front(job.part) }
@@ -188,7 +194,20 @@ pub fn Planner.advance(edit self) -> List<Step> {
 // Gives up on the readings under way, when time has run out. Their parts can't go to assembly, so
 // any partners that they had are left single.
 pub fn Planner.stop_waiting(edit self) {
+  claim never panics
+  claim not is_measuring(@books)
+  claim @books.released == old @books.released and @books.loads == old @books.loads
+
+  // Only the parts that are in instruments are set aside.
+  claim @books.parts.size == old @books.parts.size
+    and every id, part in @books.parts { is_alike_but_for_time((old @books.parts)[id], part) }
+
   for instrument in 0..@books.loads.size {
+    invariant @books.released == old @books.released and @books.loads == old @books.loads
+    invariant @books.parts.size == old @books.parts.size
+      and every id, part in @books.parts { is_alike_but_for_time((old @books.parts)[id], part) }
+    invariant every at in 0..instrument { not is_busy(@books, at) }
+
     if @books.loads[instrument] is some(id) and @books.parts[id].fault is none {
       @books.give_up_on(instrument, :out_of_time)
     }
@@ -197,11 +216,39 @@ pub fn Planner.stop_waiting(edit self) {
 
 // Ends the run without another reading, and releases all the pairs that can be made.
 pub fn Planner.finish(edit self) -> List<Step> {
-  require not @is_waiting()
+  claim never panics
+  claim terminates
+  claim @books.released == old @books.released + released_by(result)
+
+  // Rule 9. No part goes to an instrument, and nothing is left to wait for or to release.
+  claim @books.loads == old @books.loads
+  claim not is_measuring(@books) and @books.tentative_count() == 0
+
+  // It makes up no reading, and only sets aside the parts that are in instruments.
+  claim @books.parts.size == old @books.parts.size and every id, part in @books.parts {
+    was = (old @books.parts)[id]
+    is_known_alike(part, Part { ..was, fault: part.fault })
+      and (part.fault == was.fault or was.place is :instrument(_))
+  }
+
+  // Rule 6. If the order is short, no two of the leftovers fit as they are.
+  claim if @books.released.size < @books.order {
+    every pair: Pair { not (is_on_tray(@books, pair) and is_sure(@books, pair)) }
+  }
+
+  // And if none was released early, no other way of pairing what's been measured could give more.
+  claim if @books.released.size < @books.order and (old @books.released).is_empty() {
+    every pairs: List<Pair> {
+      if are_all_sure(@books, pairs) { pairs.size <= @books.released.size }
+    }
+  }
 
   var steps = List<Step>()
+  @stop_waiting()
   @make_pairs(edit steps)
+  spec paired = @books
   @release(@books.tentative_pairs(), edit steps)
+  proof if paired.shortfall() > 0 { nothing_more_is_sure(paired, @books) }
   steps
 }
 
@@ -221,7 +268,7 @@ fn Planner.make_pairs(edit self, edit steps: List<Step>) {
   claim terminates
   claim chains.differ_in_partners(old @books, @books)
     and released_by(steps) == released_by(old steps)
-  claim @books.shortfall() == 0 or chains.has_no_chain(@books, :sure)
+  claim @books.shortfall() == 0 or has_all_sure_pairs(@books)
 
   loop {
     decreases @books.shortfall()
@@ -237,7 +284,7 @@ pub fn Planner.make_pair(edit self) -> List<Pair>? {
   claim terminates
   claim chains.differ_in_partners(old @books, @books)
   claim if result is none {
-    @books.shortfall() == 0 or chains.has_no_chain(@books, :sure)
+    @books.shortfall() == 0 or has_all_sure_pairs(@books)
   } else {
     @books.shortfall() == old @books.shortfall() - 1
   }

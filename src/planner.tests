@@ -58,11 +58,7 @@ fn play(
   var results = 0
   loop {
     is_late = results == results_in_time
-    if is_late {
-      planner.stop_waiting()
-      jobs.clear()
-    }
-
+    if is_late { jobs.clear() }
     steps = if is_late { planner.finish() } else { planner.advance() }
     if planner.is_waiting() {
       check_hold(order.hold, releases_in(steps), planner.books, away)

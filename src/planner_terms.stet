@@ -19,6 +19,31 @@ spec fn is_known_alike(one: Part, other: Part) -> Bool {
   one == Part { ..other, place: one.place, partner: one.partner }
 }
 
+// Whether the part at most has another partner, or was in an instrument when time ran out.
+spec fn is_alike_but_for_time(before: Part, after: Part) -> Bool {
+  after == Part { ..before, partner: after.partner, fault: after.fault }
+    and (after.fault == before.fault
+      or (before.place is :instrument(_) and before.fault is none and after.fault == :out_of_time))
+}
+
+// Whether these are a measured spring and wheel that aren't at fault, and that fit as they are.
+spec fn is_sure(books: Ledger, pair: Pair) -> Bool {
+  pair.spring < books.parts.size and pair.wheel < books.parts.size and {
+    (spring, wheel) = (books.parts[pair.spring], books.parts[pair.wheel])
+    spring.kind is :spring
+      and wheel.kind is :wheel
+      and spring.grade is not none
+      and wheel.grade is not none
+      and spring.fault is none
+      and wheel.fault is none
+      and timing.fits(spring.range, wheel.range, books.tolerance)
+  }
+}
+
+spec fn are_all_sure(books: Ledger, pairs: [Pair]) -> Bool {
+  chains.are_disjoint(pairs) and every pair in pairs { is_sure(books, pair) }
+}
+
 // Whether these are a spring and a wheel that aren't at fault, and that fine readings could make
 // fit.
 spec fn could_pair(books: Ledger, pair: Pair) -> Bool {

@@ -130,6 +130,8 @@ fn release_what_is_ready<E>(
   announce: fn(Step, Ledger) fails E,
 ) -> Ending {
   for job in unstarted { plan.call_off(job) }
+
+  // `finish` would do these too, but without a chance to notice a cancel.
   plan.stop_waiting()
   if not make_pairs(edit plan, announce) or not tasks.yield_now() { return :stopped }
   for step in plan.finish() { announce(step, plan.books) }

@@ -63,3 +63,33 @@ proof fn hope_is_seen(before: Ledger, after: Ledger, pair: Pair) {
     after.tolerance,
   )
 }
+
+// Whether it would take another reading to make one more pair.
+spec fn has_all_sure_pairs(books: Ledger) -> Bool {
+  chains.has_no_chain(books, :sure) and chains.has_most_pairs(books, :sure)
+}
+
+proof fn nothing_more_is_sure(before: Ledger, after: Ledger) {
+  require has_all_sure_pairs(before) and chains.have_only_moved(before, after)
+  require after.tentative_count() == 0
+  claim every pair: Pair { not (is_on_tray(after, pair) and is_sure(after, pair)) }
+  claim if before.released.is_empty() {
+    every pairs: List<Pair> {
+      if are_all_sure(after, pairs) { pairs.size <= before.tentative_count() }
+    }
+  }
+
+  prove every pair: Pair {
+    if is_on_tray(after, pair) and is_sure(after, pair) { false }
+  } by {
+    prove chains.is_chain(before, [pair], :sure)
+  }
+
+  prove every pairs: List<Pair> {
+    if before.released.is_empty() and are_all_sure(after, pairs) {
+      pairs.size <= before.tentative_count()
+    }
+  } by {
+    prove every pair in pairs { chains.can_link(before, pair.spring, pair.wheel, :sure) }
+  }
+}
