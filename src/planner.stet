@@ -203,7 +203,6 @@ pub fn Planner.stop_waiting(edit self) {
     and every id, part in @books.parts { is_alike_but_for_time((old @books.parts)[id], part) }
 
   for instrument in 0..@books.loads.size {
-    invariant @books.released == old @books.released and @books.loads == old @books.loads
     invariant @books.parts.size == old @books.parts.size
       and every id, part in @books.parts { is_alike_but_for_time((old @books.parts)[id], part) }
     invariant every at in 0..instrument { not is_busy(@books, at) }
