@@ -67,6 +67,6 @@ With `--record`:
 - A later run doesn't name a pair that was saved but never printed.
 
 With `--time-limit`:
-- The limit only cuts measuring short. Pairing, saving and printing take as long as they need.
 - A part that was chosen for a reading, but not yet taken when the time ran out, stays on its tray.
+  `--verbose` may already have said that an instrument takes it.
 - Ctrl-C after the limit still releases nothing more, if the last pairs are still being made.

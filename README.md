@@ -38,6 +38,7 @@ wheel keeps perfect time, and a pair gains 86,400 × (√(stiffness / inertia) �
 - `--hold 10` keeps only ten pairs tentative, and releases the rest to assembly while measuring goes
   on. That can cost pairs. In 100 samples of 200 of each part, it cost from 2 to 11%, and typically
   6%, and another batch could lose more. Without it, all wait for the end.
+- `--time-limit 5s` stops measuring after five seconds, and releases what's ready, as shown below.
 - `--record FILE` goes on from earlier orders, as shown below.
 - `--verbose` shows each measurement and rearrangement.
 - `pair --help` lists the options for the instruments' number, error and speed.
@@ -45,6 +46,26 @@ wheel keeps perfect time, and a pair gains 86,400 × (√(stiffness / inertia) �
 It exits with 0 if the order is filled, 1 if it's short, 2 for bad input or a record that it can't
 use, and 3 if output was lost or a save failed. Planning for 10,000 of each part takes about 10 to
 40 seconds of processor time, and that grows with the square of the batch.
+
+## Stopping at a set time
+
+    tmp/main sample --springs 200 --wheels 200 > tmp/trays.csv
+    tmp/main pair tmp/trays.csv --order 200 --time-limit 5s
+
+The limit has to be above zero, and counts from when measuring can start, so recorded parts are
+always paired first. A run that ends by itself in time doesn't wait for it. Otherwise no more
+readings start, and those under way aren't waited for. The results that are back are paired, and the
+tentative pairs are released in their springs' order, and saved if there's a record. If that fills
+the order, the run exits with 0 as usual. If not, it exits with 1, and its summary is like this:
+
+    Time ran out with the order short by 10: 190 pairs within 60 s/day.
+
+- Such an order may be short although more measuring would have helped.
+- A part that's still in an instrument is a leftover, even if it was in a tentative pair. The parts
+  on the trays are rearranged to make up for it, if they can.
+- Pairing, saving and printing aren't cut short. With 10,000 of each part, that usually takes a
+  fraction of a second more, but took 3.5 seconds more when all the results came back at once.
+- Ctrl-C still releases nothing more.
 
 ## Several orders from the same trays
 
@@ -96,8 +117,13 @@ of the rules in NOTES.md.
   of swaps that fine readings could confirm, and that would add a pair. That reading only starts if
   fewer fine ones are under way than the order would lack pairs, were all the unmeasured parts to
   pair off.
-- **A short order (6).** If a run ends short, no fine readings could make a pair of two leftovers.
-  Without `--hold`, no other way of measuring further and pairing the batch could give more pairs.
+- **A short order (6).** If a run ends short by itself, no fine readings could make a pair of two
+  leftovers. Without `--hold`, no other way of measuring further and pairing the batch could give
+  more pairs.
+- **Out of time (6, 9).** Once the planner is told that time is up, it sends no part to an
+  instrument, waits for none, and leaves no pair tentative. If the order is then short, no two
+  measured leftovers fit as they are. Without `--hold`, no other way of pairing the measured parts
+  could give more pairs. Telling it at the right time is only tested.
 - **Recorded parts (8).** The record gives a part its recorded range and reading to start with, and
   no range widens in a run. All of the above holds whatever readings the parts start with. Finding a
   part's line is only tested.
@@ -109,8 +135,9 @@ Where those proofs stop:
 - "Could" supposes that a fine reading may be as narrow as a single value, since the planner doesn't
   know the instruments' errors. So a part may be measured again for a pair that the real instrument
   is too coarse to confirm.
-- The proof about a short order leaves out parts that an instrument kept or whose readings disagreed,
-  and runs in which every fine instrument has failed. It's proved that no other part is set aside.
+- The proofs about short orders leave out parts that an instrument kept, or still had when the time
+  was up, or whose readings disagreed. It's proved that no other part is set aside. The first also
+  leaves out runs in which every fine instrument has failed.
 - They cover the ledger and the planner, and not the tasks and the printing around them. They take
   the standard library's claims on trust, and say nothing of time or memory.
 
@@ -129,11 +156,14 @@ These are **only tested**:
 - That a run leaves out the parts released earlier, and that its results and pairs reach the record,
   each pair before it's printed. The file's format, locking and saving are tested too, with
   simulated kills, power cuts, full disks and overlapping runs, and with real kills and overlaps.
+- That the instruments stop at the time limit (9), that a limit that isn't reached changes nothing
+  (10), and that the output names each part once (11). That's tried with slow saves, a stalled
+  reader, simulated faults and Ctrl-C, and by the real clock on 20,000 parts.
 - How many pairs `--hold` releases and which, and which borderline part is measured first.
 - That each option reaches the run, and that the simulated noise is spread across a reading's range.
 - Reading the batch, the printed rates, the leftovers' report and Ctrl-C. The leftovers' reasons are
   compared with a model.
 - That the search and the report stay quick on large, tight batches.
 
-The claims are in src/ledger.stet and src/record.stet, and on `record`, `advance` and `send` in
-src/planner.stet.
+The claims are in src/ledger.stet and src/record.stet, and on `record`, `call_off`, `advance`,
+`stop_waiting`, `finish` and `send` in src/planner.stet.
