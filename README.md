@@ -102,50 +102,56 @@ measured as a new part.
 
 ## What's proved, checked and tested
 
-These are **proved**, for any batch, any instruments and any order of results. The numbers are those
-of the rules in NOTES.md.
+The *planner* decides what to measure, pair and release, and keeps a *ledger* of where each part is.
+These are **proved** of those two, within one run, for any batch, any instruments and any order of
+results. The numbers are those of the rules in NOTES.md.
 
 - **Tolerance (1).** A released pair meets the tolerance for all values in both parts' ranges. A
   range only changes by that part's own readings, and a simulated reading holds the real value. A
   recorded range is taken on trust.
-- **One place (2, 3).** In the ledger, no part is in two pairs, in two instruments, or both in an
-  instrument and released.
+- **One place (2, 3).** No part is in two pairs, in two instruments, or both in an instrument and
+  released.
 - **Release (4, 6).** A released pair never changes, and no more are released than were ordered. The
   planner announces just those pairs, each once. Without `--hold`, they all wait for the end.
-- **Measuring again (5).** No reading starts once the order can be filled. A part is only measured
-  again on a fine instrument, after a quick reading, and when it's in a borderline pair of a chain
-  of swaps that fine readings could confirm, and that would add a pair. That reading only starts if
-  fewer fine ones are under way than the order would lack pairs, were all the unmeasured parts to
-  pair off.
-- **A short order (6).** If a run ends short by itself, no fine readings could make a pair of two
-  leftovers. Without `--hold`, no other way of measuring further and pairing the batch could give
-  more pairs.
-- **Out of time (6, 9).** Once the planner is told that time is up, it sends no part to an
-  instrument, waits for none, and leaves no pair tentative. If the order is then short, no two
-  measured leftovers fit as they are. Without `--hold`, no other way of pairing the measured parts
-  could give more pairs. Telling it at the right time is only tested.
-- **Recorded parts (8).** The record gives a part its recorded range and reading to start with, and
-  no range widens in a run. All of the above holds whatever readings the parts start with. Finding a
-  part's line is only tested.
-- **No stop midway.** Each time that the planner decides what to do next, it finishes without a
-  panic, so its requests pass all of the ledger's checks.
+- **Enough pairs (5).** No part is chosen for a reading while the tentative and released pairs fill
+  the order.
+- **Measuring again (5).** A part is only measured again if it has had just a quick reading, and then
+  on a fine instrument. It has to be in a borderline pair that fine readings could confirm, as part
+  of a rearrangement that would add a pair. The order also has to need that pair, even if all the
+  unmeasured parts pair off and each fine reading under way adds a pair.
+- **A short order (6).** If a run ends short by itself, and a fine instrument still works, no fine
+  readings could make a pair of two leftovers. Without `--hold`, no other way of measuring further
+  and pairing the run's parts could give more pairs.
+- **Out of time (6, 9).** When the planner is told to finish, it chooses no more readings and waits
+  for none. It releases every tentative pair that it's left with, after breaking up any that has a
+  part in an instrument. If the order is then short, no two measured leftovers on the trays fit as
+  they are. Without `--hold`, no other way of pairing the measured parts that are back could give
+  more pairs. Telling it at the right time, and stopping the instruments, are only tested.
+- **Recorded parts (8).** A part's line in the record gives it that range and reading, and no range
+  widens in a run. All of the above holds whatever readings the parts start with. Finding the line,
+  and starting the planner from it, are only tested.
+- **No stop midway.** Each time that the planner decides what to do next, it comes to a decision
+  without crashing.
 
 Where those proofs stop:
 
 - "Could" supposes that a fine reading may be as narrow as a single value, since the planner doesn't
   know the instruments' errors. So a part may be measured again for a pair that the real instrument
   is too coarse to confirm.
+- "Could" also takes a part's fine reading as final, even one that was recorded with a larger
+  `--fine-error`. So an order may be short although today's instruments would have filled it.
 - The proofs about short orders leave out parts that an instrument kept, or still had when the time
-  was up, or whose readings disagreed. It's proved that no other part is set aside. The first also
-  leaves out runs in which every fine instrument has failed.
-- They cover the ledger and the planner, and not the tasks and the printing around them. They take
-  the standard library's claims on trust, and say nothing of time or memory.
+  was up, or whose readings disagreed. It's proved that no other part is set aside.
+- They don't cover running the instruments, saving or printing. They take the standard library's
+  claims on trust, and say nothing of time or memory.
 
 These are **checked at run time**, and the program stops if one is broken:
 
 - Each result is for the part that its instrument holds.
-- In a record, partners name each other, so no part is in two pairs. No update loses a line, widens
-  a range, or changes a released or disputed part (7, 8). It's proved that these checks miss nothing.
+- In a record, partners name each other, so no part is in two of its pairs. No update loses a line,
+  widens a range, or changes a released or disputed part (7, 8). It's proved that these checks are
+  enough for the record as the run read it. They can't tell that the file had already lost both
+  lines of a pair, or that something else has written to it since.
 
 These are **only tested**:
 
