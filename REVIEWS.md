@@ -71,3 +71,64 @@ I saw each of these. They look deliberate, but could hurt a user.
 - **With thousands of fine instruments, a run can pass its limit having measured nothing.** With
   10,000 of each part recorded as quick, `-n 10000 --tolerance 20 --time-limit 1s` took 1.9 seconds
   with `--fine 1000` and 12 with `--fine 10000`, and made no reading. `--fine 100` made 335 in time.
+
+## 2027-01-09, a second review, of 2a4d666
+
+The code is the same as above, so I looked elsewhere, and didn't try those three bugs again. I tried
+odd CSV and option values, records that were pipes, folders, dangling links or too large to save,
+closed outputs, a 65-second pause, `nohup`, and Ctrl-C at many moments of busy runs. Fifteen runs on
+10,000 of each part, with sorted, tight and offset trays, took at most 48 seconds each. For 3,000
+random orders, whose trays and instruments changed between runs on one record, I replayed the
+`--verbose` log and checked the counts, statistics and record. Only Ctrl-C showed any bug.
+
+The examples use these trays. Their timing is for four cores, so the delays may need adjusting.
+
+    tmp/main sample --springs 200 --wheels 200 > t.csv
+    tmp/main sample --springs 5000 --wheels 5000 > 5k.csv
+    tmp/main sample --springs 10000 --wheels 10000 > 10k.csv
+
+### Bugs, worst first
+
+**4. Ctrl-C can be followed by the release of the whole order.** With no record yet:
+
+    timeout --preserve-status -s INT 0.3 tmp/main pair 5k.csv -n 4500 --quick 10000 --record r.csv
+
+- **Right:** "The run was stopped early: 0 pairs", and no partner in the record. NOTES.md says that
+  "Ctrl-C leaves tentative pairs unreleased", and the ticket that it "releases nothing more".
+- **Seen, in 8 runs of 20:** "The order is filled: 4,500 pairs", with exit 130. All are saved as
+  released, so no later order can use their parts. The other 12 runs were right. SIGTERM does it too.
+- With `10k.csv -n 9000 --quick 20000 --quick-time 100ms` and Ctrl-C at 1.5 or 2 seconds, nothing
+  had been printed at the signal. The run went on for 1.3 seconds, and released 9,000 pairs.
+- I only saw it with thousands of instruments.
+
+**5. After Ctrl-C, parts that never left their trays are "not back from an instrument".** With no
+record yet:
+
+    timeout -s INT 1 tmp/main pair 5k.csv -n 4500 --quick 50 --hold 0 --record r.csv -v > out 2> log
+
+- **Right:** a part that no instrument took is "not measured", as NOTES.md has it for a time limit.
+  The report is what tells people where to look for a part.
+- **Seen, in 19 runs of 20:** up to 10 of the 50 or so parts listed as not back have no "takes" line
+  in the log. There's no time limit here, so it isn't bug 3.
+- With the usual instruments, `t.csv -n 200 --hold 0 --record r.csv -v` did it to one or two parts
+  in 5 runs of 120. With `5k.csv -n 4500 --quick 5000 -v` and Ctrl-C at 0.3 seconds, it was up to
+  3,220 parts, in 12 runs of 20.
+
+### For the owner to decide
+
+I saw each of these. They look deliberate, but could hurt a user.
+
+- **Ctrl-C can lose every reading of a run, even with no stalled reader.** With `10k.csv -n 10000
+  --tolerance 20 --quick 20000 --fine 10000 --record r.csv` and Ctrl-C at one second, the program
+  was killed five seconds later, 5 times of 5. It printed no report, and the record had only its
+  header. In another busy run, a second Ctrl-C after half a second did the same at once, which
+  neither README.md nor NOTES.md mentions.
+- **Without `--hold`, a kill loses all of a run's readings,** since nothing is saved until the end.
+  `t.csv -n 200 --record r.csv`, killed after eight seconds, left only the header.
+- **Looking at the output through `head` or a pager can use up parts that are never named.** An order
+  for 1,900 with `--record`, piped to `head -1`, released them all and exited with 3. Ctrl-C with a
+  stalled reader left 4,500 pairs released and 1,225 printed. The ticket settles the rule, but the
+  messages don't say that the record has pairs that weren't printed.
+- **A batch in the wrong units gets nearly every part measured finely, for no pair.** With 95 taken
+  off each `actual` in t.csv, `-n 10` made 392 fine readings and no pair. The check on
+  `--fine-error` only looks at nominal parts.
