@@ -1073,3 +1073,29 @@ test "whatever fails at the time limit, the record keeps what it had and every p
     check_record([first.stdout, second.stdout])
   })
 }
+
+// Runs `meddle` between two of a run's saves, and checks that the second one fails.
+fn check_that_next_save_fails(meddle: fn()) {
+  process = start_command(slow_order)
+  expect process.wait_for_exit(1m) is none
+  meddle()
+  (printed, theirs) = (process.stdout(), read_file("record.csv"))
+
+  expect process.wait_for_exit(4h) == 3
+  expect process.stderr().contains(`the record couldn't be saved: "record.csv"`)
+  expect process.stdout() == printed and read_file("record.csv") == theirs
+}
+
+test "a record that's written to during a run is left as it was written" with scenarios {
+  with_tool(() => check_that_next_save_fails(() => {
+    ours = read_file("record.csv") else panic("a pair has been saved")
+    write_file(
+      "record.csv",
+      each(
+        "{header}\n{earlier_lines.join("\n")}\n",
+        "{ours}wheel,z9,quick,99.9000,100.1000,\n",
+        ours.replace("A1", "A9"),
+      ),
+    )
+  }))
+}
