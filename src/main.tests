@@ -1,4 +1,5 @@
 // These tests run the real main on a simulated machine.
+import sim
 import tasks
 import server/scenarios { CommandResult, read_file, run_command, start_command, write_file }
 import ./record { header }
@@ -1098,4 +1099,36 @@ test "a record that's written to during a run is left as it was written" with sc
       ),
     )
   }))
+}
+
+// Whether a save has begun, and its new file is waiting beside the record.
+fn is_saving() -> Bool {
+  scenarios.main_host().edit_disk(disk => disk.files.any((name, _) => not name.ends_with(".csv")))
+}
+
+const short_order = "{next_order} -n 2 --hold 0 --quick 1 --fine 1"
+const most_file_operations = 70
+
+// Runs `short_order`, and calls `meddle` before one of its file operations, each in turn. Returns
+// none for the operations that the run doesn't reach.
+fn run_with_meddling<T: Owned>(meddle: concurrent fn() -> T) -> (CommandResult, T)? {
+  operation = each(1..=most_file_operations)
+  (result, seen) =
+    sim.pause_at_file_operation(operation, 1m, () => run_command(short_order), _ => meddle())
+  if operation == most_file_operations { expect seen is none }
+  (result, try seen)
+}
+
+test "whenever a line is added to the record, only a save that's under way can lose it"
+    with scenarios {
+  added = "wheel,z8,quick,99.9000,100.1000,"
+  with_earlier_order(() => {
+    (result, was_saving) = run_with_meddling(() => {
+      write_file("record.csv", "{read_file("record.csv") else ""}{added}\n")
+      is_saving()
+    }) else return
+
+    expect was_saving or recorded_lines().has(added)
+    check_record([result.stdout])
+  })
 }
