@@ -20,6 +20,7 @@
 9. No reading starts once the time is up, and the run then ends without waiting for an instrument.
 10. A time limit that isn't reached changes nothing.
 11. Each part of the run is named once, in a pair or as a leftover.
+12. A save never wipes out a change that was made to the record before that save began.
 
 Rules 1, 5 and 6 hold for recorded parts too, with the tolerance and the order of the present run.
 
@@ -62,7 +63,8 @@ With `--record`:
 - The record's header has to be just its six columns, in order, since a save would lose any other.
 - The record is saved when pairs are released and when the run ends, so a kill can lose the readings
   since then. No more output follows a save that fails.
-- A save also fails if something else has replaced or removed the record during the run.
+- A run saves the record once before it measures anything. If that fails, for any reason, the record
+  is refused with exit 2.
 - A seed gives a part the same readings, whichever other parts were released earlier.
 - A later run doesn't name a pair that was saved but never printed.
 

@@ -95,6 +95,12 @@ pair, delete both lines, and take a position that stays empty out of the batch, 
 measured as a new part.
 
 - One run at a time can use a record. Another is refused, as is a record that's damaged.
+- If anything else changes, replaces or removes the record during a run, the next save fails. The run
+  exits with 3, prints nothing more, and leaves the file as the other writer left it. Reading the
+  record does no harm.
+- **A write that lands during a save can still be lost.** A save compares the file's bytes with its
+  own, and then renames a new file over it. It can't see a write that comes between the two, or a
+  later one by a program that still has the old file open. So only edit the record between runs.
 - A pair is saved before it's printed. So after a kill or lost output, the record may have released
   pairs that weren't printed. Look for those in its `partner` column.
 - With `--hold`, the whole file is saved at each release. For 10,000 of each part, that adds about
@@ -151,7 +157,7 @@ These are **checked at run time**, and the program stops if one is broken:
 - In a record, partners name each other, so no part is in two of its pairs. No update loses a line,
   widens a range, or changes a released or disputed part (7, 8). It's proved that these checks are
   enough for the record as the run read it. They can't tell that the file had already lost both
-  lines of a pair, or that something else has written to it since.
+  lines of a pair.
 
 These are **only tested**:
 
@@ -162,6 +168,8 @@ These are **only tested**:
 - That a run leaves out the parts released earlier, and that its results and pairs reach the record,
   each pair before it's printed. The file's format, locking and saving are tested too, with
   simulated kills, power cuts, full disks and overlapping runs, and with real kills and overlaps.
+- That a save wipes out no earlier change (12). That's tried with generated changes, and with a write
+  before each of a run's file operations.
 - That the instruments stop at the time limit (9), that a limit that isn't reached changes nothing
   (10), and that the output names each part once (11). That's tried with slow saves, a stalled
   reader, simulated faults and Ctrl-C, and by the real clock on 20,000 parts.

@@ -6,23 +6,27 @@ import file_details
 import io
 import system
 
-pub type LockedFile { path: Path, file: io.File }
+pub type LockedFile {
+  path: Path,
+  file: io.File,
+  contents: List<u8>,  // As we found them, or last saved them.
+}
 
 // Creates the file if it's missing. Fails with :busy, and doesn't wait, if another run has it.
 pub fn open(path: Path) -> LockedFile {
-  locked = LockedFile { path, file: io.open_to_write(path) }
-  locked.file.lock(0s)
+  file = io.open_to_write(path)
+  file.lock(0s)
+  locked = LockedFile { path, contents: file.read_all(), file }
 
   // Another run may have saved since we opened it, and let go of this old version.
   if not locked.is_current() { fail io.error(path, :busy) }
   locked
 }
 
-pub fn LockedFile.read_text(self) -> Text {
-  @file.read_all().into_text() else fail io.error(@path, :not_utf8)
-}
+pub fn LockedFile.text(self) -> Text { @contents.utf8() else fail io.error(@path, :not_utf8) }
 
-// After a kill or a power cut, the file has either its old contents or all of the new.
+// After a kill or a power cut, the file has either its old contents or all of the new. Fails
+// with :changed, and leaves the file alone, if something else has changed, replaced or removed it.
 pub fn LockedFile.save(edit self, contents: [u8]) {
   target = file_details.resolve_link(@path)
   name = target.name() else fail io.error(@path, :invalid)
@@ -42,6 +46,7 @@ pub fn LockedFile.save(edit self, contents: [u8]) {
   }
 
   @file = draft
+  @contents = contents
   io.sync_parent(target)
 }
 
@@ -50,8 +55,9 @@ fn LockedFile.publish(self, draft: io.File, contents: [u8]) {
   draft.add(contents)
   draft.sync()
 
-  // Our lock doesn't cover a file that an editor has put there, so another run may be using that.
-  if not @is_current() { fail io.error(@path, :changed) }
+  // Other programs ignore our lock, and a write can keep both the size and the time. A change that
+  // comes after this is lost, so the slow work goes before it.
+  if @file.read_all() != @contents or not @is_current() { fail io.error(@path, :changed) }
   match Disk.publish(draft.handle, even_if_canceled: true, stays_open: true) {
     :done => {}
     :failed(reason) => fail io.error(@path, reason)

@@ -7,7 +7,7 @@ test "a file stays locked through its saves, by any name, until it's dropped" {
   io.make_folders("real")
   file_details.make_symlink("real/file", "link")
   var file = if each(true, false) { open("link") } else { open("real/file") }
-  expect file.read_text() == ""
+  expect file.text() == ""
   for contents in ["one", "two"] {
     file.save(contents)
     expect open("link") fails io.Error { reason: :busy, .. }
@@ -15,7 +15,7 @@ test "a file stays locked through its saves, by any name, until it's dropped" {
   }
 
   _ = take file
-  expect open("link").read_text() == "two" and io.read_text("real/file") == "two"
+  expect open("link").text() == "two" and io.read_text("real/file") == "two"
 }
 
 test "a save that fails leaves the old contents, and nothing beside them" {

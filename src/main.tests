@@ -1107,7 +1107,7 @@ fn is_saving() -> Bool {
 }
 
 const short_order = "{next_order} -n 2 --hold 0 --quick 1 --fine 1"
-const most_file_operations = 70
+const most_file_operations = 90
 
 // Runs `short_order`, and calls `meddle` before one of its file operations, each in turn. Returns
 // none for the operations that the run doesn't reach.

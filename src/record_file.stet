@@ -11,7 +11,7 @@ pub data Unsaved { cause: io.Error }
 
 pub fn open(path: Path) -> RecordFile {
   var file = locked_file.open(path)
-  text = file.read_text()
+  text = file.text()
   known = record.parse(text)
 
   // Only a save shows that saving works, and that has to be known before anything is measured.
