@@ -1,4 +1,5 @@
 // These tests run the real main on a simulated machine.
+import file_details
 import sim
 import tasks
 import server/scenarios { CommandResult, read_file, run_command, start_command, write_file }
@@ -1131,4 +1132,29 @@ test "whenever a line is added to the record, only a save that's under way can l
     expect was_saving or recorded_lines().has(added)
     check_record([result.stdout])
   })
+}
+
+fn link_record() {
+  scenarios.main_host().run_function(() => {
+    file_details.make_hard_link("record.csv", "link.csv") catch e { panic("it failed: {e}") }
+  })
+}
+
+test "a record with a hard link is refused by either name, and left alone" with scenarios {
+  (text, name) = (each("", "{header}\n", "damaged"), each("record.csv", "link.csv"))
+  with_files(small_batch, text, () => {
+    link_record()
+    expect run_command("pair batch.csv -n 1 --verbose --record {name}")
+      == refusal("{name}: it has more than one hard link")
+    expect read_file("record.csv") == text and read_file("link.csv") == text
+  })
+}
+
+test "a hard link that's made during a run fails its next save, and stops any other run"
+    with scenarios {
+  with_tool(() => check_that_next_save_fails(() => {
+    link_record()
+    expect run_command("pair batch.csv -n 1 --record link.csv")
+      == refusal("link.csv: it has more than one hard link")
+  }))
 }
