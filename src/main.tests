@@ -1134,9 +1134,17 @@ test "whenever a line is added to the record, only a save that's under way can l
   })
 }
 
-fn link_record() {
+fn link_record(is_hard: Bool = true) {
   scenarios.main_host().run_function(() => {
-    file_details.make_hard_link("record.csv", "link.csv") catch e { panic("it failed: {e}") }
+    {
+      if is_hard {
+        file_details.make_hard_link("record.csv", "link.csv")
+      } else {
+        file_details.make_symlink("record.csv", "link.csv")
+      }
+    } catch e {
+      panic("it failed: {e}")
+    }
   })
 }
 
@@ -1157,4 +1165,21 @@ test "a hard link that's made during a run fails its next save, and stops any ot
     expect run_command("pair batch.csv -n 1 --record link.csv")
       == refusal("link.csv: it has more than one hard link")
   }))
+}
+
+test "whenever the record gets a second name, orders by the two names share no part"
+    with scenarios {
+  is_hard = each(true, false)
+  with_earlier_order(() => {
+    (first, was_saving) = run_with_meddling(() => {
+      link_record(is_hard)
+      is_saving()
+    }) else return
+
+    // A hard link that lands during a save can end up as a copy.
+    if is_hard and was_saving { return }
+    second = run_command(short_order.replace("record.csv", "link.csv").replace("-n 2", "-n 1"))
+    expect second.exit_code == if is_hard { 2 } else { 0 }
+    check_record([first.stdout, second.stdout])
+  })
 }
