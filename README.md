@@ -95,12 +95,15 @@ pair, delete both lines, and take a position that stays empty out of the batch, 
 measured as a new part.
 
 - One run at a time can use a record. Another is refused, as is a record that's damaged.
-- If anything else changes, replaces or removes the record during a run, the next save fails. The run
-  exits with 3, prints nothing more, and leaves the file as the other writer left it. Reading the
-  record does no harm.
+- A record with more than one hard link is refused too, by any of its names. Symbolic links are fine.
+- **A copy is a separate record,** and its orders can release the same parts as the original's.
+- If anything else changes, replaces, removes or hard-links the record during a run, the next save
+  fails. The run exits with 3, prints nothing more, and leaves the file as the other writer left it.
+  Reading the record does no harm.
 - **A write that lands during a save can still be lost.** A save compares the file's bytes with its
   own, and then renames a new file over it. It can't see a write that comes between the two, or a
-  later one by a program that still has the old file open. So only edit the record between runs.
+  later one by a program that still has the old file open. A hard link that's made just then ends up
+  as a copy. So only edit the record between runs.
 - A pair is saved before it's printed. So after a kill or lost output, the record may have released
   pairs that weren't printed. Look for those in its `partner` column.
 - With `--hold`, the whole file is saved at each release. For 10,000 of each part, that adds about
@@ -168,8 +171,8 @@ These are **only tested**:
 - That a run leaves out the parts released earlier, and that its results and pairs reach the record,
   each pair before it's printed. The file's format, locking and saving are tested too, with
   simulated kills, power cuts, full disks and overlapping runs, and with real kills and overlaps.
-- That a save wipes out no earlier change (12). That's tried with generated changes, and with a write
-  before each of a run's file operations.
+- That a save wipes out no earlier change (12), and that hard links are refused. That's tried with
+  generated changes, and with a write or a link before each of a run's file operations.
 - That the instruments stop at the time limit (9), that a limit that isn't reached changes nothing
   (10), and that the output names each part once (11). That's tried with slow saves, a stalled
   reader, simulated faults and Ctrl-C, and by the real clock on 20,000 parts.

@@ -1,6 +1,6 @@
 // A file that one run at a time reads and saves. The system unlocks it however the run ends.
 //
-// The lock is on the file itself, so it holds by whichever path or link the file is named. A save
+// The lock is on the file itself, so it holds by whichever path or symbolic link it's named. A save
 // puts a new file at that name, so `io.save` would leave it unlocked. This locks the new one first.
 import file_details
 import io
@@ -12,9 +12,21 @@ pub type LockedFile {
   contents: List<u8>,  // As we found them, or last saved them.
 }
 
+// A save would leave the file's other names with the old contents, and with no lock.
+pub data HardLinked { name: Text }
+
+pub HardLinked is Shown {
+  fn text(self) -> LogLine { "it has more than one hard link" }
+}
+
+fn refuse_hard_links(file: io.File) {
+  if file_details.metadata_of(file).links > 1 { fail HardLinked { name: file.name } }
+}
+
 // Creates the file if it's missing. Fails with :busy, and doesn't wait, if another run has it.
 pub fn open(path: Path) -> LockedFile {
   file = io.open_to_write(path)
+  refuse_hard_links(file)
   file.lock(0s)
   locked = LockedFile { path, contents: file.read_all(), file }
 
@@ -58,6 +70,7 @@ fn LockedFile.publish(self, draft: io.File, contents: [u8]) {
   // Other programs ignore our lock, and a write can keep both the size and the time. A change that
   // comes after this is lost, so the slow work goes before it.
   if @file.read_all() != @contents or not @is_current() { fail io.error(@path, :changed) }
+  refuse_hard_links(@file)
   match Disk.publish(draft.handle, even_if_canceled: true, stays_open: true) {
     :done => {}
     :failed(reason) => fail io.error(@path, reason)

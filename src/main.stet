@@ -5,6 +5,7 @@ import sockets
 import system
 import ./batch { Percent }
 import ./ledger { Kind }
+import ./locked_file { HardLinked }
 import ./pairing
 import ./record_file { RecordFile, Unsaved }
 
@@ -44,7 +45,8 @@ fn pair(file: cli.FileOrDash, options: pairing.Options) -> u8 {
     is_filled = pairing.run(specimens, options, edit record) catch e {
       return match e {
         io.Error(cause) => report_lost_output(cause)
-        Unsaved(unsaved) => io.report(3, "pairer: the record couldn't be saved: {unsaved.cause}")
+        Unsaved(unsaved) => report_unsaved("{unsaved.cause}")
+        HardLinked(linked) => report_unsaved("\"{linked.name}\": {linked}")
       }
     }
 
@@ -77,6 +79,10 @@ fn report_bad_batch(file: cli.FileOrDash, problem: Str) -> u8 {
 
 fn report_bad_record(file: cli.File, problem: Str) -> u8 {
   io.report(2, "pairer: {file}: {system.unquoted_line(problem)}")
+}
+
+fn report_unsaved(problem: Str) -> u8 {
+  io.report(3, "pairer: the record couldn't be saved: {system.unquoted_line(problem)}")
 }
 
 fn report_lost_output(e: io.Error) -> u8 { io.report(3, "pairer: output was lost: {e}") }

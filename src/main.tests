@@ -1108,7 +1108,7 @@ fn is_saving() -> Bool {
 }
 
 const short_order = "{next_order} -n 2 --hold 0 --quick 1 --fine 1"
-const most_file_operations = 90
+const most_file_operations = 100
 
 // Runs `short_order`, and calls `meddle` before one of its file operations, each in turn. Returns
 // none for the operations that the run doesn't reach.
@@ -1154,7 +1154,9 @@ test "a record with a hard link is refused by either name, and left alone" with 
     link_record()
     expect run_command("pair batch.csv -n 1 --verbose --record {name}")
       == refusal("{name}: it has more than one hard link")
-    expect read_file("record.csv") == text and read_file("link.csv") == text
+    scenarios.main_host().run_function(() => {
+      expect io.is_same_file("record.csv", "link.csv") and io.read_text("link.csv") == text
+    })
   })
 }
 

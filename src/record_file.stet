@@ -22,5 +22,5 @@ pub fn open(path: Path) -> RecordFile {
 // It works after Ctrl-C too. `specimens` are the ledger's parts.
 pub fn RecordFile.save(edit self, specimens: [Specimen], books: Ledger) {
   @known.update(specimens, books)
-  as_cleanup(() => @file.save(@known.text())) catch cause { fail Unsaved { cause } }
+  as_cleanup(() => @file.save(@known.text())) catch io.Error(cause) { fail Unsaved { cause } }
 }

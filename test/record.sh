@@ -43,6 +43,25 @@ order 0 "$PROGRAM" pair batch.csv -n 100 --hold 0 --record link.csv > out.4
 check_pairs
 [ -L link.csv ]
 
+# A hard link is refused, and a line that's added during a run stops it.
+ln record.csv hard.csv
+order 2 "$PROGRAM" pair batch.csv -n 1 --record link.csv 2> err
+grep -q 'hard link' err
+rm hard.csv
+
+"$PROGRAM" pair batch.csv -n 3000 --hold 0 --quick-time 50ms --record record.csv > out.5 2> err &
+holder=$!
+trap 'kill -9 $holder' EXIT
+while [ ! -s out.5 ]; do kill -0 $holder; sleep 0.05; done
+
+# A write during a save can be lost, so it's repeated until the run has noticed one.
+while [ ! -s err ]; do echo "wheel,extra$((round += 1)),quick,99,101," >> record.csv; sleep 0.1; done
+wait $holder || [ $? = 3 ]
+trap - EXIT
+grep -q 'it has changed' err
+grep -q extra record.csv
+check_pairs
+
 # Each tray is measured by itself, so the third order has 20,000 recorded parts to pair at once.
 rm out.* record.csv
 "$PROGRAM" sample --springs 10000 --wheels 10000 > batch.csv
