@@ -1185,3 +1185,41 @@ test "whenever the record gets a second name, orders by the two names share no p
     check_record([first.stdout, second.stdout])
   })
 }
+
+// Starts an order whose saves take seconds, and sends Ctrl-C during the first release's save.
+fn interrupt_first_release(options: Str) -> (Text, Text) {
+  scenarios.set_disk_fault(:slow(1s))
+  process = start_command("pair batch.csv --record record.csv --hold 0 --verbose {options}")
+  scenarios.wait_for(1m, () => process.stderr().contains("tentative: ") and is_saving())
+  process.signal(:int)
+  scenarios.set_disk_fault(:ok)
+  expect process.wait_for_exit(5s) == 130
+  (process.stdout(), process.stderr())
+}
+
+test "after Ctrl-C, a part that no instrument took isn't measured" with scenarios {
+  with_files(three_of_each, none, () => {
+    (output, log) = interrupt_first_release("-n 3 --quick 1 --quick-time 1s")
+    expect log.count(" takes ") == 2 and not output.contains("not back")
+    expect output.contains("2 not measured:\n    A2 A3\n")
+  })
+}
+
+test "after Ctrl-C, a part whose fine reading never started has its quick one" with scenarios {
+  // A1 and B1 are released at once, and A2 is next for a fine reading.
+  batch = "kind,position,actual\nspring,A1,100\nspring,A2,102\nwheel,B1,100\nwheel,B2,102.12"
+  record = """
+    kind,position,reading,low,high,partner
+    spring,A1,fine,99.9950,100.0050,
+    spring,A2,quick,101.9500,102.0500,
+    wheel,B1,fine,99.9950,100.0050,
+    wheel,B2,fine,102.1150,102.1250,
+    """
+  with_files(batch, record, () => {
+    (output, log) = interrupt_first_release("-n 2")
+    expect not log.contains(" takes ") and not output.contains("not back")
+    expect output.contains(
+      "spare, and may suit a leftover wheel:\n    A2    101.9500 to 102.0500\n"
+    )
+  })
+}
