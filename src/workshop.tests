@@ -160,14 +160,30 @@ test "once the time is up, no reading starts, and none is waited for"
   expect releases_in(steps) == plan.books.released and plan.books.tentative_pairs().is_empty()
   expect outcome.ending is :out_of_time or plan.books.released.size == 4
 
-  // The ledger and the announcements agree with what the instruments really did.
+  expect steps.count(step => step is :measure(_)) == Instruments.measure.calls.size
+  check_against_instruments(plan.books, outcome)
+}
+
+// Each reading that started is either kept, or has its part in the instrument. No other part is.
+fn check_against_instruments(books: Ledger, outcome: Outcome) {
   calls = Instruments.measure.calls
-  expect steps.count(step => step is :measure(_)) == calls.size
   expect outcome.readings.size == calls.count(call => call.result is :reading(_))
-  for id, part in plan.books.parts {
-    is_inside = calls.any(call => call.args.job.part == id and call.result is not :reading(_))
-    expect (part.place is :instrument(_)) == is_inside
+  for id, part in books.parts {
+    its_calls = calls.filter(call => call.args.job.part == id)
+    expect (part.place is :instrument(_)) == its_calls.any(call => call.result is not :reading(_))
+    expect part.grade == its_calls.last_where(call => call.result is :reading(_))?.args.job.grade
   }
+}
+
+test "however a run stops, the parts are where the instruments left them"
+    with Floor = Room {}, Instruments = Watched {} {
+  var plan = new_plan(hold: each(0, 1, 5))
+  (cancel_at, limit, printing) = (700ms * each(0..50), each(5s, forever), each(0s, 3s))
+  outcome = tasks.limit_waits(cancel_at, () => run(edit plan, 1m, limit, (step, _) => {
+    if step is :release(_) { _ = tasks.sleep(printing) }
+  }))
+
+  check_against_instruments(plan.books, outcome)
 }
 
 test "whatever is lost or late under a time limit, only parts that are back are released"
