@@ -48,6 +48,8 @@ Rules 1, 5 and 6 hold for recorded parts too, with the tolerance and the order o
 - A leftover is only called too soft, stiff, light or heavy, or suited to nothing, if that's so
   wherever in their ranges the parts really are. Otherwise the report says what it may suit.
 - Ctrl-C leaves tentative pairs unreleased, and lists their parts with the leftovers.
+- A part that was chosen for a reading, but not yet taken at Ctrl-C or the time limit, stays on its
+  tray. It's reported by its earlier reading, or as not measured.
 - A position is one word of ASCII, and can't be on a tray twice, even in another case.
 - `actual` has at most four decimal places, and is above 0 and at most 1000.
 - `--fine-error` has to be below `--quick-error`, and small enough for two nominal parts to pass.
@@ -69,6 +71,5 @@ With `--record`:
 - A later run doesn't name a pair that was saved but never printed.
 
 With `--time-limit`:
-- A part that was chosen for a reading, but not yet taken when the time ran out, stays on its tray.
-  `--verbose` may already have said that an instrument takes it.
+- `--verbose` may say that an instrument takes a part that then stays on its tray.
 - Ctrl-C after the limit still releases nothing more, if the last pairs are still being made.

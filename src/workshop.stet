@@ -42,6 +42,9 @@ pub fn run<E>(
       (has_finished, _) = tasks.all(
         () => {
           is_over = coordinate(edit plan, edit readings, jobs, results, deadline, announce)
+
+          // No instrument has taken these, so their parts are still on the trays.
+          for job in queue.drain(jobs) { plan.call_off(job) }
           queue.close(jobs)
           is_over
         },
@@ -65,7 +68,7 @@ pub fn run<E>(
       } else if tasks.is_canceled() {
         :stopped
       } else {
-        release_what_is_ready(edit plan, queue.drain(jobs), announce)
+        release_what_is_ready(edit plan, announce)
       }
 
       Outcome { ending, readings }
@@ -94,10 +97,14 @@ fn coordinate<E>(
   announce: fn(Step, Ledger) fails E,
 ) -> Bool {
   loop {
-    // A put only fails after a cancel, and a job that's put too late stays in the queue. The pairs
-    // that were released still have to be announced then, and the wait below ends the run.
+    // A job that's put too late stays in the queue. The pairs that were released still have to be
+    // announced then, and the wait below ends the run.
     for step in plan.advance() {
-      if step is :measure(job) and (not queue.put(jobs, job) or has_passed(deadline)) { continue }
+      if step is :measure(job) {
+        if not queue.try_put(jobs, job) { panic("there's room") }
+        if not tasks.yield_now() or has_passed(deadline) { continue }
+      }
+
       announce(step, plan.books)
     }
 
@@ -124,13 +131,7 @@ fn operate(
 }
 
 // Ends a run whose time is up. A cancel can still stop it, until the pairs are released.
-fn release_what_is_ready<E>(
-  edit plan: Planner,
-  unstarted: [Job],
-  announce: fn(Step, Ledger) fails E,
-) -> Ending {
-  for job in unstarted { plan.call_off(job) }
-
+fn release_what_is_ready<E>(edit plan: Planner, announce: fn(Step, Ledger) fails E) -> Ending {
   // `finish` would do these too, but without a chance to notice a cancel.
   plan.stop_waiting()
   if not make_pairs(edit plan, announce) or not tasks.yield_now() { return :stopped }
