@@ -34,3 +34,20 @@ check_output
 # A reader that stalls until long after the limit still gets all of the output.
 pair --quick 100 --fine-time 1h --hold 0 --time-limit 2s | { sleep 9; cat > out; }
 check_output
+
+# Wherever a short limit falls, the log has a line for each reading that's kept or isn't back.
+"$PROGRAM" sample --springs 200 --wheels 200 > batch.csv
+for limit in 1us 100us 300us 500us 1ms 1500us 2ms 3ms 5ms 10ms; do
+  for time in 0s 1ms; do
+    rm record.csv
+    pair --quick 400 --quick-time $time --time-limit $limit --record record.csv -v > out 2> log
+    check_output
+    started=$(awk '/^New readings/ { n += $3 + $5 } /not back from/ { n += $1 } END { print n }' out)
+    logged=$(grep -c ' takes ' log) || [ $? = 1 ]
+    [ "$logged" = "$started" ] || { echo "$limit: $logged of $started readings logged"; exit 1; }
+  done
+done
+
+# A microsecond is up before the first part has been chosen.
+pair --quick 400 --quick-time 0s --time-limit 1us > out
+grep -q '^Measured 0 of 400 parts' out
