@@ -31,6 +31,8 @@ pub fn run<E>(
   time_limit: Duration = forever,
   announce: fn(Step, Ledger) fails E,
 ) -> Outcome {
+  claim never uses Instruments except [operate]
+
   var readings = List<Grade>()
   if not make_pairs(edit plan, announce) { return Outcome { ending: :stopped, readings } }
   deadline = Clock.monotonic() + time_limit
@@ -123,6 +125,12 @@ fn operate(
   results: fn(take queue.Request<Finished>) -> queue.Response<Finished>,
   patience: Duration,
 ) {
+  // Rule 9. Each reading has its own look at the clock.
+  claim before Instruments.measure(_) { last has_passed returned false }
+  claim before Instruments.measure(_) {
+    after queue.pop returned _ { has_passed called }
+  }
+
   while queue.pop(jobs) is :ok(job) {
     reading = measure(job, patience)
     if reading is none and tasks.is_canceled() { break }
