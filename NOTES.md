@@ -21,11 +21,15 @@
 10. A time limit that isn't reached changes nothing.
 11. Each part of the run is named once, in a pair or as a leftover.
 12. A save never wipes out a change that was made to the record before that save began.
+13. However a run stops, each reading that started is logged, and is either kept or has its part listed
+    as not back. No other part is listed so.
 
 Rules 1, 5 and 6 hold for recorded parts too, with the tolerance and the order of the present run.
 
 ## Other rules
 - Every instrument takes both springs and wheels, one part at a time.
+- A reading starts when its instrument takes the part, and `--verbose` writes its line then. If the
+  log's reader has stalled, that holds up the reading, and the rest of the run.
 - A long shot gets a fine reading, if any reading could help, however lucky.
 - The program is killed five seconds after Ctrl-C, and says so. The rest of the output is then lost,
   and so are unsaved readings, as after any kill. A reader that has stalled can cause that.
@@ -71,5 +75,4 @@ With `--record`:
 - A later run doesn't name a pair that was saved but never printed.
 
 With `--time-limit`:
-- `--verbose` may say that an instrument takes a part that then stays on its tray.
 - Ctrl-C after the limit still releases nothing more, if the last pairs are still being made.

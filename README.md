@@ -40,7 +40,7 @@ wheel keeps perfect time, and a pair gains 86,400 × (√(stiffness / inertia) �
   6%, and another batch could lose more. Without it, all wait for the end.
 - `--time-limit 5s` stops measuring after five seconds, and releases what's ready, as shown below.
 - `--record FILE` goes on from earlier orders, as shown below.
-- `--verbose` shows each measurement and rearrangement.
+- `--verbose` shows each reading as it starts, and each rearrangement.
 - `pair --help` lists the options for the instruments' number, error and speed.
 
 It exits with 0 if the order is filled, 1 if it's short, 2 for bad input or a record that it can't

@@ -4,12 +4,12 @@ import io
 import ./batch { Percent, Specimen }
 import ./ledger { Grade, Kind, Ledger, Part }
 import ./leftovers
-import ./planner { Order, Planner }
+import ./planner { Job, Order, Planner }
 import ./record_file { RecordFile }
 import ./report
 import ./simulator { Precision, Simulator }
 import ./timing { Tolerance }
-import ./workshop { Instruments }
+import ./workshop { Instruments, ReadingLog }
 
 pub data Options {
   order: Count,                 // how many pairs are wanted
@@ -67,7 +67,8 @@ pub fn run(trays: [Specimen], options: Options, edit record: RecordFile?) -> Boo
 
   // Pairs that are released together share a save, as the ledger has them all by the first's step.
   var saved_pairs = 0
-  outcome = with Instruments = new_simulator(specimens, rows, options) {
+  log = StderrLog { specimens, is_verbose: options.verbose }
+  outcome = with Instruments = new_simulator(specimens, rows, options), ReadingLog = log {
     workshop.run(edit plan, patience(options), options.time_limit else forever, (step, books) => {
       if step is :release(_) and saved_pairs < books.released.size {
         save(edit record, specimens, books)
@@ -89,6 +90,16 @@ pub fn run(trays: [Specimen], options: Options, edit record: RecordFile?) -> Boo
   descriptions = Kind.all.map(kind => leftovers.describe(kind, plan.books, positions))
   print("\n{summary}\n{descriptions.join("\n")}")
   plan.books.released.size == order.pairs
+}
+
+type StderrLog { specimens: [Specimen], is_verbose: Bool }
+
+StderrLog is ReadingLog {
+  fn started(self, job: Job) {
+    if @is_verbose {
+      io.print_error(report.take_line(job, @specimens[job.part].name()))
+    }
+  }
 }
 
 fn save(edit record: RecordFile?, specimens: [Specimen], books: Ledger) {

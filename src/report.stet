@@ -1,6 +1,6 @@
 // The words that people read.
 import ./ledger { Grade, Ledger, Pair }
-import ./planner { Step }
+import ./planner { Job, Step }
 import ./timing
 import ./workshop { Ending }
 
@@ -16,13 +16,15 @@ fn signed(gain: F64) -> Text {
   "{if gain < 0.0 { "-" } else { "+" }}{gain.abs().to_fixed(1)}"
 }
 
+// What `--verbose` says as a reading starts.
+pub fn take_line(job: Job, part_name: Str) -> Text {
+  "{job.grade.name} instrument {job.instrument + 1} takes {part_name}"
+}
+
 // What `--verbose` says about a step.
 pub fn progress_line(step: Step, books: Ledger, positions: [Text]) -> Text {
   match step {
-    :measure(job) => {
-      part = "{books.parts[job.part].kind.name} {positions[job.part]}"
-      "{job.grade.name} instrument {job.instrument + 1} takes {part}"
-    }
+    :measure(job) => take_line(job, "{books.parts[job.part].kind.name} {positions[job.part]}")
     :pair([pair]) => "tentative: {pair_name(pair, positions)}"
     :pair(chain) => "rearranged: {chain.map(pair => pair_name(pair, positions)).join(", ")}"
     :release(pair) => "released: {pair_name(pair, positions)}"

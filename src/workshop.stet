@@ -10,6 +10,11 @@ pub port Instruments {
   measure(job: Job) within forever -> reading(Range)
 }
 
+pub port ReadingLog {
+  // Says that an instrument is taking the job's part.
+  started(job: Job)
+}
+
 data Finished { job: Job, reading: Range? }
 
 pub type Ending =
@@ -22,9 +27,10 @@ pub data Outcome {
   readings: List<Grade>,  // One for each result that came back.
 }
 
-// Carries out the planner's steps, and announces each, until nothing is left to do, the measuring
-// has taken `time_limit` or the task is canceled. An instrument that takes longer than `patience`
-// is given up on. However it ends, the plan has every result that came back.
+// Carries out the planner's steps until nothing is left to do, the measuring has taken `time_limit`
+// or the task is canceled. It announces each pairing and release, and the instruments log their own
+// readings. An instrument that takes longer than `patience` is given up on. However it ends, the
+// plan has every result that came back.
 pub fn run<E>(
   edit plan: Planner,
   patience: Duration,
@@ -32,6 +38,7 @@ pub fn run<E>(
   announce: fn(Step, Ledger) fails E,
 ) -> Outcome {
   claim never uses Instruments except [operate]
+  claim never uses ReadingLog except [operate]
 
   var readings = List<Grade>()
   if not make_pairs(edit plan, announce) { return Outcome { ending: :stopped, readings } }
@@ -53,7 +60,7 @@ pub fn run<E>(
         () => {
           // Only the instruments' waits are limited, since a save or a print mustn't be cut short.
           tasks.limit_waits(deadline - Clock.monotonic(), () => {
-            tasks.each_index(count, _ => operate(jobs, results, patience))
+            tasks.each_index(count, _ => operate(jobs, results, patience, deadline))
           })
 
           queue.close(results)
@@ -99,15 +106,12 @@ fn coordinate<E>(
   announce: fn(Step, Ledger) fails E,
 ) -> Bool {
   loop {
-    // A job that's put too late stays in the queue. The pairs that were released still have to be
-    // announced then, and the wait below ends the run.
     for step in plan.advance() {
       if step is :measure(job) {
         if not queue.try_put(jobs, job) { panic("there's room") }
-        if not tasks.yield_now() or has_passed(deadline) { continue }
+      } else {
+        announce(step, plan.books)
       }
-
-      announce(step, plan.books)
     }
 
     if not plan.is_waiting() { return true }
@@ -119,11 +123,12 @@ fn coordinate<E>(
 
 fn has_passed(deadline: MonotonicTime) -> Bool { Clock.monotonic() >= deadline }
 
-// Does one job after another. After a cancel or a deadline, `pop` leaves the rest in the queue.
+// Does one job after another. After a cancel or the deadline, it leaves the rest in the queue.
 fn operate(
   jobs: fn(take queue.Request<Job>) -> queue.Response<Job>,
   results: fn(take queue.Request<Finished>) -> queue.Response<Finished>,
   patience: Duration,
+  deadline: MonotonicTime,
 ) {
   // Rule 9. Each reading has its own look at the clock.
   claim before Instruments.measure(_) { last has_passed returned false }
@@ -131,7 +136,19 @@ fn operate(
     after queue.pop returned _ { has_passed called }
   }
 
+  // Rule 13. The log has just the readings that start.
+  claim before Instruments.measure(job) { ReadingLog.started(job) called }
+  claim ReadingLog.started.calls.size == Instruments.measure.calls.size
+
   while queue.pop(jobs) is :ok(job) {
+    // The limit on waits is only noticed a little later. The queue is emptied before it's closed,
+    // so it's still open here.
+    if has_passed(deadline) {
+      if not queue.try_put(jobs, job) { panic("there's room") }
+      break
+    }
+
+    ReadingLog.started(job)
     reading = measure(job, patience)
     if reading is none and tasks.is_canceled() { break }
     if not queue.try_put(results, Finished { job, reading }) { panic("there's room") }

@@ -34,6 +34,14 @@ fn Room.leave(edit self, job: Job) { @inside.retain(other => other != job) }
 fn Room.most_at_once(self) -> Int { @busiest }
 fn Room.last_entry(self) -> MonotonicTime? { @entered }
 
+type Unread {}
+
+Unread is ReadingLog {
+  fn started(self, _job: Job) {}
+}
+
+with ReadingLog = Unread {}
+
 type Watched {}
 
 Watched is Instruments {
@@ -160,13 +168,15 @@ test "once the time is up, no reading starts, and none is waited for"
   expect releases_in(steps) == plan.books.released and plan.books.tentative_pairs().is_empty()
   expect outcome.ending is :out_of_time or plan.books.released.size == 4
 
-  expect steps.count(step => step is :measure(_)) == Instruments.measure.calls.size
   check_against_instruments(plan.books, outcome)
 }
 
-// Each reading that started is either kept, or has its part in the instrument. No other part is.
+// Each reading that started is logged, and is either kept or has its part in the instrument. No
+// other part is there.
 fn check_against_instruments(books: Ledger, outcome: Outcome) {
   calls = Instruments.measure.calls
+  logged = ReadingLog.started.calls.map(call => call.args.job)
+  expect logged.size == calls.size and calls.all(call => logged.has(call.args.job))
   expect outcome.readings.size == calls.count(call => call.result is :reading(_))
   for id, part in books.parts {
     its_calls = calls.filter(call => call.args.job.part == id)
