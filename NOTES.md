@@ -1,9 +1,7 @@
 # Notes
 
 ## Open questions
-- **At the time limit, should a tentative pair be released if one of its parts is in an instrument?**
-  The ticket releases the tentative pairs, but rule 3 forbids this one. So here it's broken up, and
-  the parts on the trays are rearranged to make up for it if they can.
+None.
 
 ## Rules that must always hold
 1. Every pair keeps time within the tolerance, wherever in their measured ranges its parts really are.

@@ -61,8 +61,8 @@ the order, the run exits with 0 as usual. If not, it exits with 1, and its summa
     Time ran out with the order short by 10: 190 pairs within 60 s/day.
 
 - Such an order may be short although more measuring would have helped.
-- A part that's still in an instrument is a leftover, even if it was in a tentative pair. The parts
-  on the trays are rearranged to make up for it, if they can.
+- A part that's still in an instrument is a leftover, and a tentative pair that it was in is broken
+  up. The parts on the trays are rearranged to make up for it, if they can.
 - Pairing, saving and printing aren't cut short. With 10,000 of each part, that usually takes a
   fraction of a second more, but took 3.5 seconds more when all the results came back at once.
 - Ctrl-C still releases nothing more.

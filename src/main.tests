@@ -1223,3 +1223,232 @@ test "after Ctrl-C, a part whose fine reading never started has its quick one" w
     )
   })
 }
+
+test "the parts that are logged as taken at the time limit are those that aren't back"
+    with scenarios {
+  batch = """
+    kind,position,actual
+    spring,A1,100
+    spring,A2,101
+    wheel,B1,100
+    wheel,B2,101
+
+    """
+  with_files(batch, none, () => {
+    result = run_command("pair batch.csv -n 2 --quick 3 --quick-time 1h --time-limit 300ms -v")
+    expect result.exit_code == 1 and result.stderr.contains("takes spring A2")
+    expect result.stdout == """
+
+      Time ran out with the order short by 2: 0 pairs within 60 s/day.
+      Measured 0 of 4 parts, 0 of them finely.
+
+      Leftover springs: 2 of 2, with stiffness in percent of nominal
+        2 not back from an instrument:
+          A1
+          A2
+
+      Leftover wheels: 2 of 2, with inertia in percent of nominal
+        1 not measured:
+          B2
+        1 not back from an instrument:
+          B1
+
+      """
+  })
+}
+
+test "a fine reading that's cut short is logged, and a rewritten record is used afterward"
+    with scenarios {
+  batch = """
+    kind,position,actual
+    spring,A1,100
+    spring,A2,102.048
+    wheel,B1,100.02
+    wheel,B2,102.12
+
+    """
+  record = """
+    kind,position,reading,low,high,partner
+    spring,A1,fine,99.9950,100.0050,
+    spring,A2,quick,101.9500,102.0500,
+    wheel,B1,fine,100.0150,100.0250,
+    wheel,B2,fine,102.1150,102.1250,
+
+    """
+  with_files(batch, record, () => {
+    first =
+      run_command("pair batch.csv -n 2 --fine-time 1h --time-limit 300ms --record record.csv -v")
+    expect first.exit_code == 1 and first.stderr.contains("takes spring A2")
+    expect first.stdout == """
+      pair spring A1 with wheel B1: -13.0 to -4.3 s/day
+
+      Time ran out with the order short by 1: 1 pair within 60 s/day.
+      Measured 4 of 4 parts, 3 of them finely.
+      New readings: 0 quick, 0 fine.
+
+      Leftover springs: 1 of 2, with stiffness in percent of nominal
+        all measured: mean 101.000, standard deviation 1.000
+        left over: mean 102.000, standard deviation 0.000
+        1 not back from an instrument:
+          A2    101.9500 to 102.0500
+
+      Leftover wheels: 1 of 2, with inertia in percent of nominal
+        all measured: mean 101.070, standard deviation 1.050
+        left over: mean 102.120, standard deviation 0.000
+        1 spare, and may suit a leftover spring:
+          B2    102.1150 to 102.1250  fine
+
+      """
+
+    write_file(
+      "batch.csv",
+      """
+        kind,position,actual
+        spring,A2,102.1
+        wheel,B2,102.12
+
+        """,
+    )
+    write_file(
+      "record.csv",
+      """
+        kind,position,reading,low,high,partner
+        spring,A2,fine,102.0950,102.1050,
+        wheel,B2,fine,102.1150,102.1250,
+
+        """,
+    )
+    second = run_command("pair batch.csv -n 1 --record record.csv")
+    expect second.exit_code == 0
+    expect second.stdout == """
+      pair spring A2 with wheel B2: -12.7 to -4.2 s/day
+
+      The order is filled: 1 pair within 60 s/day.
+      Measured 2 of 2 parts, 2 of them finely.
+      New readings: 0 quick, 0 fine.
+
+      Leftover springs: 0 of 1, with stiffness in percent of nominal
+        all measured: mean 102.100, standard deviation 0.000
+
+      Leftover wheels: 0 of 1, with inertia in percent of nominal
+        all measured: mean 102.120, standard deviation 0.000
+
+      """
+  })
+}
+
+test "at the time limit, a pair with a part in an instrument gives up its other part"
+    with scenarios {
+  batch = """
+    kind,position,actual
+    spring,A1,100.04
+    spring,A2,99.9
+    wheel,B1,100
+    wheel,B2,100.12
+
+    """
+  record = """
+    kind,position,reading,low,high,partner
+    spring,A1,quick,99.9500,100.0500,
+    spring,A2,fine,99.8950,99.9050,
+    wheel,B1,fine,99.9950,100.0050,
+    wheel,B2,fine,100.1150,100.1250,
+
+    """
+  with_files(batch, record, () => {
+    result = run_command(
+      "pair batch.csv -n 2 --fine 1 --fine-time 1h --time-limit 300ms --record record.csv -v"
+    )
+    expect result.exit_code == 1 and result.stderr.contains("takes spring A1")
+    expect result.stdout == """
+      pair spring A2 with wheel B1: -47.5 to -38.9 s/day
+
+      Time ran out with the order short by 1: 1 pair within 60 s/day.
+      Measured 4 of 4 parts, 3 of them finely.
+      New readings: 0 quick, 0 fine.
+
+      Leftover springs: 1 of 2, with stiffness in percent of nominal
+        all measured: mean 99.950, standard deviation 0.050
+        left over: mean 100.000, standard deviation 0.000
+        1 not back from an instrument:
+          A1     99.9500 to 100.0500
+
+      Leftover wheels: 1 of 2, with inertia in percent of nominal
+        all measured: mean 100.060, standard deviation 0.060
+        left over: mean 100.120, standard deviation 0.000
+        1 spare, and may suit a leftover spring:
+          B2    100.1150 to 100.1250  fine
+
+      """
+  })
+}
+
+test "a pair that's broken up at the time limit is left for the next order" with scenarios {
+  batch = """
+    kind,position,actual
+    spring,A1,100.04
+    spring,A2,99.9
+    wheel,B1,100
+    wheel,B2,100.12
+
+    """
+  record = """
+    kind,position,reading,low,high,partner
+    spring,A1,quick,99.9500,100.0500,
+    spring,A2,quick,99.8400,99.9200,
+    wheel,B1,fine,99.9950,100.0050,
+    wheel,B2,fine,100.1150,100.1250,
+
+    """
+  with_files(batch, record, () => {
+    first = run_command(
+      "pair batch.csv -n 2 --fine 1 --fine-time 1h --time-limit 300ms --record record.csv -v"
+    )
+    expect first.exit_code == 1 and first.stderr.contains("tentative: spring A1 with wheel B1")
+    expect first.stdout == """
+
+      Time ran out with the order short by 2: 0 pairs within 60 s/day.
+      Measured 4 of 4 parts, 2 of them finely.
+      New readings: 0 quick, 0 fine.
+
+      Leftover springs: 2 of 2, with stiffness in percent of nominal
+        all measured: mean 99.940, standard deviation 0.060
+        left over: mean 99.940, standard deviation 0.060
+        1 spare, and may suit a leftover wheel:
+          A2     99.8400 to  99.9200
+        1 not back from an instrument:
+          A1     99.9500 to 100.0500
+
+      Leftover wheels: 2 of 2, with inertia in percent of nominal
+        all measured: mean 100.060, standard deviation 0.060
+        left over: mean 100.060, standard deviation 0.060
+        2 spare, and may suit a leftover spring:
+          B1     99.9950 to 100.0050  fine
+          B2    100.1150 to 100.1250  fine
+
+      """
+
+    second = run_command("pair batch.csv -n 1 --record record.csv")
+    expect second.exit_code == 0
+    expect second.stdout == """
+      pair spring A1 with wheel B1: -23.8 to +23.8 s/day
+
+      The order is filled: 1 pair within 60 s/day.
+      Measured 4 of 4 parts, 2 of them finely.
+      New readings: 0 quick, 0 fine.
+
+      Leftover springs: 1 of 2, with stiffness in percent of nominal
+        all measured: mean 99.940, standard deviation 0.060
+        left over: mean 99.880, standard deviation 0.000
+        1 may suit a used wheel, but no measured leftover:
+          A2     99.8400 to  99.9200
+
+      Leftover wheels: 1 of 2, with inertia in percent of nominal
+        all measured: mean 100.060, standard deviation 0.060
+        left over: mean 100.120, standard deviation 0.000
+        1 may suit a used spring, but no measured leftover:
+          B2    100.1150 to 100.1250  fine
+
+      """
+  })
+}
