@@ -270,3 +270,19 @@ test "the simulator takes its time, and gives a range around the real value" (
     expect 30s <= Clock.monotonic() - started <= 91s
   }
 }
+
+test "a cancel while the last results are being paired releases none of them"
+    with Floor = Room {}, Instruments = Watched {} {
+  // Both readings are back after a second, and their pair takes ten more to announce.
+  var plan = Planner.new(model.unmeasured([:spring, :wheel]), [:quick, :quick], Order {
+    pairs: 1,
+    tolerance: 60,
+  })
+
+  outcome = tasks.limit_waits(5s, () => run(edit plan, 1m, (step, _) => {
+    if step is :pair(_) { _ = tasks.sleep(10s) }
+  }))
+
+  expect outcome.ending is :stopped and plan.books.released.is_empty()
+  expect outcome.readings.size == 2
+}

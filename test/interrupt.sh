@@ -1,5 +1,5 @@
 #!/bin/sh
-# Stops a run that has a huge number of leftovers, and checks that it still lists them all.
+# Stops large runs by real signals. The first has a huge number of leftovers, and has to list them all.
 set -eu
 
 # Only the last pair has a chance, and it has to wait for a fine reading.
@@ -13,3 +13,34 @@ timeout --preserve-status -s INT 3 \
 [ "$code" = 130 ]
 grep -q 'The run was stopped early' out
 [ "$(awk '/^    / { count += $3 == "to" ? 1 : NF } END { print count }' out)" = 100002 ]
+
+# Sends a signal once the pipe `slow` has shown a line that matches, and only then reads the rest.
+# The pipe is too small for the rest, so the run can't have got far.
+signal_at() {
+  running=$!
+  { sed "/$2/q"; kill -s "$1" $running; cat; } < slow > /dev/null
+  code=0
+  wait $running || code=$?
+}
+
+"$PROGRAM" sample --springs 10000 --wheels 10000 > batch.csv
+mkfifo slow
+
+# All the results come back at once, and the signal comes while they're being paired.
+for hold in 9000 0; do
+  rm -f record.csv
+  "$PROGRAM" pair batch.csv -n 9000 --quick 20000 --quick-time 0s --hold $hold --record record.csv -v \
+    > out 2> slow &
+  signal_at TERM '^tentative'
+  [ "$code" = 143 ]
+  grep -q '^The run was stopped early: 0 pairs' out
+  [ "$(grep -c ',quick,.*,$' record.csv)" = 20000 ]
+done
+
+# Without a record, the signal comes while the pairs are being printed.
+"$PROGRAM" pair batch.csv -n 9000 --quick 20000 --quick-time 0s -v > out 2> slow &
+signal_at HUP '^released'
+[ "$code" = 129 ]
+printed=$(grep -c '^pair ' out)
+[ "$printed" -lt 9000 ]
+tr -d , < out | grep -q "^The run was stopped early: $printed pair"
