@@ -286,3 +286,23 @@ test "a cancel while the last results are being paired releases none of them"
   expect outcome.ending is :stopped and plan.books.released.is_empty()
   expect outcome.readings.size == 2
 }
+
+test "whenever a run is canceled, no release begins after that"
+    with Floor = Room {}, Instruments = Watched {} {
+  sim.set_max_delay(0ms)
+  var plan = new_plan(hold: each(0, 1, 5)), announced = List<Pair>()
+  (cancel_at, limit) = (1100ms * each(0..50), each(12s, forever))
+  started = Clock.monotonic()
+  outcome = tasks.limit_waits(cancel_at, () => run(edit plan, 1m, limit, (step, _) => {
+    if step is :release(pair) {
+      expect Clock.monotonic() - started <= cancel_at
+      announced.push(pair)
+    }
+
+    if step is not :measure(_) { _ = as_cleanup(() => tasks.sleep(2s)) }
+  }))
+
+  expect announced == plan.books.released
+  expect outcome.ending is :stopped or plan.books.tentative_pairs().is_empty()
+  check_against_instruments(plan.books, outcome)
+}
