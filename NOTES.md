@@ -1,7 +1,9 @@
 # Notes
 
 ## Open questions
-None.
+- **Should rule 13 hold when nothing more can be printed?** After a failed save the ticket wants no
+  more output, and after lost output or a kill there can be none. So no part is then listed as not
+  back, and readings that weren't saved are lost. The log still has each reading that started.
 
 ## Rules that must always hold
 1. Every pair keeps time within the tolerance, wherever in their measured ranges its parts really are.
@@ -21,6 +23,7 @@ None.
 12. A save never wipes out a change that was made to the record before that save began.
 13. However a run stops, each reading that started is logged, and is either kept or has its part listed
     as not back. No other part is listed so.
+14. After Ctrl-C, SIGTERM or SIGHUP, no release begins.
 
 Rules 1, 5 and 6 hold for recorded parts too, with the tolerance and the order of the present run.
 
@@ -49,7 +52,9 @@ Rules 1, 5 and 6 hold for recorded parts too, with the tolerance and the order o
   never cause this. They always answer.
 - A leftover is only called too soft, stiff, light or heavy, or suited to nothing, if that's so
   wherever in their ranges the parts really are. Otherwise the report says what it may suit.
-- Ctrl-C leaves tentative pairs unreleased, and lists their parts with the leftovers.
+- After Ctrl-C, the parts of tentative pairs are listed with the leftovers. If the last release had
+  already begun, the summary is that of a run that ended by itself, but the exit is by the signal.
+- `--verbose` says that a pair is released just after its line is printed.
 - A part that was chosen for a reading, but not yet taken at Ctrl-C or the time limit, stays on its
   tray. It's reported by its earlier reading, or as not measured.
 - A position is one word of ASCII, and can't be on a tray twice, even in another case.
@@ -65,12 +70,10 @@ With `--record`:
 - A part that wasn't back from an instrument keeps its earlier reading, if any, and the next run
   takes it to be on its tray.
 - The record's header has to be just its six columns, in order, since a save would lose any other.
+- Pairs that are due at one time share a save. Those beyond `--hold` have theirs before the rest.
 - The record is saved when pairs are released and when the run ends, so a kill can lose the readings
   since then. No more output follows a save that fails.
 - A run saves the record once before it measures anything. If that fails, for any reason, the record
   is refused with exit 2.
 - A seed gives a part the same readings, whichever other parts were released earlier.
 - A later run doesn't name a pair that was saved but never printed.
-
-With `--time-limit`:
-- Ctrl-C after the limit still releases nothing more, if the last pairs are still being made.

@@ -47,6 +47,13 @@ It exits with 0 if the order is filled, 1 if it's short, 2 for bad input or a re
 use, and 3 if output was lost or a save failed. Planning for 10,000 of each part takes about 10 to
 40 seconds of processor time, and that grows with the square of the batch.
 
+## Stopping with Ctrl-C
+
+Ctrl-C, SIGTERM and SIGHUP stop a run early. It keeps the readings that are back, releases nothing
+more, and lists the leftovers. Only a release that had begun is finished: with a record, that's all
+the pairs of a save that was under way, and without one, the pair that was being printed. A part is
+only "not back from an instrument" if one really took it.
+
 ## Stopping at a set time
 
     tmp/main sample --springs 200 --wheels 200 > tmp/trays.csv
@@ -121,7 +128,11 @@ results. The numbers are those of the rules in NOTES.md.
 - **One place (2, 3).** No part is in two pairs, in two instruments, or both in an instrument and
   released.
 - **Release (4, 6).** A released pair never changes, and no more are released than were ordered. The
-  planner announces just those pairs, each once. Without `--hold`, they all wait for the end.
+  planner announces just those pairs, each once, unless saving or printing fails. Without `--hold`,
+  they all wait for the end.
+- **Stopping (14).** The planner asks whether it may go on before each release, and doesn't begin one
+  if the answer is no. It only stops early when it's told to. That the answer is no after a signal is
+  only tested.
 - **Enough pairs (5).** No part is chosen for a reading while the tentative and released pairs fill
   the order.
 - **Measuring again (5).** A part is only measured again if it has had just a quick reading, and then
@@ -135,12 +146,19 @@ results. The numbers are those of the rules in NOTES.md.
   for none. It releases every tentative pair that it's left with, after breaking up any that has a
   part in an instrument. If the order is then short, no two measured leftovers on the trays fit as
   they are. Without `--hold`, no other way of pairing the measured parts that are back could give
-  more pairs. Telling it at the right time, and stopping the instruments, are only tested.
+  more pairs. All that supposes that Ctrl-C doesn't stop it. Telling it at the right time is only
+  tested.
 - **Recorded parts (8).** A part's line in the record gives it that range and reading, and no range
   widens in a run. All of the above holds whatever readings the parts start with. Finding the line,
   and starting the planner from it, are only tested.
 - **No stop midway.** Each time that the planner decides what to do next, it comes to a decision
-  without crashing.
+  without crashing, wherever it's told to stop.
+
+This is proved of the code that runs the instruments:
+
+- **Starting a reading (9, 13).** A reading is only started after a new look at the clock has found
+  time left. Each one is passed to the log first, and the log gets no others. Working out the
+  deadline, and writing the line, are only tested.
 
 Where those proofs stop:
 
@@ -151,8 +169,8 @@ Where those proofs stop:
   `--fine-error`. So an order may be short although today's instruments would have filled it.
 - The proofs about short orders leave out parts that an instrument kept, or still had when the time
   was up, or whose readings disagreed. It's proved that no other part is set aside.
-- They don't cover running the instruments, saving or printing. They take the standard library's
-  claims on trust, and say nothing of time or memory.
+- They don't cover the rest of running the instruments, or saving or printing. They take the standard
+  library's claims on trust, and say nothing of time or memory.
 
 These are **checked at run time**, and the program stops if one is broken:
 
@@ -176,11 +194,15 @@ These are **only tested**:
 - That the instruments stop at the time limit (9), that a limit that isn't reached changes nothing
   (10), and that the output names each part once (11). That's tried with slow saves, a stalled
   reader, simulated faults and Ctrl-C, and by the real clock on 20,000 parts.
+- That a signal releases nothing more (14), and that each reading that started is kept or has its part
+  listed as not back (13). That's tried at many moments of simulated runs, and with real signals on
+  20,000 parts.
 - How many pairs `--hold` releases and which, and which borderline part is measured first.
 - That each option reaches the run, and that the simulated noise is spread across a reading's range.
-- Reading the batch, the printed rates, the leftovers' report and Ctrl-C. The leftovers' reasons are
+- Reading the batch, the printed rates and the leftovers' report. The leftovers' reasons are
   compared with a model.
 - That the search and the report stay quick on large, tight batches.
 
 The claims are in src/ledger.stet and src/record.stet, and on `record`, `call_off`, `advance`,
-`stop_waiting`, `finish` and `send` in src/planner.stet.
+`stop_waiting`, `finish`, `release` and `send` in src/planner.stet, `planning_comes_to_an_end` in
+src/proofs/planner.stet, and `operate` in src/workshop.stet.

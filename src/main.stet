@@ -1,9 +1,9 @@
 import cli
 import io
 import random
-import sockets
 import system
 import ./batch { Percent }
+import ./interrupt { run_until_signal }
 import ./ledger { Kind }
 import ./locked_file { HardLinked }
 import ./pairing
@@ -41,8 +41,8 @@ fn pair(file: cli.FileOrDash, options: pairing.Options) -> u8 {
     }
   }
 
-  (exit_code, received) = sockets.until_signal([:int, :term, :hup], 5s, () => {
-    is_filled = pairing.run(specimens, options, edit record) catch e {
+  run_until_signal(interrupt => {
+    is_filled = pairing.run(specimens, options, edit record, interrupt) catch e {
       return match e {
         io.Error(cause) => report_lost_output(cause)
         Unsaved(unsaved) => report_unsaved("{unsaved.cause}")
@@ -52,9 +52,6 @@ fn pair(file: cli.FileOrDash, options: pairing.Options) -> u8 {
 
     if is_filled { u8(0) } else { 1 }
   })
-
-  if received is some(signal) { Signals.exit_with_signal(signal) }
-  exit_code
 }
 
 fn sample(options: Sample) -> u8 {

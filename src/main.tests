@@ -995,6 +995,7 @@ fn parts_in(output: Str) -> List<Text> {
 
 test "whenever the time runs out, each part is named once, and the record has just the printed pairs"
     with scenarios {
+  sim.set_max_delay(0ms)  // With other timing, a run may end before the longest limit.
   (limit, hold) = (each("1us", "50ms", "120ms", "300ms", "500ms", "800ms"), each("", "--hold 2"))
   with_tool(() => {
     input = run_command("sample --springs 12 --wheels 12 --spread 0.15").stdout
@@ -1450,5 +1451,44 @@ test "a pair that's broken up at the time limit is left for the next order" with
           B2    100.1150 to 100.1250  fine
 
       """
+  })
+}
+
+fn not_back_count(output: Str) -> Int {
+  output.lines().filter(line => line.ends_with(" not back from an instrument:")).sum(line => {
+    line.words().first()?.to_int() else panic("a heading starts with its count")
+  })
+}
+
+test "whenever a signal comes, the log, the output and the record agree" with scenarios {
+  with_tool(() => {
+    input = run_command("sample --springs 8 --wheels 8 --spread 0.15").stdout
+    write_file("batch.csv", input)
+    process = start_command("pair batch.csv -n 8 --record record.csv -v {each("", "--hold 0")}")
+    while process.stderr().is_empty() { expect process.wait_for_exit(1ms) is none }
+    expect process.wait_for_exit(13ms * each(0..25)) is none
+    process.signal(:int)
+    expect process.wait_for_exit(5s) == 130
+
+    (output, log) = (process.stdout(), process.stderr())
+    expect parts_in(output).sorted() == batch.parse(input).map(part => part.name()).sorted()
+    expect recorded_pairs().sorted() == pairs_in(output).sorted()
+
+    kept = recorded_lines().size + recorded_lines().count(line => line.contains(",fine,"))
+    expect log.count(" takes ") == kept + not_back_count(output)
+  })
+}
+
+test "the pairs whose save had begun at the signal are all released and printed" with scenarios {
+  with_tool(() => {
+    write_file("batch.csv", nominal_batch(3, 3))
+    expect run_command(
+      "pair batch.csv -n 1 --tolerance 5 --fine-time 1h --time-limit 1s --record record.csv"
+    ).exit_code == 1
+
+    // The recorded parts now make all three pairs at once.
+    (output, _) = interrupt_first_release("-n 3 --tolerance 200")
+    expect pairs_in(output).size == 3 and recorded_pairs().sorted() == pairs_in(output).sorted()
+    expect output.contains("The order is filled: 3 pairs")
   })
 }

@@ -2,6 +2,7 @@
 import cli
 import io
 import ./batch { Percent, Specimen }
+import ./interrupt { Interrupt }
 import ./ledger { Grade, Kind, Ledger, Part }
 import ./leftovers
 import ./planner { Job, Order, Planner }
@@ -52,13 +53,24 @@ fn can_confirm(error: Margin, tolerance: Tolerance) -> Bool {
 
 // Prints each pair as it's released, and then describes the leftovers. Returns whether the order
 // was filled.
-pub fn run(trays: [Specimen], options: Options, edit record: RecordFile?) -> Bool {
+pub fn run(
+  trays: [Specimen],
+  options: Options,
+  edit record: RecordFile?,
+  interrupt: Interrupt?,
+) -> Bool {
   rows = List<Size>
     .filled_by(trays.size, row => row)
     .filter(row => record?.known.has_released(trays[row]) != true)
   specimens = rows.map(row => trays[row])
   positions = specimens.map(specimen => Text(specimen.position))
-  order = Order { pairs: options.order, tolerance: options.tolerance, hold: options.hold }
+  order = Order {
+    pairs: options.order,
+    tolerance: options.tolerance,
+    hold: options.hold,
+    releases_together: record is not none,
+  }
+
   var plan = Planner.new(
     specimens.map(specimen => record?.known.part(specimen) else Part { kind: specimen.kind }),
     instruments(options, specimens.size),
@@ -67,16 +79,18 @@ pub fn run(trays: [Specimen], options: Options, edit record: RecordFile?) -> Boo
 
   // Pairs that are released together share a save, as the ledger has them all by the first's step.
   var saved_pairs = 0
+  time_limit = options.time_limit else forever
   log = StderrLog { specimens, is_verbose: options.verbose }
   outcome = with Instruments = new_simulator(specimens, rows, options), ReadingLog = log {
-    workshop.run(edit plan, patience(options), options.time_limit else forever, (step, books) => {
+    workshop.run(edit plan, patience(options), time_limit, interrupt, (step, books) => {
       if step is :release(_) and saved_pairs < books.released.size {
         save(edit record, specimens, books)
         saved_pairs = books.released.size
       }
 
-      if options.verbose { io.print_error(report.progress_line(step, books, positions)) }
+      // Without a record, a release begins with its printing, so the log mustn't hold that up.
       if step is :release(pair) { print(report.pair_line(pair, books, positions)) }
+      if options.verbose { io.print_error(report.progress_line(step, books, positions)) }
     }) catch io.Error(lost_output) {
       // Ctrl-C can end the output's reader too, and the readings still have to be kept.
       save(edit record, specimens, plan.books)

@@ -1,5 +1,7 @@
-// Decides what to measure, pair and release next. It never waits, and knows only what the
-// instruments have reported.
+// Decides what to measure, pair and release next. It knows only what the instruments have reported.
+//
+// It hands each step to `carry_out` as soon as it's decided. It asks `may_go_on` between steps and
+// before each release, and a method that's told to stop returns false.
 part planner_terms, proofs/planner
 
 import ./chains
@@ -11,6 +13,9 @@ pub data Order {
   pairs: Size,
   tolerance: Tolerance,
   hold: Size? = none,  // The most tentative pairs to keep from assembly, if there's a limit.
+
+  // Whether the pairs that are due at one time are a single release, or each is one by itself.
+  releases_together: Bool = false,
 }
 
 pub data Job { part: PartId, instrument: InstrumentId, grade: Grade }
@@ -21,6 +26,7 @@ pub type Planner {
   pub readonly books: Ledger,
   instruments: List<Grade>,
   hold: Size?,
+  releases_together: Bool,
   unsent: Deque<PartId>,
 }
   claim @instruments.size == @books.loads.size
@@ -49,6 +55,7 @@ pub fn Planner.new(parts: [Part], instruments: [Grade], order: Order) -> Planner
     books: Ledger.new(parts, instruments.size, order.tolerance, order.pairs),
     instruments,
     hold: order.hold,
+    releases_together: order.releases_together,
     unsent: alternate(parts),
   }
 }
@@ -133,13 +140,15 @@ pub fn Planner.call_off(edit self, job: Job) {
 }
 
 // Does all that can be done before the next result. The run is over if no job is left after it.
-pub fn Planner.advance(edit self) -> List<Step> {
-  // So every request passes the ledger's checks.
-  claim never panics
-  claim terminates
-
+// `planning_comes_to_an_end` shows that every request passes the ledger's checks.
+pub fn Planner.advance<E>(
+  edit self,
+  may_go_on: fn() -> Bool,
+  carry_out: fn(Step, Ledger) fails E,
+) -> Bool {
   // The steps name just the pairs that the ledger has released, each once.
-  claim @books.released == old @books.released + released_by(result)
+  claim (old @books.released).is_prefix_of(@books.released)
+  claim if succeeds { has_announced(@books.released[old @books.released.size..]) }
 
   // It makes up no reading and sets no part aside, either of which would empty the rules below.
   claim @books.parts.size == old @books.parts.size
@@ -148,33 +157,39 @@ pub fn Planner.advance(edit self) -> List<Step> {
   // Every reading has to meet the conditions on `send`.
   claim never uses Ledger.send except [send]
 
+  // And every release has to keep the rule on `release`.
+  claim never uses Ledger.release except [Planner.release]
+
   // Rule 6. If the run ends short, no measuring would let two of the leftovers make a pair.
-  claim if @has_ended_short() {
+  claim if succeeds and result and @has_ended_short() {
     every pair: Pair { not (is_on_tray(@books, pair) and could_pair(@books, pair)) }
   }
 
   // And if none was released early, no other way of pairing the whole batch could give more.
-  claim if @has_ended_short() and @hold is none and (old @books.released).is_empty() {
+  claim if succeeds
+      and result
+      and @has_ended_short()
+      and @hold is none
+      and (old @books.released).is_empty() {
     every pairs: List<Pair> {
       if could_all_pair(@books, pairs) { pairs.size <= @books.released.size }
     }
   }
 
   // Without a limit on held pairs, they all wait for the end, and then none is left behind.
-  claim if @is_waiting() {
-    @hold is not none or @books.released == old @books.released
-  } else {
-    @books.tentative_count() == 0
-  }
+  claim if @is_waiting() { @hold is not none or @books.released == old @books.released }
+  claim if succeeds and result and not @is_waiting() { @books.tentative_count() == 0 }
 
-  var steps = List<Step>()
-  @make_pairs(edit steps)
+  // It only stops early when it's told to.
+  claim if succeeds and not result { was_told_to_stop() }
+
+  if not @make_pairs(may_go_on, carry_out) { return false }
   spec paired = @books
-  if @hold is some(limit) { @release_beyond(limit, edit steps) }
+  if @hold is some(limit) and not @release_beyond(limit, may_go_on, carry_out) { return false }
   if @books.shortfall() > 0 {
-    @start_first_readings(edit steps)
+    if not @start_first_readings(may_go_on, carry_out) { return false }
     proof chains.moves_make_no_chain(paired, @books)
-    @start_second_readings(edit steps)
+    if not @start_second_readings(may_go_on, carry_out) { return false }
   }
 
   if not @is_waiting() {
@@ -183,17 +198,17 @@ pub fn Planner.advance(edit self) -> List<Step> {
     // With nothing being measured, the search for a hopeful chain saw every part.
     prove if is_short { is_exhausted(measured) }
 
-    @release(@books.tentative_pairs(), edit steps)
+    if not @release(@books.tentative_pairs(), may_go_on, carry_out) { return false }
     prove @books.tentative_count() == 0 and not is_measuring(@books)
     proof if is_short { nothing_more_could_pair(measured, @books) }
   }
 
-  steps
+  true
 }
 
 // Gives up on the readings under way, when time has run out. Their parts can't go to assembly, so
 // any partners that they had are left single.
-pub fn Planner.stop_waiting(edit self) {
+fn Planner.stop_waiting(edit self) {
   claim never panics
   claim not is_measuring(@books)
   claim @books.released == old @books.released and @books.loads == old @books.loads
@@ -214,14 +229,19 @@ pub fn Planner.stop_waiting(edit self) {
 }
 
 // Ends the run without another reading, and releases all the pairs that can be made.
-pub fn Planner.finish(edit self) -> List<Step> {
-  claim never panics
-  claim terminates
-  claim @books.released == old @books.released + released_by(result)
+pub fn Planner.finish<E>(
+  edit self,
+  may_go_on: fn() -> Bool,
+  carry_out: fn(Step, Ledger) fails E,
+) -> Bool {
+  claim never uses Ledger.release except [Planner.release]
+  claim (old @books.released).is_prefix_of(@books.released)
+  claim if succeeds { has_announced(@books.released[old @books.released.size..]) }
+  claim if succeeds and not result { was_told_to_stop() }
 
   // Rule 9. No part goes to an instrument, and nothing is left to wait for or to release.
-  claim @books.loads == old @books.loads
-  claim not is_measuring(@books) and @books.tentative_count() == 0
+  claim @books.loads == old @books.loads and not is_measuring(@books)
+  claim if succeeds and result { @books.tentative_count() == 0 }
 
   // It makes up no reading, and only sets aside the parts that are in instruments.
   claim @books.parts.size == old @books.parts.size and every id, part in @books.parts {
@@ -231,24 +251,26 @@ pub fn Planner.finish(edit self) -> List<Step> {
   }
 
   // Rule 6. If the order is short, no two of the leftovers fit as they are.
-  claim if @books.released.size < @books.order {
+  claim if succeeds and result and @books.released.size < @books.order {
     every pair: Pair { not (is_on_tray(@books, pair) and is_sure(@books, pair)) }
   }
 
   // And if none was released early, no other way of pairing what's been measured could give more.
-  claim if @books.released.size < @books.order and (old @books.released).is_empty() {
+  claim if succeeds
+      and result
+      and @books.released.size < @books.order
+      and (old @books.released).is_empty() {
     every pairs: List<Pair> {
       if are_all_sure(@books, pairs) { pairs.size <= @books.released.size }
     }
   }
 
-  var steps = List<Step>()
   @stop_waiting()
-  @make_pairs(edit steps)
+  if not @make_pairs(may_go_on, carry_out) { return false }
   spec paired = @books
-  @release(@books.tentative_pairs(), edit steps)
+  if not @release(@books.tentative_pairs(), may_go_on, carry_out) { return false }
   proof if paired.shortfall() > 0 { nothing_more_is_sure(paired, @books) }
-  steps
+  true
 }
 
 pub fn Planner.is_waiting(self) -> Bool {
@@ -262,23 +284,27 @@ pub fn Planner.is_waiting(self) -> Bool {
   @busy_count(:quick) + @busy_count(:fine) > 0
 }
 
-fn Planner.make_pairs(edit self, edit steps: List<Step>) {
-  claim never panics
-  claim terminates
-  claim chains.differ_in_partners(old @books, @books)
-    and released_by(steps) == released_by(old steps)
-  claim @books.shortfall() == 0 or has_all_sure_pairs(@books)
+// Pairs the parts as they're known now, which takes seconds if there are thousands.
+pub fn Planner.make_pairs<E>(
+  edit self,
+  may_go_on: fn() -> Bool,
+  carry_out: fn(Step, Ledger) fails E,
+) -> Bool {
+  claim chains.differ_in_partners(old @books, @books) and has_announced([])
+  claim if succeeds and result { @books.shortfall() == 0 or has_all_sure_pairs(@books) }
+  claim if succeeds and not result { was_told_to_stop() }
 
   loop {
     decreases @books.shortfall()
 
-    chain = @make_pair() else return
-    steps.push(:pair(chain))
+    chain = @make_pair() else return true
+    tell(carry_out, :pair(chain), @books)
+    if not ask(may_go_on) { return false }
   }
 }
 
 // Makes one more tentative pair, if the order needs it and no reading is needed. Returns its chain.
-pub fn Planner.make_pair(edit self) -> List<Pair>? {
+fn Planner.make_pair(edit self) -> List<Pair>? {
   claim never panics
   claim terminates
   claim chains.differ_in_partners(old @books, @books)
@@ -296,14 +322,19 @@ pub fn Planner.make_pair(edit self) -> List<Pair>? {
 
 // Releases the most closely matched pairs, until only `limit` are left or the rest are being
 // measured.
-fn Planner.release_beyond(edit self, limit: Size, edit steps: List<Step>) {
-  claim never panics
+fn Planner.release_beyond<E>(
+  edit self,
+  limit: Size,
+  may_go_on: fn() -> Bool,
+  carry_out: fn(Step, Ledger) fails E,
+) -> Bool {
   claim chains.have_only_moved(old @books, @books) and @books.shortfall() == old @books.shortfall()
   claim (old @books.released).is_prefix_of(@books.released)
-  claim released_by(steps) == released_by(old steps) + @books.released[old @books.released.size..]
+  claim if succeeds { has_announced(@books.released[old @books.released.size..]) }
+  claim if succeeds and not result { was_told_to_stop() }
 
   tentative = @books.tentative_pairs()
-  if tentative.size <= limit { return }
+  if tentative.size <= limit { return true }
 
   ready = tentative
     .filter(
@@ -314,19 +345,35 @@ fn Planner.release_beyond(edit self, limit: Size, edit steps: List<Step>) {
         @books.parts[pair.spring].range.middle() - @books.parts[pair.wheel].range.middle()
       ).abs()
     )
-  @release(ready.first_items(tentative.size - limit), edit steps)
+  @release(ready.first_items(tentative.size - limit), may_go_on, carry_out)
 }
 
-fn Planner.release(edit self, pairs: [Pair], edit steps: List<Step>) {
+// The ledger has all the pairs of one release by the first one's step, and they're all carried out.
+fn Planner.release<E>(
+  edit self,
+  pairs: [Pair],
+  may_go_on: fn() -> Bool,
+  carry_out: fn(Step, Ledger) fails E,
+) -> Bool {
   proved require pairs.all_distinct(pair => pair.spring)
   proved require every pair in pairs { is_ready(@books, pair) }
-  claim never panics
   claim chains.have_only_moved(old @books, @books) and @books.shortfall() == old @books.shortfall()
-  claim @books.released == old @books.released + pairs and @books.loads == old @books.loads
-  claim released_by(steps) == released_by(old steps) + pairs
+  claim @books.loads == old @books.loads and (old @books.released).is_prefix_of(@books.released)
+  claim if succeeds { has_announced(@books.released[old @books.released.size..]) }
+  claim if succeeds and result { @books.released == old @books.released + pairs }
+  claim if succeeds and not result { was_told_to_stop() }
 
+  // Rule 14. A release only begins if it may go on, and it has asked since the last step.
+  claim before Ledger.release(_, _) { last ask returned true }
+  claim before Ledger.release(_, _) {
+    after tell returned _ { ask called }
+  }
+
+  var first = 0  // The first pair of the release that's being made.
   for done, pair in pairs {
-    invariant released_by(steps) == released_by(old steps) + pairs[..done]
+    invariant 0 <= first <= done and has_announced(pairs[..first])
+    invariant done < pairs.size or first == done
+    invariant @books.released == old @books.released + pairs[..done]
     invariant chains.have_only_moved(old @books, @books)
       and @books.shortfall() == old @books.shortfall()
     invariant every i in done..pairs.size { is_ready(@books, pairs[i]) }
@@ -334,19 +381,37 @@ fn Planner.release(edit self, pairs: [Pair], edit steps: List<Step>) {
       is_unsent(part) == is_unsent((old @books.parts)[id])
     }
 
+    if done == first and not ask(may_go_on) { return false }
+
+    // The pairs share no wheel either, so the later ones stay ready.
+    prove every i in done + 1..pairs.size {
+      pairs[i].spring != pair.spring
+        and pairs[i].wheel != pair.wheel
+        and pairs[i].spring != pair.wheel
+        and pairs[i].wheel != pair.spring
+    }
+
     @books.release(pair)
-    steps.push(:release(pair))
+    prove every i in done + 1..pairs.size { is_ready(@books, pairs[i]) }
+    if @releases_together and done + 1 < pairs.size { continue }
+    for released in pairs[first..=done] { tell(carry_out, :release(released), @books) }
+    first = done + 1
   }
+
+  true
 }
 
 // The fine instruments only take new parts if all the quick ones have failed.
-fn Planner.start_first_readings(edit self, edit steps: List<Step>) {
+fn Planner.start_first_readings<E>(
+  edit self,
+  may_go_on: fn() -> Bool,
+  carry_out: fn(Step, Ledger) fails E,
+) -> Bool {
   proved require @books.shortfall() > 0
-  claim never panics
-  claim terminates
   claim chains.have_only_moved(old @books, @books) and @books.shortfall() == old @books.shortfall()
-  claim @books.released == old @books.released and released_by(steps) == released_by(old steps)
+  claim @books.released == old @books.released and has_announced([])
   claim is_measuring(@books) or not @has_idle_fine() or not @books.parts.any(is_unmeasured)
+  claim if succeeds and not result { was_told_to_stop() }
 
   prove if busy(@books, @instruments, :quick) > 0 { is_measuring(@books) }
   grade: Grade = if @find_idle(:quick) is none and @busy_count(:quick) == 0 {
@@ -365,19 +430,26 @@ fn Planner.start_first_readings(edit self, edit steps: List<Step>) {
     decreases @unsent.size
 
     prove @unsent.items()[0] == part and is_unsent(@books.parts[part])
-    send(edit @books, @instruments, part, instrument, edit steps)
+    job = send(edit @books, @instruments, part, instrument)
     @unsent.pop_front()
+    tell(carry_out, :measure(job), @books)
+    if not ask(may_go_on) { return false }
   }
+
+  true
 }
 
 // Each fine reading is after one more pair, so it's only started for a pair that the order would
 // still lack if all the unmeasured parts paired off, and all the fine readings under way succeeded.
-fn Planner.start_second_readings(edit self, edit steps: List<Step>) {
+fn Planner.start_second_readings<E>(
+  edit self,
+  may_go_on: fn() -> Bool,
+  carry_out: fn(Step, Ledger) fails E,
+) -> Bool {
   proved require chains.has_no_chain(@books, :sure)
-  claim never panics
-  claim terminates
   claim chains.have_only_moved(old @books, @books) and @books.shortfall() == old @books.shortfall()
-  claim @books.released == old @books.released and released_by(steps) == released_by(old steps)
+  claim @books.released == old @books.released and has_announced([])
+  claim if succeeds and not result { was_told_to_stop() }
   claim is_measuring(@books)
     or (@books == old @books
       and (not @has_idle_fine()
@@ -395,11 +467,22 @@ fn Planner.start_second_readings(edit self, edit steps: List<Step>) {
     decreases @books.loads.count(load => load is none)
 
     proof chains.moves_make_no_chain(old @books, @books)
-    chain = chains.find_hopeful(@books) else return
+    chain = chains.find_hopeful(@books) else return true
     part = most_doubtful(@books, chain)
     proof a_doubtful_part_could_add_a_pair(@books, chain, part)
-    send(edit @books, @instruments, part, instrument, edit steps)
+    job = send(edit @books, @instruments, part, instrument)
+    tell(carry_out, :measure(job), @books)
+    if not ask(may_go_on) { return false }
   }
+
+  true
+}
+
+// These two give the caller's functions names that the claims can use.
+fn ask(may_go_on: fn() -> Bool) -> Bool { may_go_on() }
+
+fn tell<E>(carry_out: fn(Step, Ledger) fails E, step: Step, books: Ledger) {
+  carry_out(step, books)
 }
 
 // Picks one part from the chain's borderline pairs, since its reading may settle the matter.
@@ -428,13 +511,7 @@ fn most_doubtful(books: Ledger, chain: [Pair]) -> PartId {
     else panic("the sure chains were all used, so this one has a borderline pair")
 }
 
-fn send(
-  edit books: Ledger,
-  instruments: [Grade],
-  part: PartId,
-  instrument: InstrumentId,
-  edit steps: List<Step>,
-) {
+fn send(edit books: Ledger, instruments: [Grade], part: PartId, instrument: InstrumentId) -> Job {
   proved require part < books.parts.size and books.parts[part].place is :tray
   proved require instrument < books.loads.size == instruments.size
     and books.loads[instrument] is none
@@ -457,10 +534,9 @@ fn send(
   claim chains.have_only_moved(old books, books) and books.shortfall() == old books.shortfall()
   claim if (old books.parts)[part].fault is none { is_measuring(books) }
   claim books.released == old books.released and unprovided(books) == unprovided(old books)
-  claim released_by(steps) == released_by(old steps)
 
   books.send(part, instrument)
-  steps.push(:measure(Job { part, instrument, grade: instruments[instrument] }))
+  Job { part, instrument, grade: instruments[instrument] }
 }
 
 fn Planner.find_idle(self, grade: Grade) -> InstrumentId? {

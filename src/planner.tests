@@ -39,6 +39,18 @@ fn batch_of(size: Size, spread: Int, edit rng: random.Rng) -> List<Specimen> {
   })
 }
 
+fn Planner.next_steps(edit self) -> List<Step> {
+  var steps = List<Step>()
+  expect @advance(() => true, (step, _) => steps.push(step))
+  steps
+}
+
+fn Planner.last_steps(edit self) -> List<Step> {
+  var steps = List<Step>()
+  expect @finish(() => true, (step, _) => steps.push(step))
+  steps
+}
+
 data Outcome { released: List<Pair>, remeasured: List<PartId>, books: Ledger }
 
 // Runs an order to its end, with results arriving in a random order, and checks each step against
@@ -59,7 +71,7 @@ fn play(
   loop {
     is_late = results == results_in_time
     if is_late { jobs.clear() }
-    steps = if is_late { planner.finish() } else { planner.advance() }
+    steps = if is_late { planner.last_steps() } else { planner.next_steps() }
     if planner.is_waiting() {
       check_hold(order.hold, releases_in(steps), planner.books, away)
     }
@@ -221,7 +233,7 @@ test "nothing is measured if the parts with earlier readings fill the order" {
     + couples([0]).map(part => Specimen { ..part, recorded: :quick }.part())
   var planner = Planner.new(parts, [:quick, :fine], Order { pairs: 1, tolerance: 60 })
   pair = Pair { spring: 2, wheel: 3 }
-  expect planner.advance() == [:pair([pair]), :release(pair)]
+  expect planner.next_steps() == [:pair([pair]), :release(pair)]
 }
 
 test "only the borderline pair is measured again" {
@@ -259,7 +271,7 @@ test "a borderline pair isn't measured again while unmeasured parts could fill t
 fn after_quick_readings(batch: [Specimen], order: Order, fine_count: Size = 1) -> Planner {
   instruments = List.filled(batch.size, Grade.quick) + List.filled(fine_count, Grade.fine)
   var planner = Planner.new(batch.map(Specimen.part), instruments, order)
-  for job in jobs_in(planner.advance()) { planner.record(job, batch[job.part].quick) }
+  for job in jobs_in(planner.next_steps()) { planner.record(job, batch[job.part].quick) }
   planner
 }
 
@@ -279,7 +291,7 @@ test "of a borderline pair, the part with the wider range is measured again firs
   wider = each(0, 1)
   batch[wider].quick = around(batch[wider].actual, 600)
   var planner = after_quick_readings(batch, Order { pairs: 1, tolerance: 60 })
-  expect jobs_in(planner.advance()).map(job => Int(job.part)) == [wider]
+  expect jobs_in(planner.next_steps()).map(job => Int(job.part)) == [wider]
 }
 
 test "as many fine readings start as the order lacks pairs, and no more" {
@@ -287,8 +299,8 @@ test "as many fine readings start as the order lacks pairs, and no more" {
   batch = couples([0, 1000, 1000, 1000, 1000])
   lacking = each(0..=4)
   var planner = after_quick_readings(batch, Order { pairs: 1 + lacking, tolerance: 60 }, 5)
-  expect jobs_in(planner.advance()).size == lacking
-  expect planner.advance().is_empty()
+  expect jobs_in(planner.next_steps()).size == lacking
+  expect planner.next_steps().is_empty()
 }
 
 test "with a limit on held pairs, one is released while others are still being measured" {
@@ -300,11 +312,11 @@ test "with a limit on held pairs, one is released while others are still being m
 
   for part in 0..2 {
     job = Job { part, instrument: 0, grade: :quick }
-    expect planner.advance() == [:measure(job)]
+    expect planner.next_steps() == [:measure(job)]
     planner.record(job, around(timing.nominal, 500))
   }
 
-  expect planner.advance().has(:release(Pair { spring: 0, wheel: 1 })) and planner.is_waiting()
+  expect planner.next_steps().has(:release(Pair { spring: 0, wheel: 1 })) and planner.is_waiting()
 }
 
 test "only the pairs beyond the limit are released, the most closely matched first" {
@@ -313,7 +325,7 @@ test "only the pairs beyond the limit are released, the most closely matched fir
   hold = each(0..=5)
   var planner = after_quick_readings(batch, Order { pairs: 5, tolerance: 60, hold })
   closest_first = [6, 2, 4, 0].map(spring => Pair { spring, wheel: spring + 1 })
-  expect releases_in(planner.advance()) == closest_first[..max(4 - hold, 0)]
+  expect releases_in(planner.next_steps()) == closest_first[..max(4 - hold, 0)]
   expect planner.is_waiting()
 }
 
@@ -358,7 +370,49 @@ test "a job that's called off leaves its part on the tray, to be chosen again" {
   }
 
   before = planner.books
-  [job] = jobs_in(planner.advance()) else panic("one reading starts")
+  [job] = jobs_in(planner.next_steps()) else panic("one reading starts")
   planner.call_off(job)
-  expect planner.books == before and jobs_in(planner.advance()) == [job]
+  expect planner.books == before and jobs_in(planner.next_steps()) == [job]
+}
+
+test "when it's told to stop, only the release that had begun is finished" {
+  batch = couples([0, 100, 200, 1000]).map(part => Specimen { ..part, recorded: :quick })
+  order = Order {
+    pairs: each(3, 4),
+    tolerance: 60,
+    hold: each(0, 1, 5),
+    releases_together: each(true, false),
+  }
+
+  var planner = Planner.new(batch.map(Specimen.part), [:fine], order), steps = List<Step>()
+  allowed = each(0..10)
+  var asked = 0
+  is_done = if each(true, false) {
+    planner.advance(
+      () => {
+        asked += 1
+        asked <= allowed
+      },
+      (step, _) => steps.push(step),
+    )
+  } else {
+    planner.finish(
+      () => {
+        asked += 1
+        asked <= allowed
+      },
+      (step, _) => steps.push(step),
+    )
+  }
+
+  // It asks after each of the three pairings, and then before each release.
+  released = planner.books.released
+  expect releases_in(steps) == released and is_done == (asked <= allowed) and asked <= allowed + 1
+  if allowed <= 3 {
+    expect released.is_empty()
+  } else if not order.releases_together {
+    expect released.size <= allowed - 3
+  } else if order.hold == 0 {
+    expect released.size == 3
+  }
 }

@@ -114,7 +114,11 @@ spec fn is_busy(books: Ledger, instrument: Int) -> Bool {
     and books.parts[id].fault is none
 }
 
-// The pairs that these steps send to assembly, in order.
-pub spec fn released_by(steps: [Step]) -> [Pair] {
-  steps.flat_map(step => if step is :release(pair) { [pair] } else { [] })
+// Whether this call's steps have sent just these pairs to assembly, each once.
+spec fn has_announced(pairs: [Pair]) -> Bool {
+  every pair: Pair {
+    tell(step: :release(pair)).calls.size == pairs.count(other => other == pair)
+  }
 }
+
+spec fn was_told_to_stop() -> Bool { ask returned false }

@@ -1,6 +1,7 @@
 // Runs the instruments side by side. One task owns the planner, and the others only measure.
 import queue
 import tasks
+import ./interrupt { Interrupt, may_go_on }
 import ./ledger { Grade, Ledger }
 import ./planner { Job, Planner, Step }
 import ./timing { Range }
@@ -20,7 +21,7 @@ data Finished { job: Job, reading: Range? }
 pub type Ending =
   | finished     // Nothing was left to do.
   | out_of_time  // The pairs that were ready have been released.
-  | stopped      // It was canceled with work still to do.
+  | stopped      // It was interrupted or canceled with work still to do.
 
 pub data Outcome {
   ending: Ending,
@@ -28,20 +29,24 @@ pub data Outcome {
 }
 
 // Carries out the planner's steps until nothing is left to do, the measuring has taken `time_limit`
-// or the task is canceled. It announces each pairing and release, and the instruments log their own
-// readings. An instrument that takes longer than `patience` is given up on. However it ends, the
-// plan has every result that came back.
+// or it's interrupted or canceled. It announces each pairing and release, and the instruments log
+// their own readings. An instrument that takes longer than `patience` is given up on. However it
+// ends, the plan has every result that came back.
 pub fn run<E>(
   edit plan: Planner,
   patience: Duration,
   time_limit: Duration = forever,
+  interrupt: Interrupt? = none,
   announce: fn(Step, Ledger) fails E,
 ) -> Outcome {
   claim never uses Instruments except [operate]
   claim never uses ReadingLog except [operate]
 
   var readings = List<Grade>()
-  if not make_pairs(edit plan, announce) { return Outcome { ending: :stopped, readings } }
+  if not plan.make_pairs(() => may_go_on(interrupt), announce) {
+    return Outcome { ending: :stopped, readings }
+  }
+
   deadline = Clock.monotonic() + time_limit
 
   // An instrument has one job at a time, so neither queue can fill up.
@@ -50,7 +55,8 @@ pub fn run<E>(
     queue.Queue<Finished>.new(count).with_handle(results => {
       (has_finished, _) = tasks.all(
         () => {
-          is_over = coordinate(edit plan, edit readings, jobs, results, deadline, announce)
+          is_over =
+            coordinate(edit plan, edit readings, jobs, results, deadline, interrupt, announce)
 
           // No instrument has taken these, so their parts are still on the trays.
           for job in queue.drain(jobs) { plan.call_off(job) }
@@ -74,10 +80,10 @@ pub fn run<E>(
       take_in(queue.drain(results), edit plan, edit readings)
       ending: Ending = if has_finished {
         :finished
-      } else if tasks.is_canceled() {
-        :stopped
+      } else if may_go_on(interrupt) and plan.finish(() => may_go_on(interrupt), announce) {
+        :out_of_time
       } else {
-        release_what_is_ready(edit plan, announce)
+        :stopped
       }
 
       Outcome { ending, readings }
@@ -85,35 +91,34 @@ pub fn run<E>(
   })
 }
 
-// Pairs the parts as they're known now. Returns false if it was canceled first.
-fn make_pairs<E>(edit plan: Planner, announce: fn(Step, Ledger) fails E) -> Bool {
-  // Pairing thousands of parts takes seconds, and a cancel is only noticed at a wait.
-  while plan.make_pair() is some(chain) {
-    announce(:pair(chain), plan.books)
-    if not tasks.yield_now() { return false }
-  }
-
-  true
-}
-
-// Returns false if it was canceled or ran out of time first.
+// Returns false if it was stopped or ran out of time first.
 fn coordinate<E>(
   edit plan: Planner,
   edit readings: List<Grade>,
   jobs: fn(take queue.Request<Job>) -> queue.Response<Job>,
   results: fn(take queue.Request<Finished>) -> queue.Response<Finished>,
   deadline: MonotonicTime,
+  interrupt: Interrupt?,
   announce: fn(Step, Ledger) fails E,
 ) -> Bool {
   loop {
-    for step in plan.advance() {
-      if step is :measure(job) {
-        if not queue.try_put(jobs, job) { panic("there's room") }
-      } else {
-        announce(step, plan.books)
-      }
+    var chosen = List<Job>()
+    is_done = plan.advance(
+      () => may_go_on(interrupt),
+      (step, books) => match step {
+        :measure(job) => chosen.push(job)
+        :pair(_) | :release(_) => announce(step, books)
+      },
+    )
+
+    // After a long search this task has to give way. If it did so with the jobs handed out, their
+    // results would come back apart, and each would cost a search of its own.
+    _ = tasks.yield_now()
+    for job in chosen {
+      if not queue.try_put(jobs, job) { panic("there's room") }
     }
 
+    if not is_done { return false }
     if not plan.is_waiting() { return true }
     :ok(arrived) = queue.pop_many(results, plan.books.loads.size) else return false
     take_in(arrived, edit plan, edit readings)
@@ -153,15 +158,6 @@ fn operate(
     if reading is none and tasks.is_canceled() { break }
     if not queue.try_put(results, Finished { job, reading }) { panic("there's room") }
   }
-}
-
-// Ends a run whose time is up. A cancel can still stop it, until the pairs are released.
-fn release_what_is_ready<E>(edit plan: Planner, announce: fn(Step, Ledger) fails E) -> Ending {
-  // `finish` would do these too, but without a chance to notice a cancel.
-  plan.stop_waiting()
-  if not make_pairs(edit plan, announce) or not tasks.yield_now() { return :stopped }
-  for step in plan.finish() { announce(step, plan.books) }
-  :out_of_time
 }
 
 fn take_in(arrived: [Finished], edit plan: Planner, edit readings: List<Grade>) {

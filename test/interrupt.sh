@@ -44,3 +44,8 @@ signal_at HUP '^released'
 printed=$(grep -c '^pair ' out)
 [ "$printed" -lt 9000 ]
 tr -d , < out | grep -q "^The run was stopped early: $printed pair"
+
+# A script's background job starts with Ctrl-C ignored, and it has to stay so.
+"$PROGRAM" pair batch.csv -n 9000 --quick 20000 --quick-time 0s -v > out 2> slow &
+signal_at INT '^tentative'
+[ "$code" = 0 ]

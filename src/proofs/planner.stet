@@ -93,3 +93,16 @@ proof fn nothing_more_is_sure(before: Ledger, after: Ledger) {
     prove every pair in pairs { chains.can_link(before, pair.spring, pair.wheel, :sure) }
   }
 }
+
+// The planner's own work never crashes or runs forever, from any state and wherever it's stopped.
+// Nothing calls this. On the methods, these claims would cover the caller's saving and printing
+// too.
+pub fn planning_comes_to_an_end(plan: Planner, answers: List<Bool>) {
+  claim never panics
+  claim terminates
+
+  var pairing = copy plan, advancing = copy plan, finishing = copy plan, left = copy answers
+  _ = pairing.make_pairs(() => left.pop() else true, (_, _) => {})
+  _ = advancing.advance(() => left.pop() else true, (_, _) => {})
+  _ = finishing.finish(() => left.pop() else true, (_, _) => {})
+}
