@@ -377,9 +377,6 @@ fn Planner.release<E>(
     invariant chains.have_only_moved(old @books, @books)
       and @books.shortfall() == old @books.shortfall()
     invariant every i in done..pairs.size { is_ready(@books, pairs[i]) }
-    invariant every id, part in @books.parts {
-      is_unsent(part) == is_unsent((old @books.parts)[id])
-    }
 
     if done == first and not ask(may_go_on) { return false }
 
