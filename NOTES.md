@@ -21,8 +21,8 @@
 10. A time limit that isn't reached changes nothing.
 11. Each part of the run is named once, in a pair or as a leftover.
 12. A save never wipes out a change that was made to the record before that save began.
-13. However a run stops, each reading that started is logged, and is either kept or has its part listed
-    as not back. No other part is listed so.
+13. However a run stops, each reading that started is logged, and is either kept or has its part
+    listed as not back. No other part is listed so.
 14. After Ctrl-C, SIGTERM or SIGHUP, no release begins.
 
 Rules 1, 5 and 6 hold for recorded parts too, with the tolerance and the order of the present run.

@@ -158,7 +158,7 @@ This is proved of the code that runs the instruments:
 
 - **Starting a reading (9, 13).** A reading is only started after a new look at the clock has found
   time left. Each one is passed to the log first, and the log gets no others. Working out the
-  deadline, and writing the line, are only tested.
+  deadline, comparing the clock with it, and writing the line are only tested.
 
 Where those proofs stop:
 
