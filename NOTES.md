@@ -1,10 +1,5 @@
 # Notes
 
-## Open questions
-- **Should rule 13 hold when nothing more can be printed?** After a failed save the ticket wants no
-  more output, and after lost output or a kill there can be none. So no part is then listed as not
-  back, and readings that weren't saved are lost. The log still has each reading that started.
-
 ## Rules that must always hold
 1. Every pair keeps time within the tolerance, wherever in their measured ranges its parts really are.
 2. No part belongs to two pairs.
@@ -22,7 +17,8 @@
 11. Each part of the run is named once, in a pair or as a leftover.
 12. A save never wipes out a change that was made to the record before that save began.
 13. However a run stops, each reading that started is logged, and is either kept or has its part
-    listed as not back. No other part is listed so.
+    listed as not back. No other part is listed so. That report is owed only when one can be
+    printed, so not after a failed save, lost output or a kill.
 14. After Ctrl-C, SIGTERM or SIGHUP, no release begins.
 
 Rules 1, 5 and 6 hold for recorded parts too, with the tolerance and the order of the present run.
