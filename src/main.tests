@@ -2,7 +2,9 @@
 import file_details
 import sim
 import tasks
-import server/scenarios { CommandResult, read_file, run_command, start_command, write_file }
+import server/scenarios {
+  CommandResult, HostProcess, read_file, run_command, start_command, write_file,
+}
 import ./record { header }
 
 // The A1s are a sure pair, spring A2 and wheel B1 are borderline, and the rest suit nothing.
@@ -16,12 +18,16 @@ const small_batch = """
   wheel,B2,102.00
   """
 
-fn with_tool(scene: fn()) {
-  scenarios.run(main, autostart: false, files: [("batch.csv", small_batch)], scene)
+// Runs `scene` on a machine that has the tool, batch.csv and, if there's a record, record.csv.
+fn with_files(batch: Str = small_batch, record: Str? = none, scene: fn()) {
+  scenarios.run(main, autostart: false, files: [("batch.csv", batch)], () => {
+    if record is some(text) { write_file("record.csv", text) }
+    scene()
+  })
 }
 
 test "sample prints a batch, which its seed repeats" with scenarios {
-  with_tool(() => {
+  with_files(() => {
     expect run_command("sample --springs 2 --wheels 1 --spread 0") == CommandResult {
       stdout: "kind,position,actual\nspring,A1,100.0000\nspring,A2,100.0000\nwheel,A1,100.0000\n",
     }
@@ -37,7 +43,7 @@ fn pairs_in(output: Str) -> List<Text> {
 }
 
 test "an order is filled, or reported short" with scenarios {
-  with_tool(() => {
+  with_files(() => {
     both: List<Text> = ["pair spring A1 with wheel A1", "pair spring A2 with wheel B1"]
     filled = run_command("pair batch.csv --order 2")
     expect filled.exit_code == 0 and filled.stderr == "" and pairs_in(filled.stdout) == both
@@ -55,9 +61,8 @@ test "an order is filled, or reported short" with scenarios {
 }
 
 test "a pair is printed as soon as it's released" with scenarios {
-  with_tool(() => {
-    process = start_command("pair batch.csv --order 2 --hold 0 --quick-error 0.03 --fine-time 1h")
-    expect process.wait_for_exit(1m) is none
+  with_files(() => {
+    process = start_slow_order("--hold 0")
     expect pairs_in(process.stdout()) == ["pair spring A1 with wheel A1"]
     expect process.wait_for_exit(4h) == 0
   })
@@ -68,7 +73,7 @@ fn refusal(message: Str) -> CommandResult {
 }
 
 test "bad input is refused before anything is measured" with scenarios {
-  with_tool(() => {
+  with_files(() => {
     expect run_command("pair x -n 1") == refusal(`"x": no such file or folder`)
     expect run_command("pair - -n 1", input: [0xff]) == refusal("-: it isn't UTF-8")
     expect run_command("pair - -n 1", input: "{small_batch}\nwheel,B2,99")
@@ -85,7 +90,7 @@ test "bad input is refused before anything is measured" with scenarios {
 }
 
 test "a run stops if its pairs can't be printed" with scenarios {
-  with_tool(() => {
+  with_files(() => {
     process = start_command("pair batch.csv --order 2")
     process.close_output()
     expect process.wait_for_exit(1m) == 3
@@ -97,7 +102,7 @@ test "--verbose shows a tentative pair being rearranged, and leaves the output a
   // Spring S2 only suits wheel W1, which spring S1 has by then.
   input = "kind,position,actual\nspring,S1,100\nspring,S2,100.2\nwheel,W1,100.1\nwheel,W2,99.9"
   command = "pair - --order 2 --quick 1 --quick-error 0.006"
-  with_tool(() => {
+  with_files(() => {
     verbose = run_command("{command} --verbose", input: input)
     expect verbose.stdout == run_command(command, input: input).stdout
     expect verbose.stderr == """
@@ -115,9 +120,8 @@ test "--verbose shows a tentative pair being rearranged, and leaves the output a
 }
 
 test "Ctrl-C releases nothing more, and accounts for every part" with scenarios {
-  with_tool(() => {
-    process = start_command("pair batch.csv --order 2 --quick-error 0.03 --fine-time 1h")
-    expect process.wait_for_exit(1m) is none
+  with_files(() => {
+    process = start_slow_order()
     process.signal(:int)
     expect process.wait_for_exit(1s) == 130
 
@@ -130,7 +134,7 @@ test "Ctrl-C releases nothing more, and accounts for every part" with scenarios 
 }
 
 test "a huge number is either refused or works" with scenarios {
-  with_tool(() => {
+  with_files(() => {
     expect run_command("pair batch.csv --order {Int.max_value()}").exit_code == 2
     huge = 1_000_000_000_000
     expect pairs_in(
@@ -145,7 +149,7 @@ fn nominal_batch(springs: Size, wheels: Size) -> Text {
 }
 
 test "--seed chooses the readings" with scenarios {
-  with_tool(() => {
+  with_files(() => {
     input = nominal_batch(4, 0)
     outputs = [5, 5, 6].map(seed => run_command("pair - -n 1 --seed {seed}", input: input).stdout)
     expect outputs[0] == outputs[1] and outputs[0] != outputs[2]
@@ -160,7 +164,7 @@ fn instruments_in(log: Str, grade: Str) -> Int {
 
 test "--quick and --fine set how many instruments are used" with scenarios {
   (quick, fine) = each((1, 4), (5, 1), (2, 3))
-  with_tool(() => {
+  with_files(() => {
     command = "pair - -n 8 --quick-error 1 --quick {quick} --fine {fine} --verbose"
     log = run_command(command, input: nominal_batch(8, 8)).stderr
     expect instruments_in(log, "quick") == quick and instruments_in(log, "fine") == fine
@@ -176,7 +180,7 @@ fn widths_in(output: Str) -> List<Text> {
 }
 
 test "--quick-error and --fine-error set how wide the ranges are" with scenarios {
-  with_tool(() => {
+  with_files(() => {
     options = "--quick-error 3 --fine-error 0.002"
     expect widths_in(run_command("pair - -n 1 {options}", input: nominal_batch(1, 0)).stdout)
       == ["6.0000"]
@@ -192,7 +196,7 @@ test "--quick-time and --fine-time set how long the readings take" with scenario
   // There are four quick readings and two fine ones, and each takes 50 to 150% of its time.
   (options, least, most) = each(("--quick-time 1h", 2h, 6h), ("--fine-time 100h", 100h, 300h))
   input = "kind,position,actual\nspring,A1,100\nwheel,A1,100\nspring,A2,200\nspring,A3,200"
-  scenarios.run(main, autostart: false, files: [("batch.csv", input)], () => {
+  with_files(input, () => {
     process = start_command("pair batch.csv -n 1 --quick 1 --quick-error 1 {options}")
     expect process.wait_for_exit(least) is none
     expect process.wait_for_exit(most - least + 1s) == 0
@@ -213,7 +217,7 @@ test "--hold sets how many pairs wait for the end" with scenarios {
     wheel,A4,130.17
     """
   hold = each(0..=3)
-  scenarios.run(main, autostart: false, files: [("batch.csv", input)], () => {
+  with_files(input, () => {
     instruments = "--quick-error 0.03 --fine-error 0.001 --fine-time 1h"
     process = start_command("pair batch.csv -n 4 --hold {hold} {instruments}")
     expect process.wait_for_exit(1m) is none
@@ -223,7 +227,7 @@ test "--hold sets how many pairs wait for the end" with scenarios {
 }
 
 test "--spread sets the standard deviation of a sample" with scenarios {
-  with_tool(() => {
+  with_files(() => {
     parts = batch.parse(run_command("sample --springs 500 --wheels 500 --spread 2").stdout)
     offsets = parts.map(part => F64(part.value()) / 10_000.0 - 100.0)
     expect parts.size == 1000 and (offsets.sum() / 1000.0).abs() < 0.2
@@ -232,7 +236,7 @@ test "--spread sets the standard deviation of a sample" with scenarios {
 }
 
 test "SIGTERM and SIGHUP account for the parts too" with scenarios {
-  with_tool(() => {
+  with_files(() => {
     process = start_command("pair batch.csv --order 2 --quick-time 1h")
     expect process.wait_for_exit(1m) is none
     is_hangup = each(true, false)
@@ -246,7 +250,7 @@ test "a part isn't called too stiff or too light for a partner that's just like 
   // In each case, the readings are too coarse to confirm a pair that's really perfect.
   (actual, options) = each((100, "--tolerance 5 --seed 2"), (3, "--tolerance 60"))
   input = "kind,position,actual\nspring,A1,{actual}\nwheel,A1,{actual}"
-  with_tool(() => {
+  with_files(() => {
     output = run_command("pair - -n 1 {options}", input: input).stdout
     expect output.contains("1 may suit a leftover wheel, but can't be confirmed:\n    A1 ")
     expect output.contains("1 may suit a leftover spring, but can't be confirmed:\n    A1 ")
@@ -256,14 +260,14 @@ test "a part isn't called too stiff or too light for a partner that's just like 
 test "a part isn't said to suit a used partner when that's only possible" with scenarios {
   // Spring A2 would really gain 73 seconds a day.
   input = "kind,position,actual\nspring,A1,100\nspring,A2,100.17\nwheel,A1,100"
-  with_tool(() => {
+  with_files(() => {
     expect run_command("pair - -n 1 --quick-error 0.03", input: input).stdout
       .contains("1 may suit a used wheel, but no measured leftover:\n    A2 ")
   })
 }
 
 test "a negative order isn't told to be 0, which is refused too" with scenarios {
-  with_tool(() => {
+  with_files(() => {
     expect run_command("pair batch.csv -n -1")
       == refusal("--order must be at least 1, and not too large (see --help)")
   })
@@ -271,7 +275,7 @@ test "a negative order isn't told to be 0, which is refused too" with scenarios 
 
 test "each least value that --help gives is the least that's accepted" with scenarios {
   (name, command) = each(("pair", "pair batch.csv"), ("sample", "sample"))
-  with_tool(() => {
+  with_files(() => {
     help = run_command("{name} --help").stdout
     lines = help.lines().filter(line => line.contains("(at least "))
     expect not lines.is_empty()
@@ -282,13 +286,6 @@ test "each least value that --help gives is the least that's accepted" with scen
       expect run_command("{command} {order} {option} {least}").exit_code != 2
       expect run_command("{command} {order} {option} {least - 1}").exit_code == 2
     }
-  })
-}
-
-fn with_files(batch: Str, record: Str?, scene: fn()) {
-  scenarios.run(main, autostart: false, files: [("batch.csv", batch)], () => {
-    if record is some(text) { write_file("record.csv", text) }
-    scene()
   })
 }
 
@@ -304,7 +301,7 @@ const three_of_each = """
   """
 
 test "a second order uses the first one's readings, and none of its pairs" with scenarios {
-  with_files(three_of_each, none, () => {
+  with_files(three_of_each, () => {
     expect run_command("pair batch.csv -n 2 --quick 1 --fine 1 --record record.csv")
       == CommandResult {
         exit_code: 1,
@@ -586,16 +583,25 @@ test "a run that's paused at any step can't be overtaken by another" with scenar
   })
 }
 
-// Spring A1 and wheel A1 are released at once, and A2 and B1 wait an hour for fine readings.
-const slow_order =
-  "pair batch.csv -n 2 --record record.csv --hold 0 --quick-error 0.03 --fine-time 1h"
+// Starts an order from `small_batch`, and gives it a minute. By then the A1s are a pair, and spring
+// A2 and wheel B1 are waiting an hour for fine readings.
+fn start_slow_order(options: Str = "") -> HostProcess {
+  process = start_command("{slow_order} {options}")
+  expect process.wait_for_exit(1m) is none
+  process
+}
+
+const slow_order = "pair batch.csv -n 2 --quick-error 0.03 --fine-time 1h"
+
+// With these options, a slow order saves and releases its first pair at once.
+const saving_early = "--record record.csv --hold 0"
 
 test "a record is in use until its run ends, even by a kill" with scenarios {
-  with_tool(() => {
-    process = start_command(slow_order)
-    expect process.wait_for_exit(1m) is none
+  with_files(() => {
+    process = start_slow_order(saving_early)
     before = read_file("record.csv")
-    expect run_command(slow_order) == in_use and read_file("record.csv") == before
+    expect run_command("{slow_order} {saving_early}") == in_use
+      and read_file("record.csv") == before
 
     process.signal(:kill)
     expect process.wait_for_exit(1s) is not none
@@ -606,9 +612,8 @@ test "a record is in use until its run ends, even by a kill" with scenarios {
 }
 
 test "Ctrl-C saves every reading, and no tentative pair" with scenarios {
-  with_tool(() => {
-    process = start_command(slow_order.replace("--hold 0", ""))
-    expect process.wait_for_exit(1m) is none
+  with_files(() => {
+    process = start_slow_order("--record record.csv")
     process.signal(:int)
     expect process.wait_for_exit(1s) == 130
     expect process.stdout().contains("New readings: 6 quick, 0 fine.\n")
@@ -619,7 +624,7 @@ test "Ctrl-C saves every reading, and no tentative pair" with scenarios {
 
 test "a record that can't be read or written is refused before anything is measured"
     with scenarios {
-  with_tool(() => {
+  with_files(() => {
     command = "pair batch.csv -n 1 --verbose --record"
     expect run_command("{command} no/record.csv")
       == refusal(`"no/record.csv": no such file or folder`)
@@ -638,9 +643,8 @@ test "a record that can't be read or written is refused before anything is measu
 }
 
 test "a save that fails stops the run, and its pair isn't printed" with scenarios {
-  with_tool(() => {
-    process = start_command(slow_order)
-    expect process.wait_for_exit(1m) is none
+  with_files(() => {
+    process = start_slow_order(saving_early)
     scenarios.set_disk_fault(:full)
     expect process.wait_for_exit(4h) == 3
     expect process.stderr().contains(`the record couldn't be saved: "record.csv"`)
@@ -660,7 +664,7 @@ test "if the output is lost, the record has the pair, and the results that came 
   // The first pair is saved slowly, and the other quick instruments finish during that.
   input = "kind,position,actual\n"
     + [1, 2, 3, 4].map(at => "spring,A{at},{at}00\nwheel,A{at},{at}00\n").join("")
-  with_files(input, none, () => {
+  with_files(input, () => {
     process =
       start_command("pair batch.csv -n 4 --record record.csv --hold 0 --quick 8 --quick-time 1m")
     process.close_output()
@@ -751,7 +755,7 @@ test "a part that isn't back at the time limit is listed with its earlier range"
     wheel,B2,101.12
 
     """
-  with_files(batch, none, () => {
+  with_files(batch, () => {
     expect run_command(
       "pair batch.csv -n 2 --quick 1 --fine 1 --quick-time 0s --fine-time 1h --time-limit 1s"
     )
@@ -912,7 +916,7 @@ test "an order that ends short in time doesn't blame the time limit" with scenar
     wheel,B2,97
 
     """
-  with_files(batch, none, () => {
+  with_files(batch, () => {
     expect run_command("pair batch.csv -n 2 --quick 1 --fine 1 --time-limit 1h") == CommandResult {
       exit_code: 1,
       stdout: """
@@ -939,7 +943,7 @@ test "an order that ends short in time doesn't blame the time limit" with scenar
 }
 
 test "a time limit has to be above zero" with scenarios {
-  with_tool(() => {
+  with_files(() => {
     expect run_command("pair batch.csv -n 1 --time-limit 0s")
       == refusal("--time-limit: must be above 0 (see --help)")
     expect run_command("pair batch.csv -n 1 --time-limit {each("-1s", "5", "soon")}").exit_code == 2
@@ -997,7 +1001,7 @@ test "whenever the time runs out, each part is named once, and the record has ju
     with scenarios {
   sim.set_max_delay(0ms)  // With other timing, a run may end before the longest limit.
   (limit, hold) = (each("1us", "50ms", "120ms", "300ms", "500ms", "800ms"), each("", "--hold 2"))
-  with_tool(() => {
+  with_files(() => {
     input = run_command("sample --springs 12 --wheels 12 --spread 0.15").stdout
     command = "pair - -n 12 --record record.csv --time-limit {limit} {hold}"
     output = run_command(command, input: input).stdout
@@ -1010,7 +1014,7 @@ test "whenever the time runs out, each part is named once, and the record has ju
 
 test "a time limit that isn't reached changes nothing" with scenarios {
   command = "pair - -n {each(5, 13)} {each("", "--hold 2")} --quick 1 --fine 1 --verbose"
-  with_tool(() => {
+  with_files(() => {
     input = run_command("sample --springs 12 --wheels 12 --spread 0.15").stdout
     expect run_command("{command} --time-limit 100000h --record limited.csv", input: input)
       == run_command("{command} --record unlimited.csv", input: input)
@@ -1019,10 +1023,8 @@ test "a time limit that isn't reached changes nothing" with scenarios {
 }
 
 test "Ctrl-C before the time limit releases nothing" with scenarios {
-  with_tool(() => {
-    process =
-      start_command("pair batch.csv -n 2 --quick-error 0.03 --fine-time 1h --time-limit 61s")
-    expect process.wait_for_exit(1m) is none
+  with_files(() => {
+    process = start_slow_order("--time-limit 61s")
     process.signal(:int)
     expect process.wait_for_exit(500ms) == 130
     expect process.stdout().starts_with("\nThe run was stopped early: 0 pairs")
@@ -1031,7 +1033,7 @@ test "Ctrl-C before the time limit releases nothing" with scenarios {
 
 test "a save that outlasts the time limit is finished, and no reading follows it" with scenarios {
   // The first pair is released after about two minutes, and its save takes hours.
-  with_files(three_of_each, none, () => {
+  with_files(three_of_each, () => {
     options = "--hold 0 --quick 1 --quick-time 1m --time-limit 10m"
     process = start_command("pair batch.csv -n 3 --record record.csv {options}")
     expect process.wait_for_exit(1s) is none
@@ -1049,7 +1051,7 @@ test "Ctrl-C during a save that outlasts the time limit releases nothing more" w
   // Two pairs are ready after the quick readings, and one of them is held.
   batch = "kind,position,actual\n"
     + [1, 2, 3].map(at => "spring,A{at},{at}00\nwheel,A{at},{at}00\n").join("")
-  with_files(batch, none, () => {
+  with_files(batch, () => {
     options = "--hold 1 --quick 1 --quick-time 1s --time-limit 7s"
     process = start_command("pair batch.csv -n 3 --record record.csv {options}")
     expect process.wait_for_exit(100ms) is none
@@ -1079,8 +1081,7 @@ test "whatever fails at the time limit, the record keeps what it had and every p
 
 // Runs `meddle` between two of a run's saves, and checks that the second one fails.
 fn check_that_next_save_fails(meddle: fn()) {
-  process = start_command(slow_order)
-  expect process.wait_for_exit(1m) is none
+  process = start_slow_order(saving_early)
   meddle()
   (printed, theirs) = (process.stdout(), read_file("record.csv"))
 
@@ -1090,7 +1091,7 @@ fn check_that_next_save_fails(meddle: fn()) {
 }
 
 test "a record that's written to during a run is left as it was written" with scenarios {
-  with_tool(() => check_that_next_save_fails(() => {
+  with_files(() => check_that_next_save_fails(() => {
     ours = read_file("record.csv") else panic("a pair has been saved")
     write_file(
       "record.csv",
@@ -1108,7 +1109,11 @@ fn is_saving() -> Bool {
   scenarios.main_host().edit_disk(disk => disk.files.any((name, _) => not name.ends_with(".csv")))
 }
 
-const short_order = "{next_order} -n 2 --hold 0 --quick 1 --fine 1"
+// An order that saves each pair as it's made, and takes its readings in a fixed order.
+fn short_order(pairs: Int = 2, record: Str = "record.csv") -> Text {
+  "pair batch.csv -n {pairs} --record {record} --quick-error 0.1 --hold 0 --quick 1 --fine 1"
+}
+
 const most_file_operations = 100
 
 // Runs `short_order`, and calls `meddle` before one of its file operations, each in turn. Returns
@@ -1116,7 +1121,7 @@ const most_file_operations = 100
 fn run_with_meddling<T: Owned>(meddle: concurrent fn() -> T) -> (CommandResult, T)? {
   operation = each(1..=most_file_operations)
   (result, seen) =
-    sim.pause_at_file_operation(operation, 1m, () => run_command(short_order), _ => meddle())
+    sim.pause_at_file_operation(operation, 1m, () => run_command(short_order()), _ => meddle())
   if operation == most_file_operations { expect seen is none }
   (result, try seen)
 }
@@ -1163,7 +1168,7 @@ test "a record with a hard link is refused by either name, and left alone" with 
 
 test "a hard link that's made during a run fails its next save, and stops any other run"
     with scenarios {
-  with_tool(() => check_that_next_save_fails(() => {
+  with_files(() => check_that_next_save_fails(() => {
     link_record()
     expect run_command("pair batch.csv -n 1 --record link.csv")
       == refusal("link.csv: it has more than one hard link")
@@ -1181,7 +1186,7 @@ test "whenever the record gets a second name, orders by the two names share no p
 
     // A hard link that lands during a save can end up as a copy.
     if is_hard and was_saving { return }
-    second = run_command(short_order.replace("record.csv", "link.csv").replace("-n 2", "-n 1"))
+    second = run_command(short_order(1, "link.csv"))
     expect second.exit_code == if is_hard { 2 } else { 0 }
     check_record([first.stdout, second.stdout])
   })
@@ -1199,7 +1204,7 @@ fn interrupt_first_release(options: Str) -> (Text, Text) {
 }
 
 test "after Ctrl-C, a part that no instrument took isn't measured" with scenarios {
-  with_files(three_of_each, none, () => {
+  with_files(three_of_each, () => {
     (output, log) = interrupt_first_release("-n 3 --quick 1 --quick-time 1s")
     expect log.count(" takes ") == 2 and not output.contains("not back")
     expect output.contains("2 not measured:\n    A2 A3\n")
@@ -1235,7 +1240,7 @@ test "the parts that are logged as taken at the time limit are those that aren't
     wheel,B2,101
 
     """
-  with_files(batch, none, () => {
+  with_files(batch, () => {
     result = run_command("pair batch.csv -n 2 --quick 3 --quick-time 1h --time-limit 300ms -v")
     expect result.exit_code == 1 and result.stderr.contains("takes spring A2")
     expect result.stdout == """
@@ -1461,7 +1466,7 @@ fn not_back_count(output: Str) -> Int {
 }
 
 test "whenever a signal comes, the log, the output and the record agree" with scenarios {
-  with_tool(() => {
+  with_files(() => {
     input = run_command("sample --springs 8 --wheels 8 --spread 0.15").stdout
     write_file("batch.csv", input)
     process = start_command("pair batch.csv -n 8 --record record.csv -v {each("", "--hold 0")}")
@@ -1480,7 +1485,7 @@ test "whenever a signal comes, the log, the output and the record agree" with sc
 }
 
 test "the pairs whose save had begun at the signal are all released and printed" with scenarios {
-  with_tool(() => {
+  with_files(() => {
     write_file("batch.csv", nominal_batch(3, 3))
     expect run_command(
       "pair batch.csv -n 1 --tolerance 5 --fine-time 1h --time-limit 1s --record record.csv"
