@@ -2,13 +2,16 @@
 import file_details
 import sim
 import tasks
-import server/scenarios {
-  CommandResult, HostProcess, read_file, run_command, start_command, write_file,
-}
+import server/scenarios { CommandResult, read_file, run_command, start_command, write_file }
 import ./record { header }
+import ./end_to_end/helpers {
+  check_record, earlier_lines, is_saving, next_order, nominal_batch, pairs_in, parts_in,
+  recorded_lines, recorded_pairs, refusal, saving_early, slow_order, start_slow_order,
+  three_of_each, with_earlier_order,
+}
 
 // The A1s are a sure pair, spring A2 and wheel B1 are borderline, and the rest suit nothing.
-const small_batch = """
+pub const small_batch = """
   kind,position,actual
   spring,A1,100.00
   spring,A2,101.00
@@ -19,7 +22,7 @@ const small_batch = """
   """
 
 // Runs `scene` on a machine that has the tool, batch.csv and, if there's a record, record.csv.
-fn with_files(batch: Str = small_batch, record: Str? = none, scene: fn()) {
+pub fn with_files(batch: Str = small_batch, record: Str? = none, scene: fn()) {
   scenarios.run(main, autostart: false, files: [("batch.csv", batch)], () => {
     if record is some(text) { write_file("record.csv", text) }
     scene()
@@ -36,10 +39,6 @@ test "sample prints a batch, which its seed repeats" with scenarios {
     expect run_command("sample --seed 5") != run_command("sample --seed 6")
     expect run_command("sample --spread 101").exit_code == 2
   })
-}
-
-fn pairs_in(output: Str) -> List<Text> {
-  output.lines().filter(line => line.starts_with("pair ")).map(line => Text(line.cut(':').0))
 }
 
 test "an order is filled, or reported short" with scenarios {
@@ -66,10 +65,6 @@ test "a pair is printed as soon as it's released" with scenarios {
     expect pairs_in(process.stdout()) == ["pair spring A1 with wheel A1"]
     expect process.wait_for_exit(4h) == 0
   })
-}
-
-fn refusal(message: Str) -> CommandResult {
-  CommandResult { exit_code: 2, stderr: "pairer: {message}\n" }
 }
 
 test "bad input is refused before anything is measured" with scenarios {
@@ -141,11 +136,6 @@ test "a huge number is either refused or works" with scenarios {
       run_command("pair batch.csv -n {huge} --quick {huge} --fine {huge}").stdout
     ).size == 2
   })
-}
-
-// Parts that are all nominal. With `--quick-error 1`, any two of them are a borderline pair.
-fn nominal_batch(springs: Size, wheels: Size) -> Text {
-  run_command("sample --springs {springs} --wheels {wheels} --spread 0").stdout
 }
 
 test "--seed chooses the readings" with scenarios {
@@ -288,17 +278,6 @@ test "each least value that --help gives is the least that's accepted" with scen
     }
   })
 }
-
-const three_of_each = """
-  kind,position,actual
-  spring,A1,100
-  wheel,B1,100
-  spring,A2,101
-  wheel,B2,101.5
-  spring,A3,103
-  wheel,B3,97
-
-  """
 
 test "a second order uses the first one's readings, and none of its pairs" with scenarios {
   with_files(three_of_each, () => {
@@ -514,41 +493,6 @@ test "a damaged record is refused, and left alone" with scenarios {
   })
 }
 
-// The pairs in the record, which has to be valid, as they'd be printed.
-fn recorded_pairs() -> List<Text> {
-  recorded_lines().filter_map(line => {
-    ["spring", spring, _, _, _, wheel] = line.split(',').list() else return none
-    if wheel.is_empty() { none } else { "pair spring {spring} with wheel {wheel}" }
-  })
-}
-
-fn recorded_lines() -> List<Text> {
-  record.parse(read_file("record.csv") else "").text().lines()[1..].map(line => Text(line))
-}
-
-// Any spring suits any wheel, after fine readings. One pair has gone, and one wheel is off the
-// tray.
-fn with_earlier_order(scene: fn()) {
-  batch = "kind,position,actual\n"
-    + ["A1", "A2", "A3", "A4"].map(at => "spring,{at},100\nwheel,{at},100\n").join("")
-  with_files(batch, "{header}\n{earlier_lines.join("\n")}\n", scene)
-}
-
-const earlier_lines: List<Text> = [
-  "spring,A1,fine,99.9950,100.0050,A2",
-  "wheel,A2,fine,99.9950,100.0050,A1",
-  "wheel,z9,quick,99.9000,100.1000,",
-]
-
-const next_order = "pair batch.csv --record record.csv --quick-error 0.1"
-
-// Checks the record against what all the runs since `with_earlier_order` have printed.
-fn check_record(outputs: [Text]) {
-  printed = ["pair spring A1 with wheel A2"] + outputs.flat_map(output => pairs_in(output))
-  expect Set.of(printed).size == printed.size and printed.all(pair => recorded_pairs().has(pair))
-  expect earlier_lines.all(line => recorded_lines().has(line))
-}
-
 test "whatever fails, the record keeps what it had and every printed pair" with scenarios {
   with_earlier_order(() => {
     hold = each("", "--hold 0")
@@ -582,19 +526,6 @@ test "a run that's paused at any step can't be overtaken by another" with scenar
     scenarios.check_concurrent(command, command, busy: ["another run is using it"])
   })
 }
-
-// Starts an order from `small_batch`, and gives it a minute. By then the A1s are a pair, and spring
-// A2 and wheel B1 are waiting an hour for fine readings.
-fn start_slow_order(options: Str = "") -> HostProcess {
-  process = start_command("{slow_order} {options}")
-  expect process.wait_for_exit(1m) is none
-  process
-}
-
-const slow_order = "pair batch.csv -n 2 --quick-error 0.03 --fine-time 1h"
-
-// With these options, a slow order saves and releases its first pair at once.
-const saving_early = "--record record.csv --hold 0"
 
 test "a record is in use until its run ends, even by a kill" with scenarios {
   with_files(() => {
@@ -981,22 +912,6 @@ test "a part that's in an instrument at the time limit isn't released, and a spa
   })
 }
 
-// Each part that the output names, as often as it does.
-fn parts_in(output: Str) -> List<Text> {
-  var named = List<Text>(), kind = ""
-  for line in output.lines() {
-    match line.cut(':').0.words().list() {
-      ["pair", _, spring, _, _, wheel] => named.extend(["spring {spring}", "wheel {wheel}"])
-      ["Leftover", tray] => kind = tray.trim_suffix("s")
-      [position, _, "to", ..] if line.starts_with("    ") => named.push("{kind} {position}")
-      words if line.starts_with("    ") => named.extend(words.map(position => "{kind} {position}"))
-      else => {}
-    }
-  }
-
-  named
-}
-
 test "whenever the time runs out, each part is named once, and the record has just the printed pairs"
     with scenarios {
   sim.set_max_delay(0ms)  // With other timing, a run may end before the longest limit.
@@ -1102,11 +1017,6 @@ test "a record that's written to during a run is left as it was written" with sc
       ),
     )
   }))
-}
-
-// Whether a save has begun, and its new file is waiting beside the record.
-fn is_saving() -> Bool {
-  scenarios.main_host().edit_disk(disk => disk.files.any((name, _) => not name.ends_with(".csv")))
 }
 
 // An order that saves each pair as it's made, and takes its readings in a fixed order.
