@@ -81,6 +81,50 @@ test "--hold sets how many pairs wait for the end" with scenarios {
   })
 }
 
+test "a pair that --hold kept back can still be rearranged" with scenarios {
+  batch = """
+    kind,position,actual
+    spring,A1,100.1000
+    spring,A2,99.9200
+    spring,A3,102.0000
+    wheel,B1,100.0200
+    wheel,B2,100.2200
+    wheel,B3,102.0300
+
+    """
+  record = """
+    kind,position,reading,low,high,partner
+    spring,A1,fine,100.0950,100.1050,
+    spring,A2,fine,99.9150,99.9250,
+    spring,A3,fine,101.9950,102.0050,
+    wheel,B1,fine,100.0150,100.0250,
+    wheel,B2,fine,100.2150,100.2250,
+    wheel,B3,fine,102.0250,102.0350,
+
+    """
+  with_files(batch, record, () => {
+    result = run_command("pair batch.csv -n 3 --hold 1 --record record.csv -v")
+    expect result.exit_code == 0
+    expect result.stderr.contains("rearranged: spring A2 with wheel B1, spring A1 with wheel B2")
+    expect result.stdout == """
+      pair spring A3 with wheel B3: -16.9 to -8.5 s/day
+      pair spring A2 with wheel B1: -47.5 to -38.9 s/day
+      pair spring A1 with wheel B2: -56.1 to -47.4 s/day
+
+      The order is filled: 3 pairs within 60 s/day.
+      Measured 6 of 6 parts, 6 of them finely.
+      New readings: 0 quick, 0 fine.
+
+      Leftover springs: 0 of 3, with stiffness in percent of nominal
+        all measured: mean 100.673, standard deviation 0.941
+
+      Leftover wheels: 0 of 3, with inertia in percent of nominal
+        all measured: mean 100.757, standard deviation 0.904
+
+      """
+  })
+}
+
 test "--verbose shows a tentative pair being rearranged, and leaves the output alone"
     with scenarios {
   // Spring S2 only suits wheel W1, which spring S1 has by then.

@@ -21,6 +21,50 @@ test "an order is filled, or reported short" with scenarios {
   })
 }
 
+test "a pair that's exactly on the tolerance is accepted, and one just past it isn't"
+    with scenarios {
+  batch = """
+    kind,position,actual
+    spring,A1,100.0100
+    spring,A2,200.0200
+    wheel,B1,100.0000
+    wheel,B2,200.0000
+
+    """
+  record = """
+    kind,position,reading,low,high,partner
+    spring,A1,fine,98.0100,102.0100,
+    spring,A2,fine,196.0200,204.0201,
+    wheel,B1,fine,100.0000,100.0000,
+    wheel,B2,fine,200.0000,200.0000,
+
+    """
+  with_files(batch, record, () => {
+    result = run_command("pair batch.csv -n 2 --tolerance 864 --record record.csv")
+    expect result.exit_code == 1
+    expect result.stdout == """
+      pair spring A1 with wheel B1: -864.0 to +864.0 s/day
+
+      The order is short by 1: 1 pair within 864 s/day.
+      Measured 4 of 4 parts, 4 of them finely.
+      New readings: 0 quick, 0 fine.
+
+      Leftover springs: 1 of 2, with stiffness in percent of nominal
+        all measured: mean 150.015, standard deviation 50.005
+        left over: mean 200.020, standard deviation 0.000
+        1 may suit a leftover wheel, but can't be confirmed:
+          A2    196.0200 to 204.0201  fine
+
+      Leftover wheels: 1 of 2, with inertia in percent of nominal
+        all measured: mean 150.000, standard deviation 50.000
+        left over: mean 200.000, standard deviation 0.000
+        1 may suit a leftover spring, but can't be confirmed:
+          B2    200.0000 to 200.0000  fine
+
+      """
+  })
+}
+
 test "a pair is printed as soon as it's released" with scenarios {
   with_files(() => {
     process = start_slow_order("--hold 0")
@@ -54,5 +98,52 @@ test "a part isn't said to suit a used partner when that's only possible" with s
   with_files(() => {
     expect run_command("pair - -n 1 --quick-error 0.03", input: input).stdout
       .contains("1 may suit a used wheel, but no measured leftover:\n    A2 ")
+  })
+}
+
+test "the leftovers under one reason are listed from the lowest up" with scenarios {
+  batch = """
+    kind,position,actual
+    spring,A1,98.5000
+    spring,A2,97.0000
+    spring,A3,98.0000
+    wheel,B1,103.0000
+    wheel,B2,101.0000
+
+    """
+  record = """
+    kind,position,reading,low,high,partner
+    spring,A1,quick,98.4500,98.5500,
+    spring,A2,fine,96.9950,97.0050,
+    spring,A3,quick,97.9500,98.0500,
+    wheel,B1,quick,102.9500,103.0500,
+    wheel,B2,fine,100.9950,101.0050,
+
+    """
+  with_files(batch, record, () => {
+    result = run_command("pair batch.csv -n 1 --record record.csv")
+    expect result.exit_code == 1
+    expect result.stdout == """
+
+      The order is short by 1: 0 pairs within 60 s/day.
+      Measured 5 of 5 parts, 2 of them finely.
+      New readings: 0 quick, 0 fine.
+
+      Leftover springs: 3 of 3, with stiffness in percent of nominal
+        all measured: mean 97.833, standard deviation 0.624
+        left over: mean 97.833, standard deviation 0.624
+        3 too soft for every measured wheel:
+          A2     96.9950 to  97.0050  fine
+          A3     97.9500 to  98.0500
+          A1     98.4500 to  98.5500
+
+      Leftover wheels: 2 of 2, with inertia in percent of nominal
+        all measured: mean 102.000, standard deviation 1.000
+        left over: mean 102.000, standard deviation 1.000
+        2 too heavy for every measured spring:
+          B2    100.9950 to 101.0050  fine
+          B1    102.9500 to 103.0500
+
+      """
   })
 }

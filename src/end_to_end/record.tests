@@ -228,6 +228,14 @@ test "a damaged record is refused, and left alone" with scenarios {
   })
 }
 
+test "a record with a column of someone else's is refused" with scenarios {
+  record = "{header},note\nspring,A1,fine,99.9950,100.0050,,checked\n"
+  with_files("kind,position,actual\nspring,A1,100\nwheel,A1,100\n", record, () => {
+    expect run_command("pair batch.csv -n 1 --record record.csv")
+      == refusal("record.csv: line 1 isn't the header {header}")
+  })
+}
+
 test "a record that can't be read or written is refused before anything is measured"
     with scenarios {
   with_files(() => {

@@ -15,6 +15,31 @@ test "sample prints a batch, which its seed repeats" with scenarios {
   })
 }
 
+test "a sample's tray has twelve positions to a row" with scenarios {
+  with_files(() => {
+    expect run_command("sample --springs 13 --wheels 1 --spread 0") == CommandResult {
+      stdout: """
+        kind,position,actual
+        spring,A1,100.0000
+        spring,A2,100.0000
+        spring,A3,100.0000
+        spring,A4,100.0000
+        spring,A5,100.0000
+        spring,A6,100.0000
+        spring,A7,100.0000
+        spring,A8,100.0000
+        spring,A9,100.0000
+        spring,A10,100.0000
+        spring,A11,100.0000
+        spring,A12,100.0000
+        spring,B1,100.0000
+        wheel,A1,100.0000
+
+        """,
+    }
+  })
+}
+
 test "--spread sets the standard deviation of a sample" with scenarios {
   with_files(() => {
     parts = batch.parse(run_command("sample --springs 500 --wheels 500 --spread 2").stdout)
