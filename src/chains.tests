@@ -7,39 +7,39 @@ import ./timing { Range }
 data Measured { kind: Kind, offset: Int, grade: Grade = :quick }
 
 fn ledger_of(parts: [Measured]) -> Ledger {
-  var books = Ledger.new(parts.map(part => Part { kind: part.kind }), 1, 60, parts.size)
+  var ledger = Ledger.new(parts.map(part => Part { kind: part.kind }), 1, 60, parts.size)
   for id, part in parts {
     (value, error) = (timing.nominal + part.offset, if part.grade is :quick { 500 } else { 50 })
-    books.send(id, 0)
-    books.record(0, part.grade, Range { low: value - error, high: value + error })
+    ledger.send(id, 0)
+    ledger.record(0, part.grade, Range { low: value - error, high: value + error })
   }
 
-  books
+  ledger
 }
 
 fn spring(offset: Int) -> Measured { Measured { kind: :spring, offset } }
 fn wheel(offset: Int) -> Measured { Measured { kind: :wheel, offset } }
 
 test "a chain moves a tentative pair out of the way, but not a released one" {
-  var books = ledger_of([spring(0), spring(600), wheel(300), wheel(-300)])
-  books.pair(0, 2)
-  expect find_sure(books) == [Pair { spring: 1, wheel: 2 }, Pair { spring: 0, wheel: 3 }]
+  var ledger = ledger_of([spring(0), spring(600), wheel(300), wheel(-300)])
+  ledger.pair(0, 2)
+  expect find_sure(ledger) == [Pair { spring: 1, wheel: 2 }, Pair { spring: 0, wheel: 3 }]
 
-  books.release(Pair { spring: 0, wheel: 2 })
-  expect find_sure(books) is none
+  ledger.release(Pair { spring: 0, wheel: 2 })
+  expect find_sure(ledger) is none
 }
 
 test "a hopeful chain prefers a likely pair, and avoids a part that's in an instrument" {
-  var books = ledger_of([spring(0), wheel(-2000), wheel(1000), wheel(3000)])
-  expect find_sure(books) is none and find_hopeful(books) == [Pair { spring: 0, wheel: 2 }]
+  var ledger = ledger_of([spring(0), wheel(-2000), wheel(1000), wheel(3000)])
+  expect find_sure(ledger) is none and find_hopeful(ledger) == [Pair { spring: 0, wheel: 2 }]
 
-  books.send(2, 0)
-  expect find_hopeful(books) == [Pair { spring: 0, wheel: 1 }]
+  ledger.send(2, 0)
+  expect find_hopeful(ledger) == [Pair { spring: 0, wheel: 1 }]
 }
 
-fn most_pairs(books: Ledger, suit: fn(Part, Part) -> Bool) -> Int {
-  wheels = books.parts.filter(part => part.kind is :wheel)
-  model.most_pairs(books.parts.filter(part => part.kind is :spring).map(spring => {
+fn most_pairs(ledger: Ledger, suit: fn(Part, Part) -> Bool) -> Int {
+  wheels = ledger.parts.filter(part => part.kind is :wheel)
+  model.most_pairs(ledger.parts.filter(part => part.kind is :spring).map(spring => {
     var suitable = List<Size>()
     for id, wheel in wheels {
       if suit(spring, wheel) { suitable.push(id) }
@@ -51,42 +51,42 @@ fn most_pairs(books: Ledger, suit: fn(Part, Part) -> Bool) -> Int {
 
 test "chains reach the most pairs, and hope remains just when more are possible" (seed: u32) {
   var rng = random.new(seed)
-  var books = ledger_of(List.filled_by(rng.below(15), _ => Measured {
+  var ledger = ledger_of(List.filled_by(rng.below(15), _ => Measured {
     kind: Kind.all[rng.below(2)],
     offset: rng.between(-3000, 3000),
     grade: Grade.all[rng.below(2)],
   }))
 
-  while find_sure(books) is some(chain) {
-    before = books.shortfall()
-    apply(edit books, chain)
-    expect books.shortfall() == before - 1
+  while find_sure(ledger) is some(chain) {
+    before = ledger.shortfall()
+    apply(edit ledger, chain)
+    expect ledger.shortfall() == before - 1
   }
 
-  made = books.tentative_pairs().size
+  made = ledger.tentative_pairs().size
   expect made
-    == most_pairs(books, (spring, wheel) => model.keeps_time(spring.range, wheel.range, 60))
+    == most_pairs(ledger, (spring, wheel) => model.keeps_time(spring.range, wheel.range, 60))
 
-  possible = most_pairs(books, (spring, wheel) => Outlook.possible.allows(spring, wheel, 60))
-  expect (find_hopeful(books) is not none) == (possible > made)
+  possible = most_pairs(ledger, (spring, wheel) => Outlook.possible.allows(spring, wheel, 60))
+  expect (find_hopeful(ledger) is not none) == (possible > made)
 }
 
 // Tight clusters of springs and wheels, `gap` apart, with those that happen to fit already paired.
 fn clusters(size: Size, gap: Int, grades: [Grade]) -> Ledger {
   var rng = random.new(gap)
-  var books = ledger_of(List.filled_by(2 * size, id => Measured {
+  var ledger = ledger_of(List.filled_by(2 * size, id => Measured {
     kind: Kind.all[id % 2],
     offset: (id % 2) * gap + rng.between(-50, 50),
     grade: grades[rng.below(grades.size)],
   }))
 
   for spring in 0..2 * size by 2 {
-    if timing.fits(books.parts[spring].range, books.parts[spring + 1].range, 60) {
-      books.pair(spring, spring + 1)
+    if timing.fits(ledger.parts[spring].range, ledger.parts[spring + 1].range, 60) {
+      ledger.pair(spring, spring + 1)
     }
   }
 
-  books
+  ledger
 }
 
 // A search that tried each spring on each wheel that it nearly suits would run out of time.
@@ -94,10 +94,10 @@ test "a search of a huge batch is quick, however narrowly its parts miss each ot
   set_time_limit(60s)
   grades: List<Grade> = each([:quick], [:fine], [:quick, :fine])
   for gap in -2600..=2600 by 200 {
-    books = clusters(20_000, gap, grades)
-    for chain in [find_sure(books), find_hopeful(books)] {
+    ledger = clusters(20_000, gap, grades)
+    for chain in [find_sure(ledger), find_hopeful(ledger)] {
       expect (chain else []).all(pair => {
-        Outlook.possible.allows(books.parts[pair.spring], books.parts[pair.wheel], 60)
+        Outlook.possible.allows(ledger.parts[pair.spring], ledger.parts[pair.wheel], 60)
       })
     }
   }

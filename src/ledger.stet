@@ -1,4 +1,4 @@
-// The record of where each part is and what's known about it.
+// Where each part is during a run, and what's known about it.
 //
 // Other modules decide what to do, but can only do it through these methods, which keep the claims
 // on Ledger. A request that would break one of them stops the program.

@@ -26,16 +26,19 @@ data Prospects {
   highest: Value?,
 }
 
-fn Prospects.new(kind: Kind, books: Ledger) -> Prospects {
-  terms = Terms { kind, outlook: :possible, tolerance: books.tolerance }
-  others = books.parts.filter(part => part.kind != kind and is_trusted(part))
+fn Prospects.new(kind: Kind, ledger: Ledger) -> Prospects {
+  terms = Terms { kind, outlook: :possible, tolerance: ledger.tolerance }
+  others = ledger.parts.filter(part => part.kind != kind and is_trusted(part))
 
   // Two parts may really keep time if their ranges could fit, were neither of them final.
-  unsettled =
-    books.parts.map(part => if part.grade == :fine { Part { ..part, grade: :quick } } else { part })
+  unsettled = ledger.parts.map(part => if part.grade == :fine {
+    Part { ..part, grade: :quick }
+  } else {
+    part
+  })
 
   Prospects {
-    could_pair: suited(books.parts, terms, is_trusted_leftover),
+    could_pair: suited(ledger.parts, terms, is_trusted_leftover),
     may_suit_leftover: suited(unsettled, terms, is_trusted_leftover),
     may_suit_any: suited(unsettled, terms, is_trusted),
     lowest: others.map(part => part.range.low).min(),
@@ -76,31 +79,31 @@ fn is_trusted(part: Part) -> Bool {
 fn is_trusted_leftover(part: Part) -> Bool { is_trusted(part) and part.place is not :assembly(_) }
 
 // Describes one tray, and lists each of its parts that wasn't released, once, under its reason.
-pub fn describe(kind: Kind, books: Ledger, positions: [Text]) -> Text {
-  tray = books.parts.filter(part => part.kind == kind)
+pub fn describe(kind: Kind, ledger: Ledger, positions: [Text]) -> Text {
+  tray = ledger.parts.filter(part => part.kind == kind)
   left = tray.filter(part => part.place is not :assembly(_))
   quantity = if kind is :spring { "stiffness" } else { "inertia" }
   var text = "Leftover {kind.name}s: {left.size.with_commas()} of {tray.size.with_commas()}, with {quantity} in percent of nominal\n"
   text.add(statistics("all measured", tray))
   text.add(statistics("left over", left))
 
-  prospects = Prospects.new(kind, books)
+  prospects = Prospects.new(kind, ledger)
   var groups = List<List<PartId>>.filled(Reason.all.size, [])
-  for id, part in books.parts {
+  for id, part in ledger.parts {
     if part.kind == kind and part.place is not :assembly(_) {
       groups[Int(reason(id, part, prospects))].push(id)
     }
   }
 
   for why in Reason.all {
-    ids = groups[Int(why)].sorted_by(id => books.parts[id].range.middle())
+    ids = groups[Int(why)].sorted_by(id => ledger.parts[id].range.middle())
     if ids.is_empty() { continue }
     text.add("  {ids.size.with_commas()} {if kind is :spring { why.spring } else { why.wheel }}:\n")
     if why is :unmeasured {
       for row in ids.chunks(12) { text.add("    {row.map(id => positions[id]).join(" ")}\n") }
     } else {
       for id in ids {
-        text.add("    {part_line(books.parts[id], positions[id])}\n")
+        text.add("    {part_line(ledger.parts[id], positions[id])}\n")
       }
     }
   }

@@ -4,29 +4,29 @@ import ./model
 import ./outlook { Outlook }
 import ./timing { Range }
 
-fn measure(edit books: Ledger, id: PartId, middle: Int) {
-  books.send(id, 0)
-  books.record(0, :quick, Range { low: middle - 500, high: middle + 500 })
+fn measure(edit ledger: Ledger, id: PartId, middle: Int) {
+  ledger.send(id, 0)
+  ledger.record(0, :quick, Range { low: middle - 500, high: middle + 500 })
 }
 
 test "each leftover is listed under its reason" {
-  var books = Ledger.new(
+  var ledger = Ledger.new(
     model.unmeasured(List.filled(10, Kind.spring) + List.filled(3, Kind.wheel)),
     1,
     60,
     1,
   )
   springs = [1_000_000, 1_000_100, 1_010_000, 1_005_000, 990_000, 1_040_000, 1_030_000, 1_000_000]
-  for id, middle in springs { measure(edit books, id, middle) }
-  for id, middle in [1_000_000, 1_011_000, 1_020_000] { measure(edit books, 10 + id, middle) }
-  books.pair(0, 10)
-  books.release(Pair { spring: 0, wheel: 10 })
-  measure(edit books, 7, 2_000_000)
-  books.send(8, 0)
-  books.give_up_on(0)
+  for id, middle in springs { measure(edit ledger, id, middle) }
+  for id, middle in [1_000_000, 1_011_000, 1_020_000] { measure(edit ledger, 10 + id, middle) }
+  ledger.pair(0, 10)
+  ledger.release(Pair { spring: 0, wheel: 10 })
+  measure(edit ledger, 7, 2_000_000)
+  ledger.send(8, 0)
+  ledger.give_up_on(0)
 
   positions = List.filled_by(13, id => "P{id}")
-  expect describe(:spring, books, positions) == """
+  expect describe(:spring, ledger, positions) == """
     Leftover springs: 9 of 10, with stiffness in percent of nominal
       all measured: mean 101.073, standard deviation 1.656
       left over: mean 101.252, standard deviation 1.725
@@ -49,44 +49,44 @@ test "each leftover is listed under its reason" {
         P8
 
     """
-  expect describe(:wheel, books, positions)
+  expect describe(:wheel, ledger, positions)
     .contains("1 spare, and may suit a leftover spring:\n    P11 ")
 }
 
 test "a tray with nothing to pair with isn't called too soft or too stiff" {
-  var books = Ledger.new(model.unmeasured([:spring]), 1, 60, 1)
-  measure(edit books, 0, 1_000_000)
-  expect describe(:spring, books, ["A1"]).contains("1 suited to no measured wheel")
-  expect describe(:wheel, books, ["A1"])
+  var ledger = Ledger.new(model.unmeasured([:spring]), 1, 60, 1)
+  measure(edit ledger, 0, 1_000_000)
+  expect describe(:spring, ledger, ["A1"]).contains("1 suited to no measured wheel")
+  expect describe(:wheel, ledger, ["A1"])
     == "Leftover wheels: 0 of 0, with inertia in percent of nominal\n"
 }
 
 // A run that was stopped at some point, with ranges that are up to three times the tolerance wide.
 fn random_run(edit rng: random.Rng) -> Ledger {
   kinds = List.filled_by(rng.between(2, 12), _ => Kind.all[rng.below(2)])
-  var books = Ledger.new(model.unmeasured(kinds), 1, 60, kinds.size)
+  var ledger = Ledger.new(model.unmeasured(kinds), 1, 60, kinds.size)
   (spread, widest) = (rng.between(0, 8000), rng.between(0, 4000))
   for id in 0..kinds.size {
     if rng.below(8) == 0 { continue }
     low = timing.nominal + rng.between(0, spread)
-    books.send(id, 0)
-    books.record(0, Grade.all[rng.below(2)], Range { low, high: low + rng.between(0, widest) })
+    ledger.send(id, 0)
+    ledger.record(0, Grade.all[rng.below(2)], Range { low, high: low + rng.between(0, widest) })
   }
 
   for _ in 0..20 {
     pair = Pair { spring: rng.below(kinds.size), wheel: rng.below(kinds.size) }
-    (spring, wheel) = (books.parts[pair.spring], books.parts[pair.wheel])
+    (spring, wheel) = (ledger.parts[pair.spring], ledger.parts[pair.wheel])
     if spring.kind is :spring
         and wheel.kind is :wheel
         and spring.is_available()
         and wheel.is_available()
         and model.keeps_time(spring.range, wheel.range, 60) {
-      books.pair(pair.spring, pair.wheel)
-      books.release(pair)
+      ledger.pair(pair.spring, pair.wheel)
+      ledger.release(pair)
     }
   }
 
-  books
+  ledger
 }
 
 // What the readings show of one part on another.
@@ -104,7 +104,7 @@ fn finding(part: Part, other: Part) -> Finding {
   }
 }
 
-fn true_heading(part: Part, books: Ledger) -> Text {
+fn true_heading(part: Part, ledger: Ledger) -> Text {
   if part.grade is none { return "not measured" }
 
   (partner, low, high) = if part.kind is :spring {
@@ -113,7 +113,7 @@ fn true_heading(part: Part, books: Ledger) -> Text {
     ("spring", "light", "heavy")
   }
 
-  findings = books.parts
+  findings = ledger.parts
     .filter(other => other.kind != part.kind and other.grade is not none)
     .map(other => finding(part, other))
   may_suit = findings.filter(it => not it.is_low and not it.is_high)
@@ -147,29 +147,29 @@ fn listed_in(report: Str) -> List<(Text, Text)> {
 
 test "a leftover's reason is true wherever in their ranges the parts really are" (seed: u32) {
   var rng = random.new(seed)
-  books = random_run(edit rng)
-  positions = List.filled_by(books.parts.size, id => "P{id}")
+  ledger = random_run(edit rng)
+  positions = List.filled_by(ledger.parts.size, id => "P{id}")
   for kind in Kind.all {
     var expected = List<(Text, Text)>()
-    for id, part in books.parts {
+    for id, part in ledger.parts {
       if part.kind == kind and part.place is :tray {
-        expected.push((positions[id], true_heading(part, books)))
+        expected.push((positions[id], true_heading(part, ledger)))
       }
     }
 
-    expect listed_in(describe(kind, books, positions)).sorted() == expected.sorted()
+    expect listed_in(describe(kind, ledger, positions)).sorted() == expected.sorted()
   }
 }
 
 test "a part that time ran out on is described as it is after Ctrl-C" (seed: u32) {
   var rng = random.new(seed)
-  var books = random_run(edit rng)
-  id = books.parts.find_where(part => part.place is :tray) else return
-  positions = List.filled_by(books.parts.size, at => "P{at}")
-  books.send(id, 0)
-  after_ctrl_c = Kind.all.map(kind => describe(kind, books, positions))
-  books.give_up_on(0, :out_of_time)
-  expect Kind.all.map(kind => describe(kind, books, positions)) == after_ctrl_c
+  var ledger = random_run(edit rng)
+  id = ledger.parts.find_where(part => part.place is :tray) else return
+  positions = List.filled_by(ledger.parts.size, at => "P{at}")
+  ledger.send(id, 0)
+  after_ctrl_c = Kind.all.map(kind => describe(kind, ledger, positions))
+  ledger.give_up_on(0, :out_of_time)
+  expect Kind.all.map(kind => describe(kind, ledger, positions)) == after_ctrl_c
 }
 
 // A report that tried each leftover on each part of the other kind would run out of time.
@@ -177,17 +177,17 @@ test "a huge batch is described quickly, whatever the reasons for its leftovers"
   set_time_limit(60s)
   (size, grade) = (20_000, each(Grade.all))
   for gap in [-20_000, -2000, 0, 2000, 20_000] {
-    var books =
+    var ledger =
       Ledger.new(model.unmeasured(List.filled_by(2 * size, id => Kind.all[id % 2])), 1, 60, size)
     for id in 0..2 * size {
       low = timing.nominal + (id % 2) * gap + id % 101
-      books.send(id, 0)
-      books.record(0, grade, Range { low, high: low + 1000 })
+      ledger.send(id, 0)
+      ledger.record(0, grade, Range { low, high: low + 1000 })
     }
 
     positions = List.filled_by(2 * size, id => "P{id}")
     for kind in Kind.all {
-      expect listed_in(describe(kind, books, positions)).size == size
+      expect listed_in(describe(kind, ledger, positions)).size == size
     }
   }
 }

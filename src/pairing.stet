@@ -82,28 +82,30 @@ pub fn run(
   time_limit = options.time_limit else forever
   log = StderrLog { specimens, is_verbose: options.verbose }
   outcome = with Instruments = new_simulator(specimens, rows, options), ReadingLog = log {
-    workshop.run(edit plan, patience(options), time_limit, interrupt, (step, books) => {
-      if step is :release(_) and saved_pairs < books.released.size {
-        save(edit record, specimens, books)
-        saved_pairs = books.released.size
+    workshop.run(edit plan, patience(options), time_limit, interrupt, (step, ledger) => {
+      if step is :release(_) and saved_pairs < ledger.released.size {
+        save(edit record, specimens, ledger)
+        saved_pairs = ledger.released.size
       }
 
       // Without a record, a release begins with its printing, so the log mustn't hold that up.
-      if step is :release(pair) { print(report.pair_line(pair, books, positions)) }
-      if options.verbose { io.print_error(report.progress_line(step, books, positions)) }
+      if step is :release(pair) { print(report.pair_line(pair, ledger, positions)) }
+      if options.verbose {
+        io.print_error(report.progress_line(step, ledger, positions))
+      }
     }) catch io.Error(lost_output) {
       // Ctrl-C can end the output's reader too, and the readings still have to be kept.
-      save(edit record, specimens, plan.books)
+      save(edit record, specimens, plan.ledger)
       fail lost_output
     }
   }
 
-  save(edit record, specimens, plan.books)
-  var summary = report.summary(plan.books, outcome.ending)
+  save(edit record, specimens, plan.ledger)
+  var summary = report.summary(plan.ledger, outcome.ending)
   if record is not none { summary.add(report.new_readings(outcome.readings)) }
-  descriptions = Kind.all.map(kind => leftovers.describe(kind, plan.books, positions))
+  descriptions = Kind.all.map(kind => leftovers.describe(kind, plan.ledger, positions))
   print("\n{summary}\n{descriptions.join("\n")}")
-  plan.books.released.size == order.pairs
+  plan.ledger.released.size == order.pairs
 }
 
 type StderrLog { specimens: [Specimen], is_verbose: Bool }
@@ -116,8 +118,8 @@ StderrLog is ReadingLog {
   }
 }
 
-fn save(edit record: RecordFile?, specimens: [Specimen], books: Ledger) {
-  if edit record is some(file) { file.save(specimens, books) }
+fn save(edit record: RecordFile?, specimens: [Specimen], ledger: Ledger) {
+  if edit record is some(file) { file.save(specimens, ledger) }
 }
 
 // It works after Ctrl-C too, so that the output names each part as either paired or left over.

@@ -23,21 +23,21 @@ pub data Job { part: PartId, instrument: InstrumentId, grade: Grade }
 pub type Step = measure(Job) | pair(chain: List<Pair>) | release(Pair)
 
 pub type Planner {
-  pub readonly books: Ledger,
+  pub readonly ledger: Ledger,
   instruments: List<Grade>,
   hold: Size?,
   releases_together: Bool,
   unsent: Deque<PartId>,
 }
-  claim @instruments.size == @books.loads.size
+  claim @instruments.size == @ledger.loads.size
 
   // There are never more pairs than the order has room for.
-  claim @books.released.size + @books.tentative_count() <= @books.order
+  claim @ledger.released.size + @ledger.tentative_count() <= @ledger.order
 
   // Each part that's waiting for its first reading is in the queue, once.
   claim @unsent.items().all_distinct(id => id)
-  claim every id in @unsent { id < @books.parts.size and is_unsent(@books.parts[id]) }
-  claim every id, part in @books.parts {
+  claim every id in @unsent { id < @ledger.parts.size and is_unsent(@ledger.parts[id]) }
+  claim every id, part in @ledger.parts {
     if is_unsent(part) { @unsent.items().has(id) }
   }
 
@@ -47,12 +47,12 @@ spec fn is_unsent(part: Part) -> Bool { part.grade is none and part.place is :tr
 
 pub fn Planner.new(parts: [Part], instruments: [Grade], order: Order) -> Planner {
   require parts.all(part => part.can_start())
-  claim result.books.order == order.pairs and result.books.tolerance == order.tolerance
-  claim result.hold == order.hold and result.books.released.is_empty()
-  claim result.books.parts == parts
+  claim result.ledger.order == order.pairs and result.ledger.tolerance == order.tolerance
+  claim result.hold == order.hold and result.ledger.released.is_empty()
+  claim result.ledger.parts == parts
 
   Planner {
-    books: Ledger.new(parts, instruments.size, order.tolerance, order.pairs),
+    ledger: Ledger.new(parts, instruments.size, order.tolerance, order.pairs),
     instruments,
     hold: order.hold,
     releases_together: order.releases_together,
@@ -99,44 +99,44 @@ fn alternate(parts: [Part]) -> Deque<PartId> {
 
 // Takes in the result of a job, which is none if the instrument didn't answer.
 pub fn Planner.record(edit self, job: Job, reading: Range?) {
-  require @books.loads[job.instrument] == job.part
+  require @ledger.loads[job.instrument] == job.part
   claim never panics
-  claim @books.released == old @books.released
+  claim @ledger.released == old @ledger.released
 
   // The result goes to the job's part, whose range narrows to it unless the two disagree.
   claim match reading {
-    some(range) => @books.parts[job.part].grade == job.grade
-      and match (old @books.parts[job.part].range).overlap(range) {
-        some(narrowed) => @books.parts[job.part].range == narrowed
-          and @books.parts[job.part].fault == old @books.parts[job.part].fault
-        none => @books.parts[job.part].fault == :readings_disagree
+    some(range) => @ledger.parts[job.part].grade == job.grade
+      and match (old @ledger.parts[job.part].range).overlap(range) {
+        some(narrowed) => @ledger.parts[job.part].range == narrowed
+          and @ledger.parts[job.part].fault == old @ledger.parts[job.part].fault
+        none => @ledger.parts[job.part].fault == :readings_disagree
       }
-    none => @books.parts[job.part].fault == :no_answer
+    none => @ledger.parts[job.part].fault == :no_answer
   }
 
   // No other part is narrowed, regraded or set aside.
-  claim @books.parts.size == old @books.parts.size and every id, part in @books.parts {
-    id == job.part or is_known_alike(part, (old @books.parts)[id])
+  claim @ledger.parts.size == old @ledger.parts.size and every id, part in @ledger.parts {
+    id == job.part or is_known_alike(part, (old @ledger.parts)[id])
   }
 
   match reading {
-    some(range) => @books.record(job.instrument, job.grade, range)
-    none => @books.give_up_on(job.instrument)
+    some(range) => @ledger.record(job.instrument, job.grade, range)
+    none => @ledger.give_up_on(job.instrument)
   }
 }
 
 // Takes back a job that was never started.
 pub fn Planner.call_off(edit self, job: Job) {
-  require @books.loads[job.instrument] == job.part and @books.parts[job.part].fault is none
+  require @ledger.loads[job.instrument] == job.part and @ledger.parts[job.part].fault is none
   claim never panics
-  claim @books.released == old @books.released
-  claim @books.parts == (old @books.parts).with_item_at(job.part, Part {
-    ..(old @books.parts)[job.part],
+  claim @ledger.released == old @ledger.released
+  claim @ledger.parts == (old @ledger.parts).with_item_at(job.part, Part {
+    ..(old @ledger.parts)[job.part],
     place: :tray,
   })
 
-  @books.call_off(job.instrument)
-  if @books.parts[job.part].grade is none { @unsent.push_front(job.part) }
+  @ledger.call_off(job.instrument)
+  if @ledger.parts[job.part].grade is none { @unsent.push_front(job.part) }
 }
 
 // Does all that can be done before the next result. The run is over if no job is left after it.
@@ -147,12 +147,12 @@ pub fn Planner.advance<E>(
   carry_out: fn(Step, Ledger) fails E,
 ) -> Bool {
   // The steps name just the pairs that the ledger has released, each once.
-  claim (old @books.released).is_prefix_of(@books.released)
-  claim if succeeds { has_announced(@books.released[old @books.released.size..]) }
+  claim (old @ledger.released).is_prefix_of(@ledger.released)
+  claim if succeeds { has_announced(@ledger.released[old @ledger.released.size..]) }
 
   // It makes up no reading and sets no part aside, either of which would empty the rules below.
-  claim @books.parts.size == old @books.parts.size
-    and every id, part in @books.parts { is_known_alike(part, (old @books.parts)[id]) }
+  claim @ledger.parts.size == old @ledger.parts.size
+    and every id, part in @ledger.parts { is_known_alike(part, (old @ledger.parts)[id]) }
 
   // Every reading has to meet the conditions on `send`.
   claim never uses Ledger.send except [send]
@@ -162,7 +162,9 @@ pub fn Planner.advance<E>(
 
   // Rule 6. If the run ends short, no measuring would let two of the leftovers make a pair.
   claim if succeeds and result and @has_ended_short() {
-    every pair: Pair { not (is_on_tray(@books, pair) and could_pair(@books, pair)) }
+    every pair: Pair {
+      not (is_on_tray(@ledger, pair) and could_pair(@ledger, pair))
+    }
   }
 
   // And if none was released early, no other way of pairing the whole batch could give more.
@@ -170,37 +172,40 @@ pub fn Planner.advance<E>(
       and result
       and @has_ended_short()
       and @hold is none
-      and (old @books.released).is_empty() {
+      and (old @ledger.released).is_empty() {
     every pairs: List<Pair> {
-      if could_all_pair(@books, pairs) { pairs.size <= @books.released.size }
+      if could_all_pair(@ledger, pairs) { pairs.size <= @ledger.released.size }
     }
   }
 
   // Without a limit on held pairs, they all wait for the end, and then none is left behind.
-  claim if @is_waiting() { @hold is not none or @books.released == old @books.released }
-  claim if succeeds and result and not @is_waiting() { @books.tentative_count() == 0 }
+  claim if @is_waiting() {
+    @hold is not none or @ledger.released == old @ledger.released
+  }
+
+  claim if succeeds and result and not @is_waiting() { @ledger.tentative_count() == 0 }
 
   // It only stops early when it's told to.
   claim if succeeds and not result { was_told_to_stop() }
 
   if not @make_pairs(may_go_on, carry_out) { return false }
-  spec paired = @books
+  spec paired = @ledger
   if @hold is some(limit) and not @release_beyond(limit, may_go_on, carry_out) { return false }
-  if @books.shortfall() > 0 {
+  if @ledger.shortfall() > 0 {
     if not @start_first_readings(may_go_on, carry_out) { return false }
-    proof chains.moves_make_no_chain(paired, @books)
+    proof chains.moves_make_no_chain(paired, @ledger)
     if not @start_second_readings(may_go_on, carry_out) { return false }
   }
 
   if not @is_waiting() {
-    spec (measured, is_short) = (@books, @books.shortfall() > 0 and @has_idle_fine())
+    spec (measured, is_short) = (@ledger, @ledger.shortfall() > 0 and @has_idle_fine())
 
     // With nothing being measured, the search for a hopeful chain saw every part.
     prove if is_short { is_exhausted(measured) }
 
-    if not @release(@books.tentative_pairs(), may_go_on, carry_out) { return false }
-    prove @books.tentative_count() == 0 and not is_measuring(@books)
-    proof if is_short { nothing_more_could_pair(measured, @books) }
+    if not @release(@ledger.tentative_pairs(), may_go_on, carry_out) { return false }
+    prove @ledger.tentative_count() == 0 and not is_measuring(@ledger)
+    proof if is_short { nothing_more_could_pair(measured, @ledger) }
   }
 
   true
@@ -210,20 +215,20 @@ pub fn Planner.advance<E>(
 // any partners that they had are left single.
 fn Planner.stop_waiting(edit self) {
   claim never panics
-  claim not is_measuring(@books)
-  claim @books.released == old @books.released and @books.loads == old @books.loads
+  claim not is_measuring(@ledger)
+  claim @ledger.released == old @ledger.released and @ledger.loads == old @ledger.loads
 
   // Only the parts that are in instruments are set aside.
-  claim @books.parts.size == old @books.parts.size
-    and every id, part in @books.parts { is_alike_but_for_time((old @books.parts)[id], part) }
+  claim @ledger.parts.size == old @ledger.parts.size
+    and every id, part in @ledger.parts { is_alike_but_for_time((old @ledger.parts)[id], part) }
 
-  for instrument in 0..@books.loads.size {
-    invariant @books.parts.size == old @books.parts.size
-      and every id, part in @books.parts { is_alike_but_for_time((old @books.parts)[id], part) }
-    invariant every at in 0..instrument { not is_busy(@books, at) }
+  for instrument in 0..@ledger.loads.size {
+    invariant @ledger.parts.size == old @ledger.parts.size
+      and every id, part in @ledger.parts { is_alike_but_for_time((old @ledger.parts)[id], part) }
+    invariant every at in 0..instrument { not is_busy(@ledger, at) }
 
-    if @books.loads[instrument] is some(id) and @books.parts[id].fault is none {
-      @books.give_up_on(instrument, :out_of_time)
+    if @ledger.loads[instrument] is some(id) and @ledger.parts[id].fault is none {
+      @ledger.give_up_on(instrument, :out_of_time)
     }
   }
 }
@@ -235,50 +240,50 @@ pub fn Planner.finish<E>(
   carry_out: fn(Step, Ledger) fails E,
 ) -> Bool {
   claim never uses Ledger.release except [Planner.release]
-  claim (old @books.released).is_prefix_of(@books.released)
-  claim if succeeds { has_announced(@books.released[old @books.released.size..]) }
+  claim (old @ledger.released).is_prefix_of(@ledger.released)
+  claim if succeeds { has_announced(@ledger.released[old @ledger.released.size..]) }
   claim if succeeds and not result { was_told_to_stop() }
 
   // Rule 9. No part goes to an instrument, and nothing is left to wait for or to release.
-  claim @books.loads == old @books.loads and not is_measuring(@books)
-  claim if succeeds and result { @books.tentative_count() == 0 }
+  claim @ledger.loads == old @ledger.loads and not is_measuring(@ledger)
+  claim if succeeds and result { @ledger.tentative_count() == 0 }
 
   // It makes up no reading, and only sets aside the parts that are in instruments.
-  claim @books.parts.size == old @books.parts.size and every id, part in @books.parts {
-    was = (old @books.parts)[id]
+  claim @ledger.parts.size == old @ledger.parts.size and every id, part in @ledger.parts {
+    was = (old @ledger.parts)[id]
     is_known_alike(part, Part { ..was, fault: part.fault })
       and (part.fault == was.fault or was.place is :instrument(_))
   }
 
   // Rule 6. If the order is short, no two of the leftovers fit as they are.
-  claim if succeeds and result and @books.released.size < @books.order {
-    every pair: Pair { not (is_on_tray(@books, pair) and is_sure(@books, pair)) }
+  claim if succeeds and result and @ledger.released.size < @ledger.order {
+    every pair: Pair { not (is_on_tray(@ledger, pair) and is_sure(@ledger, pair)) }
   }
 
   // And if none was released early, no other way of pairing what's been measured could give more.
   claim if succeeds
       and result
-      and @books.released.size < @books.order
-      and (old @books.released).is_empty() {
+      and @ledger.released.size < @ledger.order
+      and (old @ledger.released).is_empty() {
     every pairs: List<Pair> {
-      if are_all_sure(@books, pairs) { pairs.size <= @books.released.size }
+      if are_all_sure(@ledger, pairs) { pairs.size <= @ledger.released.size }
     }
   }
 
   @stop_waiting()
   if not @make_pairs(may_go_on, carry_out) { return false }
-  spec paired = @books
-  if not @release(@books.tentative_pairs(), may_go_on, carry_out) { return false }
-  proof if paired.shortfall() > 0 { nothing_more_is_sure(paired, @books) }
+  spec paired = @ledger
+  if not @release(@ledger.tentative_pairs(), may_go_on, carry_out) { return false }
+  proof if paired.shortfall() > 0 { nothing_more_is_sure(paired, @ledger) }
   true
 }
 
 pub fn Planner.is_waiting(self) -> Bool {
   claim never panics
-  claim result == is_measuring(@books)
+  claim result == is_measuring(@ledger)
 
   prove every at in 0..@instruments.size {
-    if is_busy(@books, at) { busy(@books, @instruments, @instruments[at]) > 0 }
+    if is_busy(@ledger, at) { busy(@ledger, @instruments, @instruments[at]) > 0 }
   }
 
   @busy_count(:quick) + @busy_count(:fine) > 0
@@ -290,15 +295,15 @@ pub fn Planner.make_pairs<E>(
   may_go_on: fn() -> Bool,
   carry_out: fn(Step, Ledger) fails E,
 ) -> Bool {
-  claim chains.differ_in_partners(old @books, @books) and has_announced([])
-  claim if succeeds and result { @books.shortfall() == 0 or has_all_sure_pairs(@books) }
+  claim chains.differ_in_partners(old @ledger, @ledger) and has_announced([])
+  claim if succeeds and result { @ledger.shortfall() == 0 or has_all_sure_pairs(@ledger) }
   claim if succeeds and not result { was_told_to_stop() }
 
   loop {
-    decreases @books.shortfall()
+    decreases @ledger.shortfall()
 
     chain = @make_pair() else return true
-    tell(carry_out, :pair(chain), @books)
+    tell(carry_out, :pair(chain), @ledger)
     if not ask(may_go_on) { return false }
   }
 }
@@ -307,16 +312,16 @@ pub fn Planner.make_pairs<E>(
 fn Planner.make_pair(edit self) -> List<Pair>? {
   claim never panics
   claim terminates
-  claim chains.differ_in_partners(old @books, @books)
+  claim chains.differ_in_partners(old @ledger, @ledger)
   claim if result is none {
-    @books.shortfall() == 0 or has_all_sure_pairs(@books)
+    @ledger.shortfall() == 0 or has_all_sure_pairs(@ledger)
   } else {
-    @books.shortfall() == old @books.shortfall() - 1
+    @ledger.shortfall() == old @ledger.shortfall() - 1
   }
 
-  if @books.shortfall() == 0 { return none }
-  chain = try chains.find_sure(@books)
-  chains.apply(edit @books, chain)
+  if @ledger.shortfall() == 0 { return none }
+  chain = try chains.find_sure(@ledger)
+  chains.apply(edit @ledger, chain)
   chain
 }
 
@@ -328,21 +333,22 @@ fn Planner.release_beyond<E>(
   may_go_on: fn() -> Bool,
   carry_out: fn(Step, Ledger) fails E,
 ) -> Bool {
-  claim chains.have_only_moved(old @books, @books) and @books.shortfall() == old @books.shortfall()
-  claim (old @books.released).is_prefix_of(@books.released)
-  claim if succeeds { has_announced(@books.released[old @books.released.size..]) }
+  claim chains.have_only_moved(old @ledger, @ledger)
+    and @ledger.shortfall() == old @ledger.shortfall()
+  claim (old @ledger.released).is_prefix_of(@ledger.released)
+  claim if succeeds { has_announced(@ledger.released[old @ledger.released.size..]) }
   claim if succeeds and not result { was_told_to_stop() }
 
-  tentative = @books.tentative_pairs()
+  tentative = @ledger.tentative_pairs()
   if tentative.size <= limit { return true }
 
   ready = tentative
     .filter(
-      pair => @books.parts[pair.spring].place is :tray and @books.parts[pair.wheel].place is :tray
+      pair => @ledger.parts[pair.spring].place is :tray and @ledger.parts[pair.wheel].place is :tray
     )
     .sorted_by(
       pair => (
-        @books.parts[pair.spring].range.middle() - @books.parts[pair.wheel].range.middle()
+        @ledger.parts[pair.spring].range.middle() - @ledger.parts[pair.wheel].range.middle()
       ).abs()
     )
   @release(ready.first_items(tentative.size - limit), may_go_on, carry_out)
@@ -356,11 +362,12 @@ fn Planner.release<E>(
   carry_out: fn(Step, Ledger) fails E,
 ) -> Bool {
   proved require pairs.all_distinct(pair => pair.spring)
-  proved require every pair in pairs { is_ready(@books, pair) }
-  claim chains.have_only_moved(old @books, @books) and @books.shortfall() == old @books.shortfall()
-  claim @books.loads == old @books.loads and (old @books.released).is_prefix_of(@books.released)
-  claim if succeeds { has_announced(@books.released[old @books.released.size..]) }
-  claim if succeeds and result { @books.released == old @books.released + pairs }
+  proved require every pair in pairs { is_ready(@ledger, pair) }
+  claim chains.have_only_moved(old @ledger, @ledger)
+    and @ledger.shortfall() == old @ledger.shortfall()
+  claim @ledger.loads == old @ledger.loads and (old @ledger.released).is_prefix_of(@ledger.released)
+  claim if succeeds { has_announced(@ledger.released[old @ledger.released.size..]) }
+  claim if succeeds and result { @ledger.released == old @ledger.released + pairs }
   claim if succeeds and not result { was_told_to_stop() }
 
   // Rule 14. A release only begins if it may go on, and it has asked since the last step.
@@ -373,10 +380,10 @@ fn Planner.release<E>(
   for done, pair in pairs {
     invariant 0 <= first <= done and has_announced(pairs[..first])
     invariant done < pairs.size or first == done
-    invariant @books.released == old @books.released + pairs[..done]
-    invariant chains.have_only_moved(old @books, @books)
-      and @books.shortfall() == old @books.shortfall()
-    invariant every i in done..pairs.size { is_ready(@books, pairs[i]) }
+    invariant @ledger.released == old @ledger.released + pairs[..done]
+    invariant chains.have_only_moved(old @ledger, @ledger)
+      and @ledger.shortfall() == old @ledger.shortfall()
+    invariant every i in done..pairs.size { is_ready(@ledger, pairs[i]) }
 
     if done == first and not ask(may_go_on) { return false }
 
@@ -388,10 +395,10 @@ fn Planner.release<E>(
         and pairs[i].wheel != pair.spring
     }
 
-    @books.release(pair)
-    prove every i in done + 1..pairs.size { is_ready(@books, pairs[i]) }
+    @ledger.release(pair)
+    prove every i in done + 1..pairs.size { is_ready(@ledger, pairs[i]) }
     if @releases_together and done + 1 < pairs.size { continue }
-    for released in pairs[first..=done] { tell(carry_out, :release(released), @books) }
+    for released in pairs[first..=done] { tell(carry_out, :release(released), @ledger) }
     first = done + 1
   }
 
@@ -404,13 +411,14 @@ fn Planner.start_first_readings<E>(
   may_go_on: fn() -> Bool,
   carry_out: fn(Step, Ledger) fails E,
 ) -> Bool {
-  proved require @books.shortfall() > 0
-  claim chains.have_only_moved(old @books, @books) and @books.shortfall() == old @books.shortfall()
-  claim @books.released == old @books.released and has_announced([])
-  claim is_measuring(@books) or not @has_idle_fine() or not @books.parts.any(is_unmeasured)
+  proved require @ledger.shortfall() > 0
+  claim chains.have_only_moved(old @ledger, @ledger)
+    and @ledger.shortfall() == old @ledger.shortfall()
+  claim @ledger.released == old @ledger.released and has_announced([])
+  claim is_measuring(@ledger) or not @has_idle_fine() or not @ledger.parts.any(is_unmeasured)
   claim if succeeds and not result { was_told_to_stop() }
 
-  prove if busy(@books, @instruments, :quick) > 0 { is_measuring(@books) }
+  prove if busy(@ledger, @instruments, :quick) > 0 { is_measuring(@ledger) }
   grade: Grade = if @find_idle(:quick) is none and @busy_count(:quick) == 0 {
     :fine
   } else {
@@ -418,18 +426,18 @@ fn Planner.start_first_readings<E>(
   }
 
   while @find_idle(grade) is some(instrument) and @unsent.first() is some(part) {
-    invariant chains.have_only_moved(old @books, @books)
-      and @books.shortfall() == old @books.shortfall()
+    invariant chains.have_only_moved(old @ledger, @ledger)
+      and @ledger.shortfall() == old @ledger.shortfall()
     invariant @unsent.items().all_distinct(id => id)
-    invariant every id in @unsent { id < @books.parts.size and is_unsent(@books.parts[id]) }
-    invariant @books.released == old @books.released
-    invariant is_measuring(@books) or @books == old @books
+    invariant every id in @unsent { id < @ledger.parts.size and is_unsent(@ledger.parts[id]) }
+    invariant @ledger.released == old @ledger.released
+    invariant is_measuring(@ledger) or @ledger == old @ledger
     decreases @unsent.size
 
-    prove @unsent.items()[0] == part and is_unsent(@books.parts[part])
-    job = send(edit @books, @instruments, part, instrument)
+    prove @unsent.items()[0] == part and is_unsent(@ledger.parts[part])
+    job = send(edit @ledger, @instruments, part, instrument)
     @unsent.pop_front()
-    tell(carry_out, :measure(job), @books)
+    tell(carry_out, :measure(job), @ledger)
     if not ask(may_go_on) { return false }
   }
 
@@ -443,32 +451,33 @@ fn Planner.start_second_readings<E>(
   may_go_on: fn() -> Bool,
   carry_out: fn(Step, Ledger) fails E,
 ) -> Bool {
-  proved require chains.has_no_chain(@books, :sure)
-  claim chains.have_only_moved(old @books, @books) and @books.shortfall() == old @books.shortfall()
-  claim @books.released == old @books.released and has_announced([])
+  proved require chains.has_no_chain(@ledger, :sure)
+  claim chains.have_only_moved(old @ledger, @ledger)
+    and @ledger.shortfall() == old @ledger.shortfall()
+  claim @ledger.released == old @ledger.released and has_announced([])
   claim if succeeds and not result { was_told_to_stop() }
-  claim is_measuring(@books)
-    or (@books == old @books
+  claim is_measuring(@ledger)
+    or (@ledger == old @ledger
       and (not @has_idle_fine()
-        or @books.shortfall() == 0
-        or @books.parts.any(is_unmeasured)
-        or is_exhausted(@books)))
+        or @ledger.shortfall() == 0
+        or @ledger.parts.any(is_unmeasured)
+        or is_exhausted(@ledger)))
 
-  prove if busy(@books, @instruments, :fine) > 0 { is_measuring(@books) }
-  lacking = @books.shortfall() - min(@unmeasured_count(:spring), @unmeasured_count(:wheel))
+  prove if busy(@ledger, @instruments, :fine) > 0 { is_measuring(@ledger) }
+  lacking = @ledger.shortfall() - min(@unmeasured_count(:spring), @unmeasured_count(:wheel))
   while @busy_count(:fine) < lacking and @find_idle(:fine) is some(instrument) {
-    invariant chains.have_only_moved(old @books, @books)
-      and @books.shortfall() == old @books.shortfall()
-    invariant lacking == unprovided(@books) and @books.released == old @books.released
-    invariant is_measuring(@books) or @books == old @books
-    decreases @books.loads.count(load => load is none)
+    invariant chains.have_only_moved(old @ledger, @ledger)
+      and @ledger.shortfall() == old @ledger.shortfall()
+    invariant lacking == unprovided(@ledger) and @ledger.released == old @ledger.released
+    invariant is_measuring(@ledger) or @ledger == old @ledger
+    decreases @ledger.loads.count(load => load is none)
 
-    proof chains.moves_make_no_chain(old @books, @books)
-    chain = chains.find_hopeful(@books) else return true
-    part = most_doubtful(@books, chain)
-    proof a_doubtful_part_could_add_a_pair(@books, chain, part)
-    job = send(edit @books, @instruments, part, instrument)
-    tell(carry_out, :measure(job), @books)
+    proof chains.moves_make_no_chain(old @ledger, @ledger)
+    chain = chains.find_hopeful(@ledger) else return true
+    part = most_doubtful(@ledger, chain)
+    proof a_doubtful_part_could_add_a_pair(@ledger, chain, part)
+    job = send(edit @ledger, @instruments, part, instrument)
+    tell(carry_out, :measure(job), @ledger)
     if not ask(may_go_on) { return false }
   }
 
@@ -478,72 +487,72 @@ fn Planner.start_second_readings<E>(
 // These two give the caller's functions names that the claims can use.
 fn ask(may_go_on: fn() -> Bool) -> Bool { may_go_on() }
 
-fn tell<E>(carry_out: fn(Step, Ledger) fails E, step: Step, books: Ledger) {
-  carry_out(step, books)
+fn tell<E>(carry_out: fn(Step, Ledger) fails E, step: Step, ledger: Ledger) {
+  carry_out(step, ledger)
 }
 
 // Picks one part from the chain's borderline pairs, since its reading may settle the matter.
-fn most_doubtful(books: Ledger, chain: [Pair]) -> PartId {
-  proved require chains.is_chain(books, chain, :possible) and chains.has_no_chain(books, :sure)
+fn most_doubtful(ledger: Ledger, chain: [Pair]) -> PartId {
+  proved require chains.is_chain(ledger, chain, :possible) and chains.has_no_chain(ledger, :sure)
   claim never panics
-  claim is_in_doubt(books, chain, result) and chains.is_usable(books.parts[result], :possible)
+  claim is_in_doubt(ledger, chain, result) and chains.is_usable(ledger.parts[result], :possible)
 
   var doubtful = List<PartId>()
   for done, pair in chain {
-    invariant every id in doubtful { is_in_doubt(books, chain, id) }
+    invariant every id in doubtful { is_in_doubt(ledger, chain, id) }
     invariant if doubtful.is_empty() {
       every i in 0..done {
-        chains.can_link(books, chain[i].spring, chain[i].wheel, :sure)
+        chains.can_link(ledger, chain[i].spring, chain[i].wheel, :sure)
       }
     }
 
-    (spring, wheel) = (books.parts[pair.spring], books.parts[pair.wheel])
-    if timing.fits(spring.range, wheel.range, books.tolerance) { continue }
+    (spring, wheel) = (ledger.parts[pair.spring], ledger.parts[pair.wheel])
+    if timing.fits(spring.range, wheel.range, ledger.tolerance) { continue }
     if spring.grade == :quick { doubtful.push(pair.spring) }
     if wheel.grade == :quick { doubtful.push(pair.wheel) }
   }
 
-  prove not chains.is_chain(books, chain, :sure)
-  doubtful.max_by(id => books.parts[id].range.width())
+  prove not chains.is_chain(ledger, chain, :sure)
+  doubtful.max_by(id => ledger.parts[id].range.width())
     else panic("the sure chains were all used, so this one has a borderline pair")
 }
 
-fn send(edit books: Ledger, instruments: [Grade], part: PartId, instrument: InstrumentId) -> Job {
-  proved require part < books.parts.size and books.parts[part].place is :tray
-  proved require instrument < books.loads.size == instruments.size
-    and books.loads[instrument] is none
+fn send(edit ledger: Ledger, instruments: [Grade], part: PartId, instrument: InstrumentId) -> Job {
+  proved require part < ledger.parts.size and ledger.parts[part].place is :tray
+  proved require instrument < ledger.loads.size == instruments.size
+    and ledger.loads[instrument] is none
 
   // Rule 5. Nothing is measured once the order can be filled, and a second reading has to be
   // useful.
-  proved require books.shortfall() > 0
-  proved require books.parts[part].grade is none
+  proved require ledger.shortfall() > 0
+  proved require ledger.parts[part].grade is none
     or (instruments[instrument] is :fine
-      and could_add_a_pair(books, part)
-      and busy(books, instruments, :fine) < unprovided(books))
+      and could_add_a_pair(ledger, part)
+      and busy(ledger, instruments, :fine) < unprovided(ledger))
 
   claim never panics
-  claim books.parts == (old books.parts).with_item_at(part, Part {
-    ..(old books.parts)[part],
+  claim ledger.parts == (old ledger.parts).with_item_at(part, Part {
+    ..(old ledger.parts)[part],
     place: :instrument(instrument),
   })
 
-  claim books.loads == (old books.loads).with_item_at(instrument, part)
-  claim chains.have_only_moved(old books, books) and books.shortfall() == old books.shortfall()
-  claim if (old books.parts)[part].fault is none { is_measuring(books) }
-  claim books.released == old books.released and unprovided(books) == unprovided(old books)
+  claim ledger.loads == (old ledger.loads).with_item_at(instrument, part)
+  claim chains.have_only_moved(old ledger, ledger) and ledger.shortfall() == old ledger.shortfall()
+  claim if (old ledger.parts)[part].fault is none { is_measuring(ledger) }
+  claim ledger.released == old ledger.released and unprovided(ledger) == unprovided(old ledger)
 
-  books.send(part, instrument)
+  ledger.send(part, instrument)
   Job { part, instrument, grade: instruments[instrument] }
 }
 
 fn Planner.find_idle(self, grade: Grade) -> InstrumentId? {
   claim never panics
   claim match result {
-    some(at) => at < @instruments.size and @instruments[at] == grade and @books.loads[at] is none
-    none => every at, load in @books.loads { @instruments[at] != grade or load is not none }
+    some(at) => at < @instruments.size and @instruments[at] == grade and @ledger.loads[at] is none
+    none => every at, load in @ledger.loads { @instruments[at] != grade or load is not none }
   }
 
-  for instrument, load in @books.loads {
+  for instrument, load in @ledger.loads {
     if load is none and @instruments[instrument] == grade { return instrument }
   }
 
@@ -552,11 +561,11 @@ fn Planner.find_idle(self, grade: Grade) -> InstrumentId? {
 
 fn Planner.busy_count(self, grade: Grade) -> Int {
   claim never panics
-  claim result == busy(@books, @instruments, grade)
+  claim result == busy(@ledger, @instruments, grade)
 
   var count = 0
-  for instrument, load in @books.loads {
-    if @instruments[instrument] == grade and load is some(id) and @books.parts[id].fault is none {
+  for instrument, load in @ledger.loads {
+    if @instruments[instrument] == grade and load is some(id) and @ledger.parts[id].fault is none {
       count += 1
     }
   }
@@ -565,5 +574,5 @@ fn Planner.busy_count(self, grade: Grade) -> Int {
 }
 
 fn Planner.unmeasured_count(self, kind: Kind) -> Int {
-  @books.parts.count(part => part.kind == kind and part.grade is none and part.fault is none)
+  @ledger.parts.count(part => part.kind == kind and part.grade is none and part.fault is none)
 }

@@ -51,7 +51,7 @@ fn Planner.last_steps(edit self) -> List<Step> {
   steps
 }
 
-data Outcome { released: List<Pair>, remeasured: List<PartId>, books: Ledger }
+data Outcome { released: List<Pair>, remeasured: List<PartId>, ledger: Ledger }
 
 // Runs an order to its end, with results arriving in a random order, and checks each step against
 // its own record of where the parts are. The instruments in `silent` never answer, and time runs
@@ -73,17 +73,17 @@ fn play(
     if is_late { jobs.clear() }
     steps = if is_late { planner.last_steps() } else { planner.next_steps() }
     if planner.is_waiting() {
-      check_hold(order.hold, releases_in(steps), planner.books, away)
+      check_hold(order.hold, releases_in(steps), planner.ledger, away)
     }
 
     for step in steps {
       match step {
         :measure(job) => {
           expect away.add(job.part) and jobs.all(other => other.instrument != job.instrument)
-          if planner.books.parts[job.part].grade is not none {
+          if planner.ledger.parts[job.part].grade is not none {
             expect job.grade is :fine and not remeasured.has(job.part)
-            expect could_help(planner.books, job.part)
-            expect jobs.count(other => other.grade is :fine) < still_lacking(planner.books)
+            expect could_help(planner.ledger, job.part)
+            expect jobs.count(other => other.grade is :fine) < still_lacking(planner.ledger)
             remeasured.push(job.part)
           }
 
@@ -103,7 +103,7 @@ fn play(
 
     expect planner.is_waiting() == not jobs.is_empty()
     if jobs.is_empty() {
-      return Outcome { released, remeasured, books: planner.books }
+      return Outcome { released, remeasured, ledger: planner.ledger }
     }
 
     results += 1
@@ -126,41 +126,41 @@ fn releases_in(steps: [Step]) -> List<Pair> {
 
 // Checks the pairs that have just been released in the middle of a run against those that were
 // kept.
-fn check_hold(hold: Size?, gone: [Pair], books: Ledger, away: Set<PartId>) {
-  kept = books.tentative_pairs()
+fn check_hold(hold: Size?, gone: [Pair], ledger: Ledger, away: Set<PartId>) {
+  kept = ledger.tentative_pairs()
   passed_over = kept.filter(pair => not away.has(pair.spring) and not away.has(pair.wheel))
   expect gone.is_empty() or (hold is some(limit) and kept.size >= limit)
   expect passed_over.is_empty() or kept.size <= (hold else kept.size)
-  expect gone.all(pair => passed_over.all(other => gap(books, pair) <= gap(books, other)))
+  expect gone.all(pair => passed_over.all(other => gap(ledger, pair) <= gap(ledger, other)))
 }
 
-fn gap(books: Ledger, pair: Pair) -> Int {
-  (spring, wheel) = (books.parts[pair.spring].range, books.parts[pair.wheel].range)
+fn gap(ledger: Ledger, pair: Pair) -> Int {
+  (spring, wheel) = (ledger.parts[pair.spring].range, ledger.parts[pair.wheel].range)
   ((spring.low + spring.high) / 2 - (wheel.low + wheel.high) / 2).abs()
 }
 
 // How many pairs the order would lack even if all the unmeasured parts paired off.
-fn still_lacking(books: Ledger) -> Int {
-  unmeasured = books.parts.filter(part => part.grade is none and part.fault is none)
+fn still_lacking(ledger: Ledger) -> Int {
+  unmeasured = ledger.parts.filter(part => part.grade is none and part.fault is none)
   springs = unmeasured.count(part => part.kind is :spring)
-  made = books.parts.count(part => part.partner is not none) / 2
-  books.order - made - min(springs, unmeasured.size - springs)
+  made = ledger.parts.count(part => part.partner is not none) / 2
+  ledger.order - made - min(springs, unmeasured.size - springs)
 }
 
 // Whether the part is in a borderline pair that belongs to a larger set of pairs than there is now.
-fn could_help(books: Ledger, id: PartId) -> Bool {
-  parts = books.parts
+fn could_help(ledger: Ledger, id: PartId) -> Bool {
+  parts = ledger.parts
   usable = range_of(parts.size).filter(each_id => parts[each_id].is_available())
   springs = usable.filter(each_id => parts[each_id].kind is :spring)
   wheels = usable.filter(each_id => parts[each_id].kind is :wheel)
-  books.shortfall() > 0 and springs.any(spring => wheels.any(wheel => {
+  ledger.shortfall() > 0 and springs.any(spring => wheels.any(wheel => {
     (id == spring or id == wheel)
-      and Outlook.possible.allows(parts[spring], parts[wheel], books.tolerance)
-      and not model.keeps_time(parts[spring].range, parts[wheel].range, books.tolerance)
-      and books.tentative_pairs().size
+      and Outlook.possible.allows(parts[spring], parts[wheel], ledger.tolerance)
+      and not model.keeps_time(parts[spring].range, parts[wheel].range, ledger.tolerance)
+      and ledger.tentative_pairs().size
         <= model.most_pairs_quickly(springs.filter(s => s != spring).map(s => {
           wheels.filter(
-            w => w != wheel and Outlook.possible.allows(parts[s], parts[w], books.tolerance)
+            w => w != wheel and Outlook.possible.allows(parts[s], parts[w], ledger.tolerance)
           )
         }))
   }))
@@ -193,7 +193,7 @@ test "with early releases, an order is only short if the leftovers hold no pair"
   order = Order { pairs: rng.below(9), tolerance: rng.between(20, 100), hold: rng.below(3) }
   outcome = play(batch, order, seed)
   leftovers =
-    range_of(batch.size).filter(id => outcome.books.parts[id].place is :tray).map(id => batch[id])
+    range_of(batch.size).filter(id => outcome.ledger.parts[id].place is :tray).map(id => batch[id])
   expect outcome.released.size == order.pairs or best_yield(leftovers, order.tolerance) == 0
 }
 
@@ -203,7 +203,7 @@ test "one silent instrument costs the order only the part that it holds" (seed: 
   order = Order { pairs: rng.below(9), tolerance: 60 }
   outcome = play(batch, order, seed, silent: [rng.below(4)])
   rest =
-    range_of(batch.size).filter(id => outcome.books.parts[id].fault is none).map(id => batch[id])
+    range_of(batch.size).filter(id => outcome.ledger.parts[id].fault is none).map(id => batch[id])
   expect rest.size >= batch.size - 1
     and outcome.released.size == min(order.pairs, best_yield(rest, 60))
 }
@@ -264,7 +264,7 @@ test "a borderline pair isn't measured again while unmeasured parts could fill t
     + List.filled_by(40, id => specimen(Kind.all[id % 2], 10_000))
   outcome = play(batch, Order { pairs: 3, tolerance: 60 })
   expect outcome.released.size == 3 and outcome.remeasured.is_empty()
-  expect outcome.books.parts.any(part => part.grade is none)
+  expect outcome.ledger.parts.any(part => part.grade is none)
 }
 
 // A planner that has just been given all the quick readings at once.
@@ -351,7 +351,7 @@ test "when time runs out, the parts that are back make as many pairs as they can
   order = Order { pairs: rng.between(1, 15), tolerance: rng.between(45, 100), hold }
   for results_in_time in 0..=2 * batch.size {
     outcome = play(batch, order, seed, results_in_time: results_in_time)
-    back = outcome.books.parts.filter(part => part.place is not :instrument(_))
+    back = outcome.ledger.parts.filter(part => part.place is not :instrument(_))
     left = back.filter(part => part.place is :tray)
     expect outcome.released.size == order.pairs or sure_yield(left, order.tolerance) == 0
     if hold is none {
@@ -369,10 +369,10 @@ test "a job that's called off leaves its part on the tray, to be chosen again" {
     Planner.new(batch.map(Specimen.part), [:quick], order)
   }
 
-  before = planner.books
+  before = planner.ledger
   [job] = jobs_in(planner.next_steps()) else panic("one reading starts")
   planner.call_off(job)
-  expect planner.books == before and jobs_in(planner.next_steps()) == [job]
+  expect planner.ledger == before and jobs_in(planner.next_steps()) == [job]
 }
 
 test "when it's told to stop, only the release that had begun is finished" {
@@ -406,7 +406,7 @@ test "when it's told to stop, only the release that had begun is finished" {
   }
 
   // It asks after each of the three pairings, and then before each release.
-  released = planner.books.released
+  released = planner.ledger.released
   expect releases_in(steps) == released and is_done == (asked <= allowed) and asked <= allowed + 1
   if allowed <= 3 {
     expect released.is_empty()

@@ -135,14 +135,14 @@ fn reading_of(part: Part) -> Reading? {
 }
 
 // Takes in a run's readings and released pairs so far. `specimens` are the ledger's parts.
-pub fn Record.update(edit self, specimens: [Specimen], books: Ledger) {
-  for id, part in books.parts {
+pub fn Record.update(edit self, specimens: [Specimen], ledger: Ledger) {
+  for id, part in ledger.parts {
     reading = reading_of(part) else continue
     (low, high) = (Percent.units(part.range.low), Percent.units(part.range.high))
     @add_reading(Line { kind: part.kind, position: specimens[id].position, reading, low, high })
   }
 
-  for pair in books.released {
+  for pair in ledger.released {
     @add_pair(specimens[pair.spring].position, specimens[pair.wheel].position)
   }
 }

@@ -93,20 +93,20 @@ test "an update adds a run's readings and released pairs, and keeps the rest" {
     specimen(:spring, "C5"),  // It's only in a tentative pair
     specimen(:wheel, "C5"),   // with this.
   ]
-  var books = Ledger.new(specimens.map(each_one => record.part(each_one)), 2, 60, 2)
+  var ledger = Ledger.new(specimens.map(each_one => record.part(each_one)), 2, 60, 2)
   for (id, low) in [(0, 1_000_450), (2, 1_000_501), (5, 990_000), (6, 990_000)] {
-    books.send(id, 0)
-    books.record(0, :fine, Range { low, high: low + 100 })
+    ledger.send(id, 0)
+    ledger.record(0, :fine, Range { low, high: low + 100 })
   }
 
-  books.send(3, 0)
-  books.give_up_on(0)
-  books.send(4, 1)
-  books.pair(0, 1)
-  books.pair(5, 6)
-  books.release(Pair { spring: 0, wheel: 1 })
+  ledger.send(3, 0)
+  ledger.give_up_on(0)
+  ledger.send(4, 1)
+  ledger.pair(0, 1)
+  ledger.pair(5, 6)
+  ledger.release(Pair { spring: 0, wheel: 1 })
 
-  for _ in 0..each(1, 2) { record.update(specimens, books) }
+  for _ in 0..each(1, 2) { record.update(specimens, ledger) }
   expect record.text() == example + """
     spring,C1,fine,100.0450,100.0500,C1
     wheel,C1,quick,99.9500,100.0500,C1

@@ -20,7 +20,7 @@ pub fn open(path: Path) -> RecordFile {
 }
 
 // It works after Ctrl-C too. `specimens` are the ledger's parts.
-pub fn RecordFile.save(edit self, specimens: [Specimen], books: Ledger) {
-  @known.update(specimens, books)
+pub fn RecordFile.save(edit self, specimens: [Specimen], ledger: Ledger) {
+  @known.update(specimens, ledger)
   as_cleanup(() => @file.save(@known.text())) catch io.Error(cause) { fail Unsaved { cause } }
 }

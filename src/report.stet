@@ -5,8 +5,8 @@ import ./timing
 import ./workshop { Ending }
 
 // The line for assembly. `positions` has each part's place on its tray.
-pub fn pair_line(pair: Pair, books: Ledger, positions: [Text]) -> Text {
-  (spring, wheel) = (books.parts[pair.spring].range, books.parts[pair.wheel].range)
+pub fn pair_line(pair: Pair, ledger: Ledger, positions: [Text]) -> Text {
+  (spring, wheel) = (ledger.parts[pair.spring].range, ledger.parts[pair.wheel].range)
   slowest = signed(timing.daily_gain(spring.low, wheel.high))
   fastest = signed(timing.daily_gain(spring.high, wheel.low))
   "pair {pair_name(pair, positions)}: {slowest} to {fastest} s/day\n"
@@ -22,9 +22,9 @@ pub fn take_line(job: Job, part_name: Str) -> Text {
 }
 
 // What `--verbose` says about a step.
-pub fn progress_line(step: Step, books: Ledger, positions: [Text]) -> Text {
+pub fn progress_line(step: Step, ledger: Ledger, positions: [Text]) -> Text {
   match step {
-    :measure(job) => take_line(job, "{books.parts[job.part].kind.name} {positions[job.part]}")
+    :measure(job) => take_line(job, "{ledger.parts[job.part].kind.name} {positions[job.part]}")
     :pair([pair]) => "tentative: {pair_name(pair, positions)}"
     :pair(chain) => "rearranged: {chain.map(pair => pair_name(pair, positions)).join(", ")}"
     :release(pair) => "released: {pair_name(pair, positions)}"
@@ -35,8 +35,8 @@ fn pair_name(pair: Pair, positions: [Text]) -> Text {
   "spring {positions[pair.spring]} with wheel {positions[pair.wheel]}"
 }
 
-pub fn summary(books: Ledger, ending: Ending) -> Text {
-  missing = books.order - books.released.size
+pub fn summary(ledger: Ledger, ending: Ending) -> Text {
+  missing = ledger.order - ledger.released.size
   outcome = match ending {
     :stopped => "The run was stopped early"
     :finished | :out_of_time if missing == 0 => "The order is filled"
@@ -44,12 +44,12 @@ pub fn summary(books: Ledger, ending: Ending) -> Text {
     :out_of_time => "Time ran out with the order short by {missing.with_commas()}"
   }
 
-  pairs = books.released.size.with_noun("pair", "pairs")
-  parts = books.parts.size.with_noun("part", "parts")
-  measured = books.parts.count(part => part.grade is not none).with_commas()
-  finely = books.parts.count(part => part.grade == :fine).with_commas()
+  pairs = ledger.released.size.with_noun("pair", "pairs")
+  parts = ledger.parts.size.with_noun("part", "parts")
+  measured = ledger.parts.count(part => part.grade is not none).with_commas()
+  finely = ledger.parts.count(part => part.grade == :fine).with_commas()
   """
-    {outcome}: {pairs} within {books.tolerance} s/day.
+    {outcome}: {pairs} within {ledger.tolerance} s/day.
     Measured {measured} of {parts}, {finely} of them finely.
 
     """

@@ -3,16 +3,16 @@ import ./timing { Range }
 
 // The first spring and the wheel are a released pair. One more spring is measured, and one isn't.
 fn finished_run() -> Ledger {
-  var books = Ledger.new(model.unmeasured([:spring, :wheel, :spring, :spring]), 1, 60, 3)
-  books.send(0, 0)
-  books.record(0, :quick, Range { low: 1_000_000, high: 1_001_000 })
-  books.send(1, 0)
-  books.record(0, :fine, Range { low: 999_800, high: 1_000_300 })
-  books.send(2, 0)
-  books.record(0, :quick, Range { low: 900_000, high: 901_000 })
-  books.pair(0, 1)
-  books.release(Pair { spring: 0, wheel: 1 })
-  books
+  var ledger = Ledger.new(model.unmeasured([:spring, :wheel, :spring, :spring]), 1, 60, 3)
+  ledger.send(0, 0)
+  ledger.record(0, :quick, Range { low: 1_000_000, high: 1_001_000 })
+  ledger.send(1, 0)
+  ledger.record(0, :fine, Range { low: 999_800, high: 1_000_300 })
+  ledger.send(2, 0)
+  ledger.record(0, :quick, Range { low: 900_000, high: 901_000 })
+  ledger.pair(0, 1)
+  ledger.release(Pair { spring: 0, wheel: 1 })
+  ledger
 }
 
 test "a pair's line gives the slowest and the fastest rate that its ranges allow" {

@@ -50,7 +50,7 @@ pub fn run<E>(
   deadline = Clock.monotonic() + time_limit
 
   // An instrument has one job at a time, so neither queue can fill up.
-  count = plan.books.loads.size
+  count = plan.ledger.loads.size
   queue.Queue<Job>.new(count).with_handle(jobs => {
     queue.Queue<Finished>.new(count).with_handle(results => {
       (has_finished, _) = tasks.all(
@@ -105,9 +105,9 @@ fn coordinate<E>(
     var chosen = List<Job>()
     is_done = plan.advance(
       () => may_go_on(interrupt),
-      (step, books) => match step {
+      (step, ledger) => match step {
         :measure(job) => chosen.push(job)
-        :pair(_) | :release(_) => announce(step, books)
+        :pair(_) | :release(_) => announce(step, ledger)
       },
     )
 
@@ -120,7 +120,7 @@ fn coordinate<E>(
 
     if not is_done { return false }
     if not plan.is_waiting() { return true }
-    :ok(arrived) = queue.pop_many(results, plan.books.loads.size) else return false
+    :ok(arrived) = queue.pop_many(results, plan.ledger.loads.size) else return false
     take_in(arrived, edit plan, edit readings)
     if has_passed(deadline) { return false }
   }

@@ -71,7 +71,7 @@ test "whatever is lost or late, no part is in two places, and each pair keeps ti
   var plan = new_plan(hold: each(0, 5))
   released = simulate(() => released_by(edit plan))
 
-  expect released == plan.books.released and not plan.is_waiting()
+  expect released == plan.ledger.released and not plan.is_waiting()
   var used = Set<Size>()
   for pair in released {
     expect used.add(pair.spring) and used.add(pair.wheel)
@@ -97,14 +97,14 @@ test "instruments that take too long are given up on"
     with Floor = Room {}, Instruments = Watched {} {
   var plan = new_plan()
   expect released_by(edit plan, patience: 5s).size == 2
-  expect plan.books.parts.count(part => part.fault == :no_answer) == 2
+  expect plan.ledger.parts.count(part => part.fault == :no_answer) == 2
 }
 
 test "after a cancel, each released pair has been announced, and no instrument is blamed"
     with Floor = Room {}, Instruments = Watched {} {
   var plan = new_plan(hold: 0)
   released = tasks.limit_waits(500ms * each(0..30), () => released_by(edit plan))
-  expect released == plan.books.released and plan.books.parts.all(part => part.fault is none)
+  expect released == plan.ledger.released and plan.ledger.parts.all(part => part.fault is none)
 }
 
 test "after a cancel, every result that came back is in the ledger, and is counted"
@@ -119,11 +119,11 @@ test "after a cancel, every result that came back is in the ledger, and is count
     Instruments.measure.calls.filter(call => call.result is :reading(_)).map(call => call.args.job)
   expect outcome.readings.map(grade => Int(grade)).sorted()
     == back.map(job => Int(job.grade)).sorted()
-  for id, part in plan.books.parts {
+  for id, part in plan.ledger.parts {
     expect part.grade == back.last_where(job => job.part == id)?.grade
   }
 
-  expect outcome.ending is :stopped or plan.books.released.size == 4
+  expect outcome.ending is :stopped or plan.ledger.released.size == 4
 }
 
 test "a cancel while recorded parts are being paired releases none of them"
@@ -132,7 +132,7 @@ test "a cancel while recorded parts are being paired releases none of them"
   parts = List.filled_by(10, id => Part { kind: Kind.all[id % 2], range, grade: :fine })
   var plan = Planner.new(parts, [:quick, :fine], Order { pairs: 5, tolerance: 60 })
   outcome = tasks.limit_waits(2500ms, () => run(edit plan, 1m, (_, _) => { _ = tasks.sleep(1s) }))
-  expect outcome.ending is :stopped and plan.books.released.is_empty()
+  expect outcome.ending is :stopped and plan.ledger.released.is_empty()
 }
 
 // Runs the plan under a limit, where each release takes `printing` to announce. Returns the steps
@@ -164,21 +164,21 @@ test "once the time is up, no reading starts, and none is waited for"
   (outcome, steps) = run_within(edit plan, limit, printing)
 
   expect Floor.last_entry() is some(time) and time < started + limit
-  expect Clock.monotonic() <= started + limit + printing * plan.books.released.size
-  expect releases_in(steps) == plan.books.released and plan.books.tentative_pairs().is_empty()
-  expect outcome.ending is :out_of_time or plan.books.released.size == 4
+  expect Clock.monotonic() <= started + limit + printing * plan.ledger.released.size
+  expect releases_in(steps) == plan.ledger.released and plan.ledger.tentative_pairs().is_empty()
+  expect outcome.ending is :out_of_time or plan.ledger.released.size == 4
 
-  check_against_instruments(plan.books, outcome)
+  check_against_instruments(plan.ledger, outcome)
 }
 
 // Each reading that started is logged, and is either kept or has its part in the instrument. No
 // other part is there.
-fn check_against_instruments(books: Ledger, outcome: Outcome) {
+fn check_against_instruments(ledger: Ledger, outcome: Outcome) {
   calls = Instruments.measure.calls
   logged = ReadingLog.started.calls.map(call => call.args.job)
   expect logged.size == calls.size and calls.all(call => logged.has(call.args.job))
   expect outcome.readings.size == calls.count(call => call.result is :reading(_))
-  for id, part in books.parts {
+  for id, part in ledger.parts {
     its_calls = calls.filter(call => call.args.job.part == id)
     expect (part.place is :instrument(_)) == its_calls.any(call => call.result is not :reading(_))
     expect part.grade == its_calls.last_where(call => call.result is :reading(_))?.args.job.grade
@@ -193,7 +193,7 @@ test "however a run stops, the parts are where the instruments left them"
     if step is :release(_) { _ = tasks.sleep(printing) }
   }))
 
-  check_against_instruments(plan.books, outcome)
+  check_against_instruments(plan.ledger, outcome)
 }
 
 test "whatever is lost or late under a time limit, only parts that are back are released"
@@ -202,11 +202,11 @@ test "whatever is lost or late under a time limit, only parts that are back are 
   limit = each(2s, 5s, 14s)
   (outcome, steps) = simulate(() => run_within(edit plan, limit))
 
-  expect outcome.ending is not :stopped and releases_in(steps) == plan.books.released
-  expect plan.books.tentative_pairs().is_empty()
+  expect outcome.ending is not :stopped and releases_in(steps) == plan.ledger.released
+  expect plan.ledger.tentative_pairs().is_empty()
   for call in Instruments.measure.calls {
     expect call.result is :reading(_)
-      or plan.books.parts[call.args.job.part].place is :instrument(_)
+      or plan.ledger.parts[call.args.job.part].place is :instrument(_)
   }
 }
 
@@ -218,7 +218,7 @@ test "a limit that isn't reached changes no step, and isn't waited for"
   expected = run_within(edit unlimited, forever)
   taken = Clock.monotonic() - started
   expect run_within(edit limited, taken + each(1ms, 1h)) == expected
-  expect Clock.monotonic() - started == taken * 2 and limited.books == unlimited.books
+  expect Clock.monotonic() - started == taken * 2 and limited.ledger == unlimited.ledger
 }
 
 test "the time counts from when the recorded parts have been paired"
@@ -229,7 +229,7 @@ test "the time counts from when the recorded parts have been paired"
     + List.filled_by(4, id => Part { kind: Kind.all[id % 2], range, grade: :fine })
   var plan = Planner.new(parts, [:quick, :quick], Order { pairs: 3, tolerance: 60 })
   outcome = run(edit plan, 1m, 2s, (step, _) => if step is :pair(_) { _ = tasks.sleep(10s) })
-  expect outcome.ending is :finished and plan.books.released.size == 3
+  expect outcome.ending is :finished and plan.ledger.released.size == 3
 }
 
 test "a cancel after the limit, while the last results are being paired, releases none of them"
@@ -247,7 +247,7 @@ test "a cancel after the limit, while the last results are being paired, release
     if step is :pair(_) { _ = tasks.sleep(20s) }
   }))
 
-  expect outcome.ending == ending and plan.books.released.size == released
+  expect outcome.ending == ending and plan.ledger.released.size == released
 }
 
 test "the simulator takes its time, and gives a range around the real value" (
@@ -283,7 +283,7 @@ test "a cancel while the last results are being paired releases none of them"
     if step is :pair(_) { _ = tasks.sleep(10s) }
   }))
 
-  expect outcome.ending is :stopped and plan.books.released.is_empty()
+  expect outcome.ending is :stopped and plan.ledger.released.is_empty()
   expect outcome.readings.size == 2
 }
 
@@ -302,7 +302,7 @@ test "whenever a run is canceled, no release begins after that"
     if step is not :measure(_) { _ = as_cleanup(() => tasks.sleep(2s)) }
   }))
 
-  expect announced == plan.books.released
-  expect outcome.ending is :stopped or plan.books.tentative_pairs().is_empty()
-  check_against_instruments(plan.books, outcome)
+  expect announced == plan.ledger.released
+  expect outcome.ending is :stopped or plan.ledger.tentative_pairs().is_empty()
+  check_against_instruments(plan.ledger, outcome)
 }

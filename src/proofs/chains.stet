@@ -3,19 +3,19 @@ part of chains
 
 // The rack has only wheels that a chain may use, and all those that the search hasn't reached.
 spec fn is_rack_for(
-  books: Ledger,
+  ledger: Ledger,
   hope: Outlook,
   trying: Outlook,
   rack: Rack,
   reached_from: [Size?],
 ) -> Bool {
-  rack.terms == Terms { kind: :wheel, outlook: trying, tolerance: books.tolerance }
-    and rack.is_from(books.parts)
-    and every id in 0..books.parts.size {
-      if is_candidate(books, id, :wheel, hope) {
-        rack.has(books.parts, id) or position(reached_from, id) >= 0
+  rack.terms == Terms { kind: :wheel, outlook: trying, tolerance: ledger.tolerance }
+    and rack.is_from(ledger.parts)
+    and every id in 0..ledger.parts.size {
+      if is_candidate(ledger, id, :wheel, hope) {
+        rack.has(ledger.parts, id) or position(reached_from, id) >= 0
       } else {
-        not rack.has(books.parts, id)
+        not rack.has(ledger.parts, id)
       }
     }
 }
@@ -27,114 +27,119 @@ spec fn position(reached_from: [Size?], wheel: PartId) -> Int {
 
 // Each wheel was reached from a spring that suits it, and each spring is single or was reached
 // through its partner from an earlier one. So following them back ends at a single spring.
-spec fn leads_back(books: Ledger, hope: Outlook, springs: [PartId], reached_from: [Size?]) -> Bool {
-  reached_from.size == books.parts.size
+spec fn leads_back(
+  ledger: Ledger,
+  hope: Outlook,
+  springs: [PartId],
+  reached_from: [Size?],
+) -> Bool {
+  reached_from.size == ledger.parts.size
     and (every wheel, from in reached_from {
       if from is some(at) {
-        at < springs.size and can_link(books, springs[at], wheel, hope)
+        at < springs.size and can_link(ledger, springs[at], wheel, hope)
       }
     })
     and every at, spring in springs {
-      is_candidate(books, spring, :spring, hope)
-        and if books.parts[spring].partner is some(wheel) {
+      is_candidate(ledger, spring, :spring, hope)
+        and if ledger.parts[spring].partner is some(wheel) {
           0 <= position(reached_from, wheel) < at
         }
     }
 }
 
 // The search has every single spring, and the partner of every wheel that it has reached.
-spec fn leads_on(books: Ledger, hope: Outlook, springs: [PartId], reached_from: [Size?]) -> Bool {
-  every id, part in books.parts {
-    (if is_candidate(books, id, :spring, hope) and part.partner is none { springs.has(id) })
+spec fn leads_on(ledger: Ledger, hope: Outlook, springs: [PartId], reached_from: [Size?]) -> Bool {
+  every id, part in ledger.parts {
+    (if is_candidate(ledger, id, :spring, hope) and part.partner is none { springs.has(id) })
       and if position(reached_from, id) >= 0 {
         part.partner is some(spring)
-          and if is_candidate(books, spring, :spring, hope) { springs.has(spring) }
+          and if is_candidate(ledger, spring, :spring, hope) { springs.has(spring) }
       }
   }
 }
 
 // Every wheel that suits one of these springs has been reached.
 spec fn are_explored(
-  books: Ledger,
+  ledger: Ledger,
   hope: Outlook,
   springs: [PartId],
   reached_from: [Size?],
 ) -> Bool {
   every spring in springs {
-    every wheel in 0..books.parts.size {
-      if can_link(books, spring, wheel, hope) { position(reached_from, wheel) >= 0 }
+    every wheel in 0..ledger.parts.size {
+      if can_link(ledger, spring, wheel, hope) { position(reached_from, wheel) >= 0 }
     }
   }
 }
 
 // A chain would start among the search's springs and never leave them, so it couldn't end.
-proof fn no_chain_is_left(books: Ledger, hope: Outlook, springs: [PartId], reached_from: [Size?]) {
-  require leads_on(books, hope, springs, reached_from)
-  require are_explored(books, hope, springs, reached_from)
-  claim has_no_chain(books, hope)
+proof fn no_chain_is_left(ledger: Ledger, hope: Outlook, springs: [PartId], reached_from: [Size?]) {
+  require leads_on(ledger, hope, springs, reached_from)
+  require are_explored(ledger, hope, springs, reached_from)
+  claim has_no_chain(ledger, hope)
 
   prove every pairs: List<Pair> {
-    if is_chain(books, pairs, hope) { false }
+    if is_chain(ledger, pairs, hope) { false }
   } by {
-    chain_stays_inside(books, hope, springs, reached_from, pairs, pairs.size - 1)
+    chain_stays_inside(ledger, hope, springs, reached_from, pairs, pairs.size - 1)
   }
 }
 
 proof fn chain_stays_inside(
-  books: Ledger,
+  ledger: Ledger,
   hope: Outlook,
   springs: [PartId],
   reached_from: [Size?],
   pairs: [Pair],
   at: Size,
 ) {
-  require leads_on(books, hope, springs, reached_from)
-  require are_explored(books, hope, springs, reached_from)
-  require is_chain(books, pairs, hope) and at < pairs.size
+  require leads_on(ledger, hope, springs, reached_from)
+  require are_explored(ledger, hope, springs, reached_from)
+  require is_chain(ledger, pairs, hope) and at < pairs.size
   claim position(reached_from, pairs[at].wheel) >= 0
 
   if at > 0 {
-    chain_stays_inside(books, hope, springs, reached_from, pairs, at - 1)
+    chain_stays_inside(ledger, hope, springs, reached_from, pairs, at - 1)
   }
 }
 
 // König's argument. Each pair of a rearrangement displaces a different tentative spring.
 proof fn no_rearrangement_has_more(
-  books: Ledger,
+  ledger: Ledger,
   hope: Outlook,
   springs: [PartId],
   reached_from: [Size?],
 ) {
-  require leads_on(books, hope, springs, reached_from)
-  require are_explored(books, hope, springs, reached_from)
-  require all_are_usable(books, hope)
-  claim has_most_pairs(books, hope)
+  require leads_on(ledger, hope, springs, reached_from)
+  require are_explored(ledger, hope, springs, reached_from)
+  require all_are_usable(ledger, hope)
+  claim has_most_pairs(ledger, hope)
 
   prove every pairs: List<Pair> {
     if are_disjoint(pairs)
-        and (every pair in pairs { can_link(books, pair.spring, pair.wheel, hope) }) {
-      pairs.size <= books.tentative_count()
+        and (every pair in pairs { can_link(ledger, pair.spring, pair.wheel, hope) }) {
+      pairs.size <= ledger.tentative_count()
     }
   } by {
     // A spring outside the search is tentative itself. One inside it takes a reached wheel, whose
     // partner is inside too.
     prove every pair in pairs {
-      displaced(books, springs, pair) < books.parts.size
-        and books.parts[displaced(books, springs, pair)].is_tentative()
+      displaced(ledger, springs, pair) < ledger.parts.size
+        and ledger.parts[displaced(ledger, springs, pair)].is_tentative()
         and if springs.has(pair.spring) {
-          books.parts[displaced(books, springs, pair)].partner == pair.wheel
-            and springs.has(displaced(books, springs, pair))
+          ledger.parts[displaced(ledger, springs, pair)].partner == pair.wheel
+            and springs.has(displaced(ledger, springs, pair))
         }
     }
 
-    prove pairs.all_distinct(pair => displaced(books, springs, pair))
-    count_covers(books.parts, pairs.map(pair => displaced(books, springs, pair)))
+    prove pairs.all_distinct(pair => displaced(ledger, springs, pair))
+    count_covers(ledger.parts, pairs.map(pair => displaced(ledger, springs, pair)))
   }
 }
 
-spec fn displaced(books: Ledger, springs: [PartId], pair: Pair) -> PartId {
+spec fn displaced(ledger: Ledger, springs: [PartId], pair: Pair) -> PartId {
   if springs.has(pair.spring) {
-    books.parts.get(pair.wheel)?.partner else pair.spring
+    ledger.parts.get(pair.wheel)?.partner else pair.spring
   } else {
     pair.spring
   }

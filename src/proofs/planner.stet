@@ -1,25 +1,25 @@
 // Why the planner keeps its rules.
 part of planner
 
-spec fn is_ready(books: Ledger, pair: Pair) -> Bool {
-  books.is_tentative(pair) and is_on_tray(books, pair)
+spec fn is_ready(ledger: Ledger, pair: Pair) -> Bool {
+  ledger.is_tentative(pair) and is_on_tray(ledger, pair)
 }
 
-proof fn a_doubtful_part_could_add_a_pair(books: Ledger, chain: List<Pair>, id: PartId) {
-  require chains.is_chain(books, chain, :possible) and is_in_doubt(books, chain, id)
-  claim could_add_a_pair(books, id)
+proof fn a_doubtful_part_could_add_a_pair(ledger: Ledger, chain: List<Pair>, id: PartId) {
+  require chains.is_chain(ledger, chain, :possible) and is_in_doubt(ledger, chain, id)
+  claim could_add_a_pair(ledger, id)
 
-  prove every pair in chain { could_pair(books, pair) } by {
-    outlook.no_hope_is_false(books.parts[pair.spring], books.parts[pair.wheel], books.tolerance)
+  prove every pair in chain { could_pair(ledger, pair) } by {
+    outlook.no_hope_is_false(ledger.parts[pair.spring], ledger.parts[pair.wheel], ledger.tolerance)
   }
 }
 
 // Whether every part has been measured, and there's no hope of one more pair.
-spec fn is_exhausted(books: Ledger) -> Bool {
-  not is_measuring(books)
-    and not books.parts.any(is_unmeasured)
-    and chains.has_no_chain(books, :possible)
-    and chains.has_most_pairs(books, :possible)
+spec fn is_exhausted(ledger: Ledger) -> Bool {
+  not is_measuring(ledger)
+    and not ledger.parts.any(is_unmeasured)
+    and chains.has_no_chain(ledger, :possible)
+    and chains.has_most_pairs(ledger, :possible)
 }
 
 proof fn nothing_more_could_pair(before: Ledger, after: Ledger) {
@@ -65,8 +65,8 @@ proof fn hope_is_seen(before: Ledger, after: Ledger, pair: Pair) {
 }
 
 // Whether it would take another reading to make one more pair.
-spec fn has_all_sure_pairs(books: Ledger) -> Bool {
-  chains.has_no_chain(books, :sure) and chains.has_most_pairs(books, :sure)
+spec fn has_all_sure_pairs(ledger: Ledger) -> Bool {
+  chains.has_no_chain(ledger, :sure) and chains.has_most_pairs(ledger, :sure)
 }
 
 proof fn nothing_more_is_sure(before: Ledger, after: Ledger) {
