@@ -203,6 +203,6 @@ These are **only tested**:
   compared with a model.
 - That the search and the report stay quick on large, tight batches.
 
-The claims are in src/ledger.stet and src/record.stet, and on `record`, `call_off`, `advance`,
+The claims are in src/ledger.stet and src/record.stet, and on `receive`, `call_off`, `advance`,
 `stop_waiting`, `finish`, `release` and `send` in src/planner.stet, `planning_comes_to_an_end` in
 src/proofs/planner.stet, and `operate` in src/workshop.stet.

@@ -11,7 +11,7 @@ fn ledger_of(parts: [Measured]) -> Ledger {
   for id, part in parts {
     (value, error) = (timing.nominal + part.offset, if part.grade is :quick { 500 } else { 50 })
     ledger.send(id, 0)
-    ledger.record(0, part.grade, Range { low: value - error, high: value + error })
+    ledger.receive(0, part.grade, Range { low: value - error, high: value + error })
   }
 
   ledger

@@ -107,7 +107,7 @@ pub type Ledger {
   }
 
   // Only a reading changes a range.
-  claim every pub method except [record] {
+  claim every pub method except [receive] {
     @parts.size == old @parts.size
       and every id, part in @parts { part.range == (old @parts)[id].range }
   }
@@ -187,8 +187,8 @@ pub fn Ledger.call_off(edit self, instrument: InstrumentId) {
   @parts[id].place = :tray
 }
 
-// Records an instrument's reading, and returns its part to the tray.
-pub fn Ledger.record(edit self, instrument: InstrumentId, grade: Grade, reading: Range) {
+// Takes in an instrument's reading, and returns its part to the tray.
+pub fn Ledger.receive(edit self, instrument: InstrumentId, grade: Grade, reading: Range) {
   require instrument < @loads.size and @loads[instrument] is not none
 
   // The part's new range is all that both the reading and its old range allow.
@@ -221,7 +221,7 @@ pub fn Ledger.record(edit self, instrument: InstrumentId, grade: Grade, reading:
   }
 }
 
-// Records that an instrument didn't answer, or not in time. It may still hold its part, so the part
+// For an instrument that didn't answer, or not in time. It may still hold its part, so the part
 // stays there, and neither is used again.
 pub fn Ledger.give_up_on(edit self, instrument: InstrumentId, why: Fault = :no_answer) {
   require instrument < @loads.size and @loads[instrument] is not none

@@ -7,9 +7,9 @@ test "a part goes to an instrument, and comes back with a narrower range" {
   ledger.send(0, 1)
   expect ledger.loads == [none, 0] and ledger.parts[0].place == :instrument(1)
 
-  ledger.record(1, :quick, Range { low: 100, high: 200 })
+  ledger.receive(1, :quick, Range { low: 100, high: 200 })
   ledger.send(0, 0)
-  ledger.record(0, :fine, Range { low: 195, high: 205 })
+  ledger.receive(0, :fine, Range { low: 195, high: 205 })
   expect ledger.loads == [none, none]
   expect ledger.parts[0]
     == Part { kind: :spring, range: Range { low: 195, high: 200 }, grade: :fine }
@@ -18,9 +18,9 @@ test "a part goes to an instrument, and comes back with a narrower range" {
 test "a part whose readings disagree is out of the running" {
   var ledger = one_of_each()
   ledger.send(1, 0)
-  ledger.record(0, :quick, Range { low: 100, high: 200 })
+  ledger.receive(0, :quick, Range { low: 100, high: 200 })
   ledger.send(1, 0)
-  ledger.record(0, :fine, Range { low: 201, high: 205 })
+  ledger.receive(0, :fine, Range { low: 201, high: 205 })
   expect ledger.parts[1].fault == :readings_disagree and ledger.parts[1].place == :tray
 }
 
@@ -38,7 +38,7 @@ fn four_alike() -> Ledger {
   var ledger = Ledger.new(model.unmeasured([:spring, :spring, :wheel, :wheel]), 1, 60, 2)
   for id in 0..4 {
     ledger.send(id, 0)
-    ledger.record(0, :quick, near_nominal)
+    ledger.receive(0, :quick, near_nominal)
   }
 
   ledger
@@ -71,7 +71,7 @@ test "a fault breaks up a tentative pair" {
   if each(true, false) {
     ledger.give_up_on(0)
   } else {
-    ledger.record(0, :fine, Range { low: 1, high: 2 })
+    ledger.receive(0, :fine, Range { low: 1, high: 2 })
   }
 
   expect ledger.parts.all(part => part.partner is none)

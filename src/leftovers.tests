@@ -6,7 +6,7 @@ import ./timing { Range }
 
 fn measure(edit ledger: Ledger, id: PartId, middle: Int) {
   ledger.send(id, 0)
-  ledger.record(0, :quick, Range { low: middle - 500, high: middle + 500 })
+  ledger.receive(0, :quick, Range { low: middle - 500, high: middle + 500 })
 }
 
 test "each leftover is listed under its reason" {
@@ -70,7 +70,7 @@ fn random_run(edit rng: random.Rng) -> Ledger {
     if rng.below(8) == 0 { continue }
     low = timing.nominal + rng.between(0, spread)
     ledger.send(id, 0)
-    ledger.record(0, Grade.all[rng.below(2)], Range { low, high: low + rng.between(0, widest) })
+    ledger.receive(0, Grade.all[rng.below(2)], Range { low, high: low + rng.between(0, widest) })
   }
 
   for _ in 0..20 {
@@ -182,7 +182,7 @@ test "a huge batch is described quickly, whatever the reasons for its leftovers"
     for id in 0..2 * size {
       low = timing.nominal + (id % 2) * gap + id % 101
       ledger.send(id, 0)
-      ledger.record(0, grade, Range { low, high: low + 1000 })
+      ledger.receive(0, grade, Range { low, high: low + 1000 })
     }
 
     positions = List.filled_by(2 * size, id => "P{id}")

@@ -71,7 +71,7 @@ pub fn run(
     releases_together: record is not none,
   }
 
-  var plan = Planner.new(
+  var planner = Planner.new(
     specimens.map(specimen => record?.known.part(specimen) else Part { kind: specimen.kind }),
     instruments(options, specimens.size),
     order,
@@ -82,7 +82,7 @@ pub fn run(
   time_limit = options.time_limit else forever
   log = StderrLog { specimens, is_verbose: options.verbose }
   outcome = with Instruments = new_simulator(specimens, rows, options), ReadingLog = log {
-    workshop.run(edit plan, patience(options), time_limit, interrupt, (step, ledger) => {
+    workshop.run(edit planner, patience(options), time_limit, interrupt, (step, ledger) => {
       if step is :release(_) and saved_pairs < ledger.released.size {
         save(edit record, specimens, ledger)
         saved_pairs = ledger.released.size
@@ -95,17 +95,17 @@ pub fn run(
       }
     }) catch io.Error(lost_output) {
       // Ctrl-C can end the output's reader too, and the readings still have to be kept.
-      save(edit record, specimens, plan.ledger)
+      save(edit record, specimens, planner.ledger)
       fail lost_output
     }
   }
 
-  save(edit record, specimens, plan.ledger)
-  var summary = report.summary(plan.ledger, outcome.ending)
+  save(edit record, specimens, planner.ledger)
+  var summary = report.summary(planner.ledger, outcome.ending)
   if record is not none { summary.add(report.new_readings(outcome.readings)) }
-  descriptions = Kind.all.map(kind => leftovers.describe(kind, plan.ledger, positions))
+  descriptions = Kind.all.map(kind => leftovers.describe(kind, planner.ledger, positions))
   print("\n{summary}\n{descriptions.join("\n")}")
-  plan.ledger.released.size == order.pairs
+  planner.ledger.released.size == order.pairs
 }
 
 type StderrLog { specimens: [Specimen], is_verbose: Bool }

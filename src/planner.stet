@@ -98,7 +98,7 @@ fn alternate(parts: [Part]) -> Deque<PartId> {
 }
 
 // Takes in the result of a job, which is none if the instrument didn't answer.
-pub fn Planner.record(edit self, job: Job, reading: Range?) {
+pub fn Planner.receive(edit self, job: Job, reading: Range?) {
   require @ledger.loads[job.instrument] == job.part
   claim never panics
   claim @ledger.released == old @ledger.released
@@ -120,7 +120,7 @@ pub fn Planner.record(edit self, job: Job, reading: Range?) {
   }
 
   match reading {
-    some(range) => @ledger.record(job.instrument, job.grade, range)
+    some(range) => @ledger.receive(job.instrument, job.grade, range)
     none => @ledger.give_up_on(job.instrument)
   }
 }

@@ -4,9 +4,9 @@ import ./outlook { Outlook }
 
 // A part's real value, and what each grade of instrument would say of it.
 // `recorded` is the latest reading that it had before this order.
-data Specimen { kind: Kind, actual: Int, quick: Range, fine: Range, recorded: Grade? = none }
+data FakePart { kind: Kind, actual: Int, quick: Range, fine: Range, recorded: Grade? = none }
 
-fn Specimen.part(self) -> Part {
+fn FakePart.part(self) -> Part {
   match @recorded {
     none => Part { kind: @kind }
     some(:quick) => Part { kind: @kind, range: @quick, grade: :quick }
@@ -14,23 +14,23 @@ fn Specimen.part(self) -> Part {
   }
 }
 
-fn Specimen.final_range(self) -> Range {
+fn FakePart.final_range(self) -> Range {
   Range { low: max(@quick.low, @fine.low), high: min(@quick.high, @fine.high) }
 }
 
 fn around(value: Int, error: Int) -> Range { Range { low: value - error, high: value + error } }
 
-fn specimen(kind: Kind, offset: Int) -> Specimen {
+fn fake_part(kind: Kind, offset: Int) -> FakePart {
   actual = timing.nominal + offset
-  Specimen { kind, actual, quick: around(actual, 500), fine: around(actual, 50) }
+  FakePart { kind, actual, quick: around(actual, 500), fine: around(actual, 50) }
 }
 
-fn random_batch(edit rng: random.Rng) -> List<Specimen> { batch_of(rng.below(17), 3000, edit rng) }
+fn random_batch(edit rng: random.Rng) -> List<FakePart> { batch_of(rng.below(17), 3000, edit rng) }
 
-fn batch_of(size: Size, spread: Int, edit rng: random.Rng) -> List<Specimen> {
+fn batch_of(size: Size, spread: Int, edit rng: random.Rng) -> List<FakePart> {
   List.filled_by(size, _ => {
     actual = timing.nominal + rng.between(-spread, spread)
-    Specimen {
+    FakePart {
       kind: Kind.all[rng.below(2)],
       actual,
       quick: around(actual + rng.between(-500, 500), 500),
@@ -51,20 +51,20 @@ fn Planner.last_steps(edit self) -> List<Step> {
   steps
 }
 
-data Outcome { released: List<Pair>, remeasured: List<PartId>, ledger: Ledger }
+data Played { released: List<Pair>, remeasured: List<PartId>, ledger: Ledger }
 
 // Runs an order to its end, with results arriving in a random order, and checks each step against
-// its own record of where the parts are. The instruments in `silent` never answer, and time runs
+// its own account of where the parts are. The instruments in `silent` never answer, and time runs
 // out after `results_in_time` results.
 fn play(
-  batch: [Specimen],
+  batch: [FakePart],
   order: Order,
   seed: Int = 0,
   silent: [InstrumentId] = [],
   instruments: [Grade] = [:quick, :quick, :fine, :fine],
   results_in_time: Int? = none,
-) -> Outcome {
-  var planner = Planner.new(batch.map(Specimen.part), instruments, order)
+) -> Played {
+  var planner = Planner.new(batch.map(FakePart.part), instruments, order)
   var rng = random.new(seed), jobs = List<Job>(), away = Set<PartId>()
   var released = List<Pair>(), remeasured = List<PartId>()
   var results = 0
@@ -103,15 +103,15 @@ fn play(
 
     expect planner.is_waiting() == not jobs.is_empty()
     if jobs.is_empty() {
-      return Outcome { released, remeasured, ledger: planner.ledger }
+      return Played { released, remeasured, ledger: planner.ledger }
     }
 
     results += 1
     job = jobs.remove(rng.below(jobs.size))
     if silent.has(job.instrument) {
-      planner.record(job, none)
+      planner.receive(job, none)
     } else {
-      planner.record(
+      planner.receive(
         job,
         if job.grade is :quick { batch[job.part].quick } else { batch[job.part].fine },
       )
@@ -169,8 +169,8 @@ fn could_help(ledger: Ledger, id: PartId) -> Bool {
 fn range_of(size: Size) -> List<PartId> { List<PartId>.filled_by(size, id => id) }
 
 // How many pairs these parts would make if every one of them were measured both ways.
-fn best_yield(batch: [Specimen], tolerance: Int) -> Int {
-  ranges = batch.map(Specimen.final_range)
+fn best_yield(batch: [FakePart], tolerance: Int) -> Int {
+  ranges = batch.map(FakePart.final_range)
   ids = range_of(batch.size)
   model.most_pairs_quickly(ids.filter(id => batch[id].kind is :spring).map(spring => {
     ids.filter(
@@ -191,21 +191,21 @@ test "with early releases, an order is only short if the leftovers hold no pair"
   var rng = random.new(seed)
   batch = random_batch(edit rng)
   order = Order { pairs: rng.below(9), tolerance: rng.between(20, 100), hold: rng.below(3) }
-  outcome = play(batch, order, seed)
+  played = play(batch, order, seed)
   leftovers =
-    range_of(batch.size).filter(id => outcome.ledger.parts[id].place is :tray).map(id => batch[id])
-  expect outcome.released.size == order.pairs or best_yield(leftovers, order.tolerance) == 0
+    range_of(batch.size).filter(id => played.ledger.parts[id].place is :tray).map(id => batch[id])
+  expect played.released.size == order.pairs or best_yield(leftovers, order.tolerance) == 0
 }
 
 test "one silent instrument costs the order only the part that it holds" (seed: u32) {
   var rng = random.new(seed)
   batch = random_batch(edit rng)
   order = Order { pairs: rng.below(9), tolerance: 60 }
-  outcome = play(batch, order, seed, silent: [rng.below(4)])
+  played = play(batch, order, seed, silent: [rng.below(4)])
   rest =
-    range_of(batch.size).filter(id => outcome.ledger.parts[id].fault is none).map(id => batch[id])
+    range_of(batch.size).filter(id => played.ledger.parts[id].fault is none).map(id => batch[id])
   expect rest.size >= batch.size - 1
-    and outcome.released.size == min(order.pairs, best_yield(rest, 60))
+    and played.released.size == min(order.pairs, best_yield(rest, 60))
 }
 
 test "a large batch gets the most pairs too, whatever instruments it has" (seed: u32) {
@@ -221,16 +221,16 @@ test "a large batch gets the most pairs too, whatever instruments it has" (seed:
 test "with earlier readings, an order gets as many pairs, and repeats none of them" (seed: u32) {
   var rng = random.new(seed)
   grades: List<Grade?> = [none, :quick, :fine]
-  batch = random_batch(edit rng).map(part => Specimen { ..part, recorded: grades[rng.below(3)] })
+  batch = random_batch(edit rng).map(part => FakePart { ..part, recorded: grades[rng.below(3)] })
   order = Order { pairs: rng.below(9), tolerance: rng.between(20, 100) }
-  outcome = play(batch, order, seed)
-  expect outcome.released.size == min(order.pairs, best_yield(batch, order.tolerance))
-  expect outcome.remeasured.all(id => batch[id].recorded != :fine)
+  played = play(batch, order, seed)
+  expect played.released.size == min(order.pairs, best_yield(batch, order.tolerance))
+  expect played.remeasured.all(id => batch[id].recorded != :fine)
 }
 
 test "nothing is measured if the parts with earlier readings fill the order" {
   parts = model.unmeasured([:spring, :wheel])
-    + couples([0]).map(part => Specimen { ..part, recorded: :quick }.part())
+    + couples([0]).map(part => FakePart { ..part, recorded: :quick }.part())
   var planner = Planner.new(parts, [:quick, :fine], Order { pairs: 1, tolerance: 60 })
   pair = Pair { spring: 2, wheel: 3 }
   expect planner.next_steps() == [:pair([pair]), :release(pair)]
@@ -239,39 +239,39 @@ test "nothing is measured if the parts with earlier readings fill the order" {
 test "only the borderline pair is measured again" {
   batch = [
     // Sure.
-    specimen(:spring, 0),
-    specimen(:wheel, 100),
+    fake_part(:spring, 0),
+    fake_part(:wheel, 100),
     // Borderline.
-    specimen(:spring, 10_000),
-    specimen(:wheel, 11_000),
+    fake_part(:spring, 10_000),
+    fake_part(:wheel, 11_000),
     // Hopeless.
-    specimen(:spring, 20_000),
-    specimen(:wheel, 30_000),
+    fake_part(:spring, 20_000),
+    fake_part(:wheel, 30_000),
   ]
-  outcome = play(batch, Order { pairs: 3, tolerance: 60 })
-  expect outcome.released == [Pair { spring: 0, wheel: 1 }, Pair { spring: 2, wheel: 3 }]
-  expect outcome.remeasured.sorted() == [2, 3]
+  played = play(batch, Order { pairs: 3, tolerance: 60 })
+  expect played.released == [Pair { spring: 0, wheel: 1 }, Pair { spring: 2, wheel: 3 }]
+  expect played.remeasured.sorted() == [2, 3]
 }
 
 test "a part isn't measured again for a partner whose fine range is too wide to fit anything" {
-  batch = [specimen(:spring, -970_000), specimen(:wheel, -970_000)]
-  outcome = play(batch, Order { pairs: 1, tolerance: 60 })
-  expect outcome.released.is_empty() and outcome.remeasured.size == 1
+  batch = [fake_part(:spring, -970_000), fake_part(:wheel, -970_000)]
+  played = play(batch, Order { pairs: 1, tolerance: 60 })
+  expect played.released.is_empty() and played.remeasured.size == 1
 }
 
 test "a borderline pair isn't measured again while unmeasured parts could fill the order" {
-  batch = [specimen(:spring, 0), specimen(:wheel, 1000)]
-    + List.filled_by(40, id => specimen(Kind.all[id % 2], 10_000))
-  outcome = play(batch, Order { pairs: 3, tolerance: 60 })
-  expect outcome.released.size == 3 and outcome.remeasured.is_empty()
-  expect outcome.ledger.parts.any(part => part.grade is none)
+  batch = [fake_part(:spring, 0), fake_part(:wheel, 1000)]
+    + List.filled_by(40, id => fake_part(Kind.all[id % 2], 10_000))
+  played = play(batch, Order { pairs: 3, tolerance: 60 })
+  expect played.released.size == 3 and played.remeasured.is_empty()
+  expect played.ledger.parts.any(part => part.grade is none)
 }
 
 // A planner that has just been given all the quick readings at once.
-fn after_quick_readings(batch: [Specimen], order: Order, fine_count: Size = 1) -> Planner {
+fn after_quick_readings(batch: [FakePart], order: Order, fine_count: Size = 1) -> Planner {
   instruments = List.filled(batch.size, Grade.quick) + List.filled(fine_count, Grade.fine)
-  var planner = Planner.new(batch.map(Specimen.part), instruments, order)
-  for job in jobs_in(planner.next_steps()) { planner.record(job, batch[job.part].quick) }
+  var planner = Planner.new(batch.map(FakePart.part), instruments, order)
+  for job in jobs_in(planner.next_steps()) { planner.receive(job, batch[job.part].quick) }
   planner
 }
 
@@ -280,9 +280,9 @@ fn jobs_in(steps: [Step]) -> List<Job> {
 }
 
 // Each gap makes a spring and a wheel that are that far apart, and far from all the others.
-fn couples(gaps: [Int]) -> List<Specimen> {
+fn couples(gaps: [Int]) -> List<FakePart> {
   range_of(gaps.size).flat_map(at => {
-    [specimen(:spring, at * 10_000), specimen(:wheel, at * 10_000 + gaps[at])]
+    [fake_part(:spring, at * 10_000), fake_part(:wheel, at * 10_000 + gaps[at])]
   })
 }
 
@@ -313,7 +313,7 @@ test "with a limit on held pairs, one is released while others are still being m
   for part in 0..2 {
     job = Job { part, instrument: 0, grade: :quick }
     expect planner.next_steps() == [:measure(job)]
-    planner.record(job, around(timing.nominal, 500))
+    planner.receive(job, around(timing.nominal, 500))
   }
 
   expect planner.next_steps().has(:release(Pair { spring: 0, wheel: 1 })) and planner.is_waiting()
@@ -330,7 +330,7 @@ test "only the pairs beyond the limit are released, the most closely matched fir
 }
 
 test "the fine instruments take over if all the quick ones fail" {
-  batch = List.filled_by(6, id => specimen(Kind.all[id % 2], 0))
+  batch = List.filled_by(6, id => fake_part(Kind.all[id % 2], 0))
   expect play(batch, Order { pairs: 3, tolerance: 60 }, silent: [0, 1]).released.size == 2
   expect play(batch, Order { pairs: 3, tolerance: 60 }, silent: [0, 1, 2, 3]).released.is_empty()
 }
@@ -350,13 +350,13 @@ test "when time runs out, the parts that are back make as many pairs as they can
   hold: Size? = if rng.below(2) == 0 { rng.below(3) } else { none }
   order = Order { pairs: rng.between(1, 15), tolerance: rng.between(45, 100), hold }
   for results_in_time in 0..=2 * batch.size {
-    outcome = play(batch, order, seed, results_in_time: results_in_time)
-    back = outcome.ledger.parts.filter(part => part.place is not :instrument(_))
+    played = play(batch, order, seed, results_in_time: results_in_time)
+    back = played.ledger.parts.filter(part => part.place is not :instrument(_))
     left = back.filter(part => part.place is :tray)
-    expect outcome.released.size == order.pairs or sure_yield(left, order.tolerance) == 0
+    expect played.released.size == order.pairs or sure_yield(left, order.tolerance) == 0
     if hold is none {
-      expect outcome.released.size == min(order.pairs, sure_yield(back, order.tolerance))
-      expect outcome.released.map(pair => pair.spring).is_sorted()
+      expect played.released.size == min(order.pairs, sure_yield(back, order.tolerance))
+      expect played.released.map(pair => pair.spring).is_sorted()
     }
   }
 }
@@ -366,7 +366,7 @@ test "a job that's called off leaves its part on the tray, to be chosen again" {
   var planner = if each(true, false) {
     after_quick_readings(batch, order)
   } else {
-    Planner.new(batch.map(Specimen.part), [:quick], order)
+    Planner.new(batch.map(FakePart.part), [:quick], order)
   }
 
   before = planner.ledger
@@ -376,7 +376,7 @@ test "a job that's called off leaves its part on the tray, to be chosen again" {
 }
 
 test "when it's told to stop, only the release that had begun is finished" {
-  batch = couples([0, 100, 200, 1000]).map(part => Specimen { ..part, recorded: :quick })
+  batch = couples([0, 100, 200, 1000]).map(part => FakePart { ..part, recorded: :quick })
   order = Order {
     pairs: each(3, 4),
     tolerance: 60,
@@ -384,7 +384,7 @@ test "when it's told to stop, only the release that had begun is finished" {
     releases_together: each(true, false),
   }
 
-  var planner = Planner.new(batch.map(Specimen.part), [:fine], order), steps = List<Step>()
+  var planner = Planner.new(batch.map(FakePart.part), [:fine], order), steps = List<Step>()
   allowed = each(0..10)
   var asked = 0
   is_done = if each(true, false) {

@@ -5,11 +5,11 @@ import ./timing { Range }
 fn finished_run() -> Ledger {
   var ledger = Ledger.new(model.unmeasured([:spring, :wheel, :spring, :spring]), 1, 60, 3)
   ledger.send(0, 0)
-  ledger.record(0, :quick, Range { low: 1_000_000, high: 1_001_000 })
+  ledger.receive(0, :quick, Range { low: 1_000_000, high: 1_001_000 })
   ledger.send(1, 0)
-  ledger.record(0, :fine, Range { low: 999_800, high: 1_000_300 })
+  ledger.receive(0, :fine, Range { low: 999_800, high: 1_000_300 })
   ledger.send(2, 0)
-  ledger.record(0, :quick, Range { low: 900_000, high: 901_000 })
+  ledger.receive(0, :quick, Range { low: 900_000, high: 901_000 })
   ledger.pair(0, 1)
   ledger.release(Pair { spring: 0, wheel: 1 })
   ledger

@@ -31,9 +31,9 @@ pub data Outcome {
 // Carries out the planner's steps until nothing is left to do, the measuring has taken `time_limit`
 // or it's interrupted or canceled. It announces each pairing and release, and the instruments log
 // their own readings. An instrument that takes longer than `patience` is given up on. However it
-// ends, the plan has every result that came back.
+// ends, the planner has every result that came back.
 pub fn run<E>(
-  edit plan: Planner,
+  edit planner: Planner,
   patience: Duration,
   time_limit: Duration = forever,
   interrupt: Interrupt? = none,
@@ -43,23 +43,23 @@ pub fn run<E>(
   claim never uses ReadingLog except [operate]
 
   var readings = List<Grade>()
-  if not plan.make_pairs(() => may_go_on(interrupt), announce) {
+  if not planner.make_pairs(() => may_go_on(interrupt), announce) {
     return Outcome { ending: :stopped, readings }
   }
 
   deadline = Clock.monotonic() + time_limit
 
   // An instrument has one job at a time, so neither queue can fill up.
-  count = plan.ledger.loads.size
+  count = planner.ledger.loads.size
   queue.Queue<Job>.new(count).with_handle(jobs => {
     queue.Queue<Finished>.new(count).with_handle(results => {
       (has_finished, _) = tasks.all(
         () => {
           is_over =
-            coordinate(edit plan, edit readings, jobs, results, deadline, interrupt, announce)
+            coordinate(edit planner, edit readings, jobs, results, deadline, interrupt, announce)
 
           // No instrument has taken these, so their parts are still on the trays.
-          for job in queue.drain(jobs) { plan.call_off(job) }
+          for job in queue.drain(jobs) { planner.call_off(job) }
           queue.close(jobs)
           is_over
         },
@@ -72,15 +72,15 @@ pub fn run<E>(
           queue.close(results)
         },
       ) catch e {
-        take_in(queue.drain(results), edit plan, edit readings)
+        take_in(queue.drain(results), edit planner, edit readings)
         fail e
       }
 
       // These came back just before a cancel or the deadline.
-      take_in(queue.drain(results), edit plan, edit readings)
+      take_in(queue.drain(results), edit planner, edit readings)
       ending: Ending = if has_finished {
         :finished
-      } else if may_go_on(interrupt) and plan.finish(() => may_go_on(interrupt), announce) {
+      } else if may_go_on(interrupt) and planner.finish(() => may_go_on(interrupt), announce) {
         :out_of_time
       } else {
         :stopped
@@ -93,7 +93,7 @@ pub fn run<E>(
 
 // Returns false if it was stopped or ran out of time first.
 fn coordinate<E>(
-  edit plan: Planner,
+  edit planner: Planner,
   edit readings: List<Grade>,
   jobs: fn(take queue.Request<Job>) -> queue.Response<Job>,
   results: fn(take queue.Request<Finished>) -> queue.Response<Finished>,
@@ -103,7 +103,7 @@ fn coordinate<E>(
 ) -> Bool {
   loop {
     var chosen = List<Job>()
-    is_done = plan.advance(
+    is_done = planner.advance(
       () => may_go_on(interrupt),
       (step, ledger) => match step {
         :measure(job) => chosen.push(job)
@@ -119,9 +119,9 @@ fn coordinate<E>(
     }
 
     if not is_done { return false }
-    if not plan.is_waiting() { return true }
-    :ok(arrived) = queue.pop_many(results, plan.ledger.loads.size) else return false
-    take_in(arrived, edit plan, edit readings)
+    if not planner.is_waiting() { return true }
+    :ok(arrived) = queue.pop_many(results, planner.ledger.loads.size) else return false
+    take_in(arrived, edit planner, edit readings)
     if has_passed(deadline) { return false }
   }
 }
@@ -160,9 +160,9 @@ fn operate(
   }
 }
 
-fn take_in(arrived: [Finished], edit plan: Planner, edit readings: List<Grade>) {
+fn take_in(arrived: [Finished], edit planner: Planner, edit readings: List<Grade>) {
   for finished in arrived {
-    plan.record(finished.job, finished.reading)
+    planner.receive(finished.job, finished.reading)
     if finished.reading is not none { readings.push(finished.job.grade) }
   }
 }

@@ -97,11 +97,14 @@ proof fn nothing_more_is_sure(before: Ledger, after: Ledger) {
 // The planner's own work never crashes or runs forever, from any state and wherever it's stopped.
 // Nothing calls this. On the methods, these claims would cover the caller's saving and printing
 // too.
-pub fn planning_comes_to_an_end(plan: Planner, answers: List<Bool>) {
+pub fn planning_comes_to_an_end(planner: Planner, answers: List<Bool>) {
   claim never panics
   claim terminates
 
-  var pairing = copy plan, advancing = copy plan, finishing = copy plan, left = copy answers
+  var pairing = copy planner
+  var advancing = copy planner
+  var finishing = copy planner
+  var left = copy answers
   _ = pairing.make_pairs(() => left.pop() else true, (_, _) => {})
   _ = advancing.advance(() => left.pop() else true, (_, _) => {})
   _ = finishing.finish(() => left.pop() else true, (_, _) => {})
