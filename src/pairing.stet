@@ -90,9 +90,7 @@ pub fn run(
 
       // Without a record, a release begins with its printing, so the log mustn't hold that up.
       if step is :release(pair) { print(report.pair_line(pair, ledger, positions)) }
-      if options.verbose {
-        io.print_error(report.progress_line(step, ledger, positions))
-      }
+      if options.verbose { io.print_error(report.progress_line(step, positions)) }
     }) catch io.Error(lost_output) {
       // Ctrl-C can end the output's reader too, and the readings still have to be kept.
       save(edit record, specimens, planner.ledger)

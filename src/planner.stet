@@ -1,7 +1,7 @@
 // Decides what to measure, pair and release next. It knows only what the instruments have reported.
 //
-// It hands each step to `carry_out` as soon as it's decided. It asks `may_go_on` between steps and
-// before each release, and a method that's told to stop returns false.
+// It passes each step to `announce` as soon as it's made. It asks `may_go_on` after each pairing
+// and each job, and before each release, and a method that's told to stop returns false.
 part planner_terms, proofs/planner
 
 import ./chains
@@ -20,7 +20,7 @@ pub data Order {
 
 pub data Job { part: PartId, instrument: InstrumentId, grade: Grade }
 
-pub type Step = measure(Job) | pair(chain: List<Pair>) | release(Pair)
+pub type Step = pair(chain: List<Pair>) | release(Pair)
 
 pub type Planner {
   pub readonly ledger: Ledger,
@@ -139,12 +139,14 @@ pub fn Planner.call_off(edit self, job: Job) {
   if @ledger.parts[job.part].grade is none { @unsent.push_front(job.part) }
 }
 
-// Does all that can be done before the next result. The run is over if no job is left after it.
+// Does all that can be done before the next result, and adds the readings that it wants to `jobs`.
+// The run is over if the planner isn't waiting after it.
 // `planning_comes_to_an_end` shows that every request passes the ledger's checks.
 pub fn Planner.advance<E>(
   edit self,
+  edit jobs: List<Job>,
   may_go_on: fn() -> Bool,
-  carry_out: fn(Step, Ledger) fails E,
+  announce: fn(Step, Ledger) fails E,
 ) -> Bool {
   // The steps name just the pairs that the ledger has released, each once.
   claim (old @ledger.released).is_prefix_of(@ledger.released)
@@ -188,13 +190,13 @@ pub fn Planner.advance<E>(
   // It only stops early when it's told to.
   claim if succeeds and not result { was_told_to_stop() }
 
-  if not @make_pairs(may_go_on, carry_out) { return false }
+  if not @make_pairs(may_go_on, announce) { return false }
   spec paired = @ledger
-  if @hold is some(limit) and not @release_beyond(limit, may_go_on, carry_out) { return false }
+  if @hold is some(limit) and not @release_beyond(limit, may_go_on, announce) { return false }
   if @ledger.shortfall() > 0 {
-    if not @start_first_readings(may_go_on, carry_out) { return false }
+    if not @start_first_readings(edit jobs, may_go_on) { return false }
     proof chains.moves_make_no_chain(paired, @ledger)
-    if not @start_second_readings(may_go_on, carry_out) { return false }
+    if not @start_second_readings(edit jobs, may_go_on) { return false }
   }
 
   if not @is_waiting() {
@@ -203,7 +205,7 @@ pub fn Planner.advance<E>(
     // With nothing being measured, the search for a hopeful chain saw every part.
     prove if is_short { is_exhausted(measured) }
 
-    if not @release(@ledger.tentative_pairs(), may_go_on, carry_out) { return false }
+    if not @release(@ledger.tentative_pairs(), may_go_on, announce) { return false }
     prove @ledger.tentative_count() == 0 and not is_measuring(@ledger)
     proof if is_short { nothing_more_could_pair(measured, @ledger) }
   }
@@ -237,7 +239,7 @@ fn Planner.stop_waiting(edit self) {
 pub fn Planner.finish<E>(
   edit self,
   may_go_on: fn() -> Bool,
-  carry_out: fn(Step, Ledger) fails E,
+  announce: fn(Step, Ledger) fails E,
 ) -> Bool {
   claim never uses Ledger.release except [Planner.release]
   claim (old @ledger.released).is_prefix_of(@ledger.released)
@@ -271,9 +273,9 @@ pub fn Planner.finish<E>(
   }
 
   @stop_waiting()
-  if not @make_pairs(may_go_on, carry_out) { return false }
+  if not @make_pairs(may_go_on, announce) { return false }
   spec paired = @ledger
-  if not @release(@ledger.tentative_pairs(), may_go_on, carry_out) { return false }
+  if not @release(@ledger.tentative_pairs(), may_go_on, announce) { return false }
   proof if paired.shortfall() > 0 { nothing_more_is_sure(paired, @ledger) }
   true
 }
@@ -293,7 +295,7 @@ pub fn Planner.is_waiting(self) -> Bool {
 pub fn Planner.make_pairs<E>(
   edit self,
   may_go_on: fn() -> Bool,
-  carry_out: fn(Step, Ledger) fails E,
+  announce: fn(Step, Ledger) fails E,
 ) -> Bool {
   claim chains.differ_in_partners(old @ledger, @ledger) and has_announced([])
   claim if succeeds and result { @ledger.shortfall() == 0 or has_all_sure_pairs(@ledger) }
@@ -303,7 +305,7 @@ pub fn Planner.make_pairs<E>(
     decreases @ledger.shortfall()
 
     chain = @make_pair() else return true
-    tell(carry_out, :pair(chain), @ledger)
+    tell(announce, :pair(chain), @ledger)
     if not ask(may_go_on) { return false }
   }
 }
@@ -331,7 +333,7 @@ fn Planner.release_beyond<E>(
   edit self,
   limit: Size,
   may_go_on: fn() -> Bool,
-  carry_out: fn(Step, Ledger) fails E,
+  announce: fn(Step, Ledger) fails E,
 ) -> Bool {
   claim chains.have_only_moved(old @ledger, @ledger)
     and @ledger.shortfall() == old @ledger.shortfall()
@@ -351,7 +353,7 @@ fn Planner.release_beyond<E>(
         @ledger.parts[pair.spring].range.middle() - @ledger.parts[pair.wheel].range.middle()
       ).abs()
     )
-  @release(ready.first_items(tentative.size - limit), may_go_on, carry_out)
+  @release(ready.first_items(tentative.size - limit), may_go_on, announce)
 }
 
 // The ledger has all the pairs of one release by the first one's step, and they're all carried out.
@@ -359,7 +361,7 @@ fn Planner.release<E>(
   edit self,
   pairs: [Pair],
   may_go_on: fn() -> Bool,
-  carry_out: fn(Step, Ledger) fails E,
+  announce: fn(Step, Ledger) fails E,
 ) -> Bool {
   proved require pairs.all_distinct(pair => pair.spring)
   proved require every pair in pairs { is_ready(@ledger, pair) }
@@ -398,7 +400,7 @@ fn Planner.release<E>(
     @ledger.release(pair)
     prove every i in done + 1..pairs.size { is_ready(@ledger, pairs[i]) }
     if @releases_together and done + 1 < pairs.size { continue }
-    for released in pairs[first..=done] { tell(carry_out, :release(released), @ledger) }
+    for released in pairs[first..=done] { tell(announce, :release(released), @ledger) }
     first = done + 1
   }
 
@@ -406,17 +408,13 @@ fn Planner.release<E>(
 }
 
 // The fine instruments only take new parts if all the quick ones have failed.
-fn Planner.start_first_readings<E>(
-  edit self,
-  may_go_on: fn() -> Bool,
-  carry_out: fn(Step, Ledger) fails E,
-) -> Bool {
+fn Planner.start_first_readings(edit self, edit jobs: List<Job>, may_go_on: fn() -> Bool) -> Bool {
   proved require @ledger.shortfall() > 0
   claim chains.have_only_moved(old @ledger, @ledger)
     and @ledger.shortfall() == old @ledger.shortfall()
-  claim @ledger.released == old @ledger.released and has_announced([])
+  claim @ledger.released == old @ledger.released
   claim is_measuring(@ledger) or not @has_idle_fine() or not @ledger.parts.any(is_unmeasured)
-  claim if succeeds and not result { was_told_to_stop() }
+  claim if not result { was_told_to_stop() }
 
   prove if busy(@ledger, @instruments, :quick) > 0 { is_measuring(@ledger) }
   grade: Grade = if @find_idle(:quick) is none and @busy_count(:quick) == 0 {
@@ -435,9 +433,8 @@ fn Planner.start_first_readings<E>(
     decreases @unsent.size
 
     prove @unsent.items()[0] == part and is_unsent(@ledger.parts[part])
-    job = send(edit @ledger, @instruments, part, instrument)
+    jobs.push(send(edit @ledger, @instruments, part, instrument))
     @unsent.pop_front()
-    tell(carry_out, :measure(job), @ledger)
     if not ask(may_go_on) { return false }
   }
 
@@ -446,16 +443,12 @@ fn Planner.start_first_readings<E>(
 
 // Each fine reading is after one more pair, so it's only started for a pair that the order would
 // still lack if all the unmeasured parts paired off, and all the fine readings under way succeeded.
-fn Planner.start_second_readings<E>(
-  edit self,
-  may_go_on: fn() -> Bool,
-  carry_out: fn(Step, Ledger) fails E,
-) -> Bool {
+fn Planner.start_second_readings(edit self, edit jobs: List<Job>, may_go_on: fn() -> Bool) -> Bool {
   proved require chains.has_no_chain(@ledger, :sure)
   claim chains.have_only_moved(old @ledger, @ledger)
     and @ledger.shortfall() == old @ledger.shortfall()
-  claim @ledger.released == old @ledger.released and has_announced([])
-  claim if succeeds and not result { was_told_to_stop() }
+  claim @ledger.released == old @ledger.released
+  claim if not result { was_told_to_stop() }
   claim is_measuring(@ledger)
     or (@ledger == old @ledger
       and (not @has_idle_fine()
@@ -476,8 +469,7 @@ fn Planner.start_second_readings<E>(
     chain = chains.find_hopeful(@ledger) else return true
     part = most_doubtful(@ledger, chain)
     proof a_doubtful_part_could_add_a_pair(@ledger, chain, part)
-    job = send(edit @ledger, @instruments, part, instrument)
-    tell(carry_out, :measure(job), @ledger)
+    jobs.push(send(edit @ledger, @instruments, part, instrument))
     if not ask(may_go_on) { return false }
   }
 
@@ -487,8 +479,8 @@ fn Planner.start_second_readings<E>(
 // These two give the caller's functions names that the claims can use.
 fn ask(may_go_on: fn() -> Bool) -> Bool { may_go_on() }
 
-fn tell<E>(carry_out: fn(Step, Ledger) fails E, step: Step, ledger: Ledger) {
-  carry_out(step, ledger)
+fn tell<E>(announce: fn(Step, Ledger) fails E, step: Step, ledger: Ledger) {
+  announce(step, ledger)
 }
 
 // Picks one part from the chain's borderline pairs, since its reading may settle the matter.

@@ -39,16 +39,19 @@ fn batch_of(size: Size, spread: Int, edit rng: random.Rng) -> List<FakePart> {
   })
 }
 
-fn Planner.next_steps(edit self) -> List<Step> {
-  var steps = List<Step>()
-  expect @advance(() => true, (step, _) => steps.push(step))
-  steps
+// All that the planner decides between two results.
+data Turn { steps: List<Step> = [], jobs: List<Job> = [] }
+
+fn Planner.next_turn(edit self) -> Turn {
+  var steps = List<Step>(), jobs = List<Job>()
+  expect @advance(edit jobs, () => true, (step, _) => steps.push(step))
+  Turn { steps, jobs }
 }
 
-fn Planner.last_steps(edit self) -> List<Step> {
+fn Planner.last_turn(edit self) -> Turn {
   var steps = List<Step>()
   expect @finish(() => true, (step, _) => steps.push(step))
-  steps
+  Turn { steps }
 }
 
 data Played { released: List<Pair>, remeasured: List<PartId>, ledger: Ledger }
@@ -71,24 +74,13 @@ fn play(
   loop {
     is_late = results == results_in_time
     if is_late { jobs.clear() }
-    steps = if is_late { planner.last_steps() } else { planner.next_steps() }
+    turn = if is_late { planner.last_turn() } else { planner.next_turn() }
     if planner.is_waiting() {
-      check_hold(order.hold, releases_in(steps), planner.ledger, away)
+      check_hold(order.hold, releases_in(turn.steps), planner.ledger, away)
     }
 
-    for step in steps {
+    for step in turn.steps {
       match step {
-        :measure(job) => {
-          expect away.add(job.part) and jobs.all(other => other.instrument != job.instrument)
-          if planner.ledger.parts[job.part].grade is not none {
-            expect job.grade is :fine and not remeasured.has(job.part)
-            expect could_help(planner.ledger, job.part)
-            expect jobs.count(other => other.grade is :fine) < still_lacking(planner.ledger)
-            remeasured.push(job.part)
-          }
-
-          jobs.push(job)
-        }
         :pair(chain) => expect chain.all(
           pair => released.all(gone => gone.spring != pair.spring and gone.wheel != pair.wheel)
         )
@@ -99,6 +91,18 @@ fn play(
           released.push(pair)
         }
       }
+    }
+
+    for job in turn.jobs {
+      expect away.add(job.part) and jobs.all(other => other.instrument != job.instrument)
+      if planner.ledger.parts[job.part].grade is not none {
+        expect job.grade is :fine and not remeasured.has(job.part)
+        expect could_help(planner.ledger, job.part)
+        expect jobs.count(other => other.grade is :fine) < still_lacking(planner.ledger)
+        remeasured.push(job.part)
+      }
+
+      jobs.push(job)
     }
 
     expect planner.is_waiting() == not jobs.is_empty()
@@ -233,7 +237,7 @@ test "nothing is measured if the parts with earlier readings fill the order" {
     + couples([0]).map(part => FakePart { ..part, recorded: :quick }.part())
   var planner = Planner.new(parts, [:quick, :fine], Order { pairs: 1, tolerance: 60 })
   pair = Pair { spring: 2, wheel: 3 }
-  expect planner.next_steps() == [:pair([pair]), :release(pair)]
+  expect planner.next_turn() == Turn { steps: [:pair([pair]), :release(pair)] }
 }
 
 test "only the borderline pair is measured again" {
@@ -271,12 +275,8 @@ test "a borderline pair isn't measured again while unmeasured parts could fill t
 fn after_quick_readings(batch: [FakePart], order: Order, fine_count: Size = 1) -> Planner {
   instruments = List.filled(batch.size, Grade.quick) + List.filled(fine_count, Grade.fine)
   var planner = Planner.new(batch.map(FakePart.part), instruments, order)
-  for job in jobs_in(planner.next_steps()) { planner.receive(job, batch[job.part].quick) }
+  for job in planner.next_turn().jobs { planner.receive(job, batch[job.part].quick) }
   planner
-}
-
-fn jobs_in(steps: [Step]) -> List<Job> {
-  steps.filter_map(step => if step is :measure(job) { job } else { none })
 }
 
 // Each gap makes a spring and a wheel that are that far apart, and far from all the others.
@@ -291,7 +291,7 @@ test "of a borderline pair, the part with the wider range is measured again firs
   wider = each(0, 1)
   batch[wider].quick = around(batch[wider].actual, 600)
   var planner = after_quick_readings(batch, Order { pairs: 1, tolerance: 60 })
-  expect jobs_in(planner.next_steps()).map(job => Int(job.part)) == [wider]
+  expect planner.next_turn().jobs.map(job => Int(job.part)) == [wider]
 }
 
 test "as many fine readings start as the order lacks pairs, and no more" {
@@ -299,8 +299,8 @@ test "as many fine readings start as the order lacks pairs, and no more" {
   batch = couples([0, 1000, 1000, 1000, 1000])
   lacking = each(0..=4)
   var planner = after_quick_readings(batch, Order { pairs: 1 + lacking, tolerance: 60 }, 5)
-  expect jobs_in(planner.next_steps()).size == lacking
-  expect planner.next_steps().is_empty()
+  expect planner.next_turn().jobs.size == lacking
+  expect planner.next_turn() == Turn {}
 }
 
 test "with a limit on held pairs, one is released while others are still being measured" {
@@ -312,11 +312,12 @@ test "with a limit on held pairs, one is released while others are still being m
 
   for part in 0..2 {
     job = Job { part, instrument: 0, grade: :quick }
-    expect planner.next_steps() == [:measure(job)]
+    expect planner.next_turn() == Turn { jobs: [job] }
     planner.receive(job, around(timing.nominal, 500))
   }
 
-  expect planner.next_steps().has(:release(Pair { spring: 0, wheel: 1 })) and planner.is_waiting()
+  expect planner.next_turn().steps.has(:release(Pair { spring: 0, wheel: 1 }))
+    and planner.is_waiting()
 }
 
 test "only the pairs beyond the limit are released, the most closely matched first" {
@@ -325,7 +326,7 @@ test "only the pairs beyond the limit are released, the most closely matched fir
   hold = each(0..=5)
   var planner = after_quick_readings(batch, Order { pairs: 5, tolerance: 60, hold })
   closest_first = [6, 2, 4, 0].map(spring => Pair { spring, wheel: spring + 1 })
-  expect releases_in(planner.next_steps()) == closest_first[..max(4 - hold, 0)]
+  expect releases_in(planner.next_turn().steps) == closest_first[..max(4 - hold, 0)]
   expect planner.is_waiting()
 }
 
@@ -370,9 +371,9 @@ test "a job that's called off leaves its part on the tray, to be chosen again" {
   }
 
   before = planner.ledger
-  [job] = jobs_in(planner.next_steps()) else panic("one reading starts")
+  [job] = planner.next_turn().jobs else panic("one reading starts")
   planner.call_off(job)
-  expect planner.ledger == before and jobs_in(planner.next_steps()) == [job]
+  expect planner.ledger == before and planner.next_turn().jobs == [job]
 }
 
 test "when it's told to stop, only the release that had begun is finished" {
@@ -386,9 +387,10 @@ test "when it's told to stop, only the release that had begun is finished" {
 
   var planner = Planner.new(batch.map(FakePart.part), [:fine], order), steps = List<Step>()
   allowed = each(0..10)
-  var asked = 0
+  var asked = 0, jobs = List<Job>()
   is_done = if each(true, false) {
     planner.advance(
+      edit jobs,
       () => {
         asked += 1
         asked <= allowed

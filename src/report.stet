@@ -22,9 +22,8 @@ pub fn take_line(job: Job, part_name: Str) -> Text {
 }
 
 // What `--verbose` says about a step.
-pub fn progress_line(step: Step, ledger: Ledger, positions: [Text]) -> Text {
+pub fn progress_line(step: Step, positions: [Text]) -> Text {
   match step {
-    :measure(job) => take_line(job, "{ledger.parts[job.part].kind.name} {positions[job.part]}")
     :pair([pair]) => "tentative: {pair_name(pair, positions)}"
     :pair(chain) => "rearranged: {chain.map(pair => pair_name(pair, positions)).join(", ")}"
     :release(pair) => "released: {pair_name(pair, positions)}"

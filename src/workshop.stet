@@ -103,13 +103,7 @@ fn coordinate<E>(
 ) -> Bool {
   loop {
     var chosen = List<Job>()
-    is_done = planner.advance(
-      () => may_go_on(interrupt),
-      (step, ledger) => match step {
-        :measure(job) => chosen.push(job)
-        :pair(_) | :release(_) => announce(step, ledger)
-      },
-    )
+    is_done = planner.advance(edit chosen, () => may_go_on(interrupt), announce)
 
     // After a long search this task has to give way. If it did so with the jobs handed out, their
     // results would come back apart, and each would cost a search of its own.

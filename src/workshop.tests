@@ -302,7 +302,7 @@ test "whenever a run is canceled, no release begins after that"
       announced.push(pair)
     }
 
-    if step is not :measure(_) { _ = as_cleanup(() => tasks.sleep(2s)) }
+    _ = as_cleanup(() => tasks.sleep(2s))
   }))
 
   expect announced == planner.ledger.released

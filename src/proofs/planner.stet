@@ -105,7 +105,8 @@ pub fn planning_comes_to_an_end(planner: Planner, answers: List<Bool>) {
   var advancing = copy planner
   var finishing = copy planner
   var left = copy answers
+  var jobs = List<Job>()
   _ = pairing.make_pairs(() => left.pop() else true, (_, _) => {})
-  _ = advancing.advance(() => left.pop() else true, (_, _) => {})
+  _ = advancing.advance(edit jobs, () => left.pop() else true, (_, _) => {})
   _ = finishing.finish(() => left.pop() else true, (_, _) => {})
 }
