@@ -128,7 +128,7 @@ results. The numbers are those of the rules in NOTES.md.
 - **One place (2, 3).** No part is in two pairs, in two instruments, or both in an instrument and
   released.
 - **Release (4, 6).** A released pair never changes, and no more are released than were ordered. The
-  planner announces just those pairs, each once, unless saving or printing fails. Without `--hold`,
+  planner announces just those pairs, in order, unless saving or printing fails. Without `--hold`,
   they all wait for the end.
 - **Stopping (14).** The planner asks whether it may go on before each release, and doesn't begin one
   if the answer is no. It only stops early when it's told to. That the answer is no after a signal is

@@ -68,7 +68,9 @@ pub fn run(
     pairs: options.order,
     tolerance: options.tolerance,
     hold: options.hold,
-    releases_together: record is not none,
+
+    // A save is slow, so all the pairs that are due share one.
+    release_size: if record is none { 1 } else { options.order },
   }
 
   var planner = Planner.new(
@@ -77,20 +79,22 @@ pub fn run(
     order,
   )
 
-  // Pairs that are released together share a save, as the ledger has them all by the first's step.
-  var saved_pairs = 0
   time_limit = options.time_limit else forever
   log = StderrLog { specimens, is_verbose: options.verbose }
   outcome = with Instruments = new_simulator(specimens, rows, options), ReadingLog = log {
     workshop.run(edit planner, patience(options), time_limit, interrupt, (step, ledger) => {
-      if step is :release(_) and saved_pairs < ledger.released.size {
-        save(edit record, specimens, ledger)
-        saved_pairs = ledger.released.size
+      match step {
+        :pair(chain) => if options.verbose { io.print_error(report.chain_line(chain, positions)) }
+        :release(pairs) => {
+          save(edit record, specimens, ledger)
+          for pair in pairs {
+            // Without a record, a release begins with its printing, so the log mustn't hold that
+            // up.
+            print(report.pair_line(pair, ledger, positions))
+            if options.verbose { io.print_error(report.release_line(pair, positions)) }
+          }
+        }
       }
-
-      // Without a record, a release begins with its printing, so the log mustn't hold that up.
-      if step is :release(pair) { print(report.pair_line(pair, ledger, positions)) }
-      if options.verbose { io.print_error(report.progress_line(step, positions)) }
     }) catch io.Error(lost_output) {
       // Ctrl-C can end the output's reader too, and the readings still have to be kept.
       save(edit record, specimens, planner.ledger)

@@ -13,20 +13,22 @@ pub data Order {
   pairs: Size,
   tolerance: Tolerance,
   hold: Size? = none,  // The most tentative pairs to keep from assembly, if there's a limit.
-
-  // Whether the pairs that are due at one time are a single release, or each is one by itself.
-  releases_together: Bool = false,
+  release_size: ReleaseSize = 1,  // The most pairs in one release.
 }
+
+pub type ReleaseSize = Size where it >= 1
 
 pub data Job { part: PartId, instrument: InstrumentId, grade: Grade }
 
-pub type Step = pair(chain: List<Pair>) | release(Pair)
+pub type Step =
+  | pair(chain: List<Pair>)     // These pairs are now tentative.
+  | release(pairs: List<Pair>)  // These go to assembly together, and no stop comes between them.
 
 pub type Planner {
   pub readonly ledger: Ledger,
   instruments: List<Grade>,
   hold: Size?,
-  releases_together: Bool,
+  release_size: ReleaseSize,
   unsent: Deque<PartId>,
 }
   claim @instruments.size == @ledger.loads.size
@@ -55,7 +57,7 @@ pub fn Planner.new(parts: [Part], instruments: [Grade], order: Order) -> Planner
     ledger: Ledger.new(parts, instruments.size, order.tolerance, order.pairs),
     instruments,
     hold: order.hold,
-    releases_together: order.releases_together,
+    release_size: order.release_size,
     unsent: alternate(parts),
   }
 }
@@ -148,7 +150,7 @@ pub fn Planner.advance<E>(
   may_go_on: fn() -> Bool,
   announce: fn(Step, Ledger) fails E,
 ) -> Bool {
-  // The steps name just the pairs that the ledger has released, each once.
+  // The steps name just the pairs that the ledger has released, each once and in its order.
   claim (old @ledger.released).is_prefix_of(@ledger.released)
   claim if succeeds { has_announced(@ledger.released[old @ledger.released.size..]) }
 
@@ -305,7 +307,7 @@ pub fn Planner.make_pairs<E>(
     decreases @ledger.shortfall()
 
     chain = @make_pair() else return true
-    tell(announce, :pair(chain), @ledger)
+    _ = tell(announce, :pair(chain), @ledger)
     if not ask(may_go_on) { return false }
   }
 }
@@ -356,20 +358,19 @@ fn Planner.release_beyond<E>(
   @release(ready.first_items(tentative.size - limit), may_go_on, announce)
 }
 
-// The ledger has all the pairs of one release by the first one's step, and they're all carried out.
+// Releases the pairs that are due, in this order, `release_size` at a time.
 fn Planner.release<E>(
   edit self,
-  pairs: [Pair],
+  due: [Pair],
   may_go_on: fn() -> Bool,
   announce: fn(Step, Ledger) fails E,
 ) -> Bool {
-  proved require pairs.all_distinct(pair => pair.spring)
-  proved require every pair in pairs { is_ready(@ledger, pair) }
+  proved require are_ready(@ledger, due)
   claim chains.have_only_moved(old @ledger, @ledger)
     and @ledger.shortfall() == old @ledger.shortfall()
   claim @ledger.loads == old @ledger.loads and (old @ledger.released).is_prefix_of(@ledger.released)
   claim if succeeds { has_announced(@ledger.released[old @ledger.released.size..]) }
-  claim if succeeds and result { @ledger.released == old @ledger.released + pairs }
+  claim if succeeds and result { @ledger.released == old @ledger.released + due }
   claim if succeeds and not result { was_told_to_stop() }
 
   // Rule 14. A release only begins if it may go on, and it has asked since the last step.
@@ -378,33 +379,43 @@ fn Planner.release<E>(
     after tell returned _ { ask called }
   }
 
-  var first = 0  // The first pair of the release that's being made.
-  for done, pair in pairs {
-    invariant 0 <= first <= done and has_announced(pairs[..first])
-    invariant done < pairs.size or first == done
-    invariant @ledger.released == old @ledger.released + pairs[..done]
+  var done = 0
+  while done < due.size {
+    invariant 0 <= done <= due.size and has_announced(due[..done])
+    invariant @ledger.released == old @ledger.released + due[..done]
     invariant chains.have_only_moved(old @ledger, @ledger)
       and @ledger.shortfall() == old @ledger.shortfall()
-    invariant every i in done..pairs.size { is_ready(@ledger, pairs[i]) }
+    invariant are_ready(@ledger, due[done..])
+    decreases due.size - done
 
-    if done == first and not ask(may_go_on) { return false }
-
-    // The pairs share no wheel either, so the later ones stay ready.
-    prove every i in done + 1..pairs.size {
-      pairs[i].spring != pair.spring
-        and pairs[i].wheel != pair.wheel
-        and pairs[i].spring != pair.wheel
-        and pairs[i].wheel != pair.spring
-    }
-
-    @ledger.release(pair)
-    prove every i in done + 1..pairs.size { is_ready(@ledger, pairs[i]) }
-    if @releases_together and done + 1 < pairs.size { continue }
-    for released in pairs[first..=done] { tell(announce, :release(released), @ledger) }
-    first = done + 1
+    if not ask(may_go_on) { return false }
+    pairs = due[done..].first_items(@release_size)
+    spec before = @ledger
+    release_in_ledger(edit @ledger, pairs)
+    proof later_pairs_stay_ready(before, @ledger, due[done..], pairs.size)
+    _ = tell(announce, :release(pairs), @ledger)
+    done += pairs.size
   }
 
   true
+}
+
+fn release_in_ledger(edit ledger: Ledger, pairs: [Pair]) {
+  proved require are_ready(ledger, pairs) and ledger.shortfall() >= 0
+  claim never panics
+  claim ledger.released == old ledger.released + pairs and ledger.loads == old ledger.loads
+  claim chains.have_only_moved(old ledger, ledger) and ledger.shortfall() == old ledger.shortfall()
+
+  for done, pair in pairs {
+    invariant ledger.released == old ledger.released + pairs[..done]
+    invariant chains.have_only_moved(old ledger, ledger)
+      and ledger.shortfall() == old ledger.shortfall()
+    invariant are_ready(ledger, pairs[done..])
+
+    spec before = ledger
+    ledger.release(pair)
+    proof later_pairs_stay_ready(before, ledger, pairs[done..], 1)
+  }
 }
 
 // The fine instruments only take new parts if all the quick ones have failed.
@@ -476,11 +487,18 @@ fn Planner.start_second_readings(edit self, edit jobs: List<Job>, may_go_on: fn(
   true
 }
 
-// These two give the caller's functions names that the claims can use.
+// `ask` and `tell` give the caller's functions names that the claims can use.
 fn ask(may_go_on: fn() -> Bool) -> Bool { may_go_on() }
 
-fn tell<E>(announce: fn(Step, Ledger) fails E, step: Step, ledger: Ledger) {
+// Returns the pairs that the step releases, since a claim can only list a function's results.
+fn tell<E>(announce: fn(Step, Ledger) fails E, take step: Step, ledger: Ledger) -> List<Pair> {
+  claim if succeeds { result == released_by(old step) }
+
   announce(step, ledger)
+  match take step {
+    :pair(_) => []
+    :release(pairs) => pairs
+  }
 }
 
 // Picks one part from the chain's borderline pairs, since its reading may settle the matter.

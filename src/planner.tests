@@ -84,7 +84,7 @@ fn play(
         :pair(chain) => expect chain.all(
           pair => released.all(gone => gone.spring != pair.spring and gone.wheel != pair.wheel)
         )
-        :release(pair) => {
+        :release(pairs) => for pair in pairs {
           expect away.add(pair.spring) and away.add(pair.wheel)
           (stiffness, inertia) = (batch[pair.spring].actual, batch[pair.wheel].actual)
           expect model.keeps_time(around(stiffness, 0), around(inertia, 0), order.tolerance)
@@ -125,7 +125,7 @@ fn play(
 }
 
 fn releases_in(steps: [Step]) -> List<Pair> {
-  steps.filter_map(step => if step is :release(pair) { pair } else { none })
+  steps.flat_map(step => if step is :release(pairs) { pairs } else { [] })
 }
 
 // Checks the pairs that have just been released in the middle of a run against those that were
@@ -237,7 +237,7 @@ test "nothing is measured if the parts with earlier readings fill the order" {
     + couples([0]).map(part => FakePart { ..part, recorded: :quick }.part())
   var planner = Planner.new(parts, [:quick, :fine], Order { pairs: 1, tolerance: 60 })
   pair = Pair { spring: 2, wheel: 3 }
-  expect planner.next_turn() == Turn { steps: [:pair([pair]), :release(pair)] }
+  expect planner.next_turn() == Turn { steps: [:pair([pair]), :release([pair])] }
 }
 
 test "only the borderline pair is measured again" {
@@ -316,7 +316,7 @@ test "with a limit on held pairs, one is released while others are still being m
     planner.receive(job, around(timing.nominal, 500))
   }
 
-  expect planner.next_turn().steps.has(:release(Pair { spring: 0, wheel: 1 }))
+  expect planner.next_turn().steps.has(:release([Pair { spring: 0, wheel: 1 }]))
     and planner.is_waiting()
 }
 
@@ -376,14 +376,20 @@ test "a job that's called off leaves its part on the tray, to be chosen again" {
   expect planner.ledger == before and planner.next_turn().jobs == [job]
 }
 
+test "the pairs that are due go in as few releases as their size allows" {
+  batch = couples([0, 100, 200]).map(part => FakePart { ..part, recorded: :quick })
+  (release_size, sizes) = each((1, List.filled(3, 1)), (2, [2, 1]), (3, [3]), (4, [3]))
+  order = Order { pairs: 3, tolerance: 60, release_size }
+  var planner = Planner.new(batch.map(FakePart.part), [:fine], order)
+  steps = planner.next_turn().steps
+  expect steps.filter_map(step => if step is :release(pairs) { Int(pairs.size) } else { none })
+    == sizes
+  expect releases_in(steps) == planner.ledger.released
+}
+
 test "when it's told to stop, only the release that had begun is finished" {
   batch = couples([0, 100, 200, 1000]).map(part => FakePart { ..part, recorded: :quick })
-  order = Order {
-    pairs: each(3, 4),
-    tolerance: 60,
-    hold: each(0, 1, 5),
-    releases_together: each(true, false),
-  }
+  order = Order { pairs: each(3, 4), tolerance: 60, hold: each(0, 1, 5), release_size: each(1, 4) }
 
   var planner = Planner.new(batch.map(FakePart.part), [:fine], order), steps = List<Step>()
   allowed = each(0..10)
@@ -412,7 +418,7 @@ test "when it's told to stop, only the release that had begun is finished" {
   expect releases_in(steps) == released and is_done == (asked <= allowed) and asked <= allowed + 1
   if allowed <= 3 {
     expect released.is_empty()
-  } else if not order.releases_together {
+  } else if order.release_size == 1 {
     expect released.size <= allowed - 3
   } else if order.hold == 0 {
     expect released.size == 3

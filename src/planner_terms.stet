@@ -114,11 +114,13 @@ spec fn is_busy(ledger: Ledger, instrument: Int) -> Bool {
     and ledger.parts[id].fault is none
 }
 
-// Whether this call's steps have sent just these pairs to assembly, each once.
+// Whether this call's steps have sent just these pairs to assembly, each once and in this order.
 spec fn has_announced(pairs: [Pair]) -> Bool {
-  every pair: Pair {
-    tell(step: :release(pair)).calls.size == pairs.count(other => other == pair)
-  }
+  tell.calls.flat_map(call => call.result else []) == pairs
+}
+
+spec fn released_by(step: Step) -> [Pair] {
+  if step is :release(pairs) { pairs } else { [] }
 }
 
 spec fn was_told_to_stop() -> Bool { ask returned false }

@@ -1,6 +1,6 @@
 // The words that people read.
 import ./ledger { Grade, Ledger, Pair }
-import ./planner { Job, Step }
+import ./planner { Job }
 import ./timing
 import ./workshop { Ending }
 
@@ -21,13 +21,15 @@ pub fn take_line(job: Job, part_name: Str) -> Text {
   "{job.grade.name} instrument {job.instrument + 1} takes {part_name}"
 }
 
-// What `--verbose` says about a step.
-pub fn progress_line(step: Step, positions: [Text]) -> Text {
-  match step {
-    :pair([pair]) => "tentative: {pair_name(pair, positions)}"
-    :pair(chain) => "rearranged: {chain.map(pair => pair_name(pair, positions)).join(", ")}"
-    :release(pair) => "released: {pair_name(pair, positions)}"
-  }
+// What `--verbose` says when a chain has made one more tentative pair.
+pub fn chain_line(chain: [Pair], positions: [Text]) -> Text {
+  names = chain.map(pair => pair_name(pair, positions)).join(", ")
+  if chain.size == 1 { "tentative: {names}" } else { "rearranged: {names}" }
+}
+
+// What `--verbose` says once a pair has been printed.
+pub fn release_line(pair: Pair, positions: [Text]) -> Text {
+  "released: {pair_name(pair, positions)}"
 }
 
 fn pair_name(pair: Pair, positions: [Text]) -> Text {

@@ -55,7 +55,10 @@ Watched is Instruments {
 
 fn released_by(edit planner: Planner, patience: Duration = 1m) -> List<Pair> {
   var released = List<Pair>()
-  _ = run(edit planner, patience, (step, _) => if step is :release(pair) { released.push(pair) })
+  _ = run(edit planner, patience, (step, _) => if step is :release(pairs) {
+    released.extend(pairs)
+  })
+
   released
 }
 
@@ -154,7 +157,7 @@ fn run_within(
 }
 
 fn releases_in(steps: [Step]) -> List<Pair> {
-  steps.filter_map(step => if step is :release(pair) { pair } else { none })
+  steps.flat_map(step => if step is :release(pairs) { pairs } else { [] })
 }
 
 test "once the time is up, no reading starts, and none is waited for"
@@ -297,9 +300,9 @@ test "whenever a run is canceled, no release begins after that"
   (cancel_at, limit) = (1100ms * each(0..50), each(12s, forever))
   started = Clock.monotonic()
   outcome = tasks.limit_waits(cancel_at, () => run(edit planner, 1m, limit, (step, _) => {
-    if step is :release(pair) {
+    if step is :release(pairs) {
       expect Clock.monotonic() - started <= cancel_at
-      announced.push(pair)
+      announced.extend(pairs)
     }
 
     _ = as_cleanup(() => tasks.sleep(2s))

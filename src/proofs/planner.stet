@@ -1,8 +1,26 @@
 // Why the planner keeps its rules.
 part of planner
 
-spec fn is_ready(ledger: Ledger, pair: Pair) -> Bool {
-  ledger.is_tentative(pair) and is_on_tray(ledger, pair)
+spec fn are_ready(ledger: Ledger, pairs: [Pair]) -> Bool {
+  pairs.all_distinct(pair => pair.spring)
+    and every pair in pairs { ledger.is_tentative(pair) and is_on_tray(ledger, pair) }
+}
+
+// Ready pairs share no part, so releasing the first few leaves the others on their trays.
+proof fn later_pairs_stay_ready(before: Ledger, after: Ledger, pairs: [Pair], count: Size) {
+  require count <= pairs.size and are_ready(before, pairs)
+  require chains.have_only_moved(before, after) and after.loads == before.loads
+  require after.released == before.released + pairs[..count]
+  claim are_ready(after, pairs[count..])
+
+  prove every pair in pairs[count..] {
+    every gone in after.released {
+      gone.spring != pair.spring
+        and gone.wheel != pair.wheel
+        and gone.spring != pair.wheel
+        and gone.wheel != pair.spring
+    }
+  }
 }
 
 proof fn a_doubtful_part_could_add_a_pair(ledger: Ledger, chain: List<Pair>, id: PartId) {
