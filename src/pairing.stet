@@ -3,11 +3,10 @@ import cli
 import io
 import ./batch { Percent, Specimen }
 import ./interrupt { Interrupt }
-import ./ledger { Grade, Kind, Ledger, Part }
-import ./leftovers
-import ./planner { Job, Order, Planner }
+import ./ledger { Grade, Part }
+import ./output { Output }
+import ./planner { Order, Planner }
 import ./record_file { RecordFile }
-import ./report
 import ./simulator { Precision, Simulator }
 import ./timing { Tolerance }
 import ./workshop { Instruments, ReadingLog }
@@ -59,73 +58,44 @@ pub fn run(
   edit record: RecordFile?,
   interrupt: Interrupt?,
 ) -> Bool {
-  rows = List<Size>
+  rows = unreleased_rows(trays, record)
+  specimens = rows.map(row => trays[row])
+  output = Output(specimens, options.verbose)
+  var planner = new_planner(specimens, options, record)
+
+  time_limit = options.time_limit else forever
+  outcome = with Instruments = new_simulator(specimens, rows, options), ReadingLog = output {
+    workshop.run(edit planner, patience(options), time_limit, interrupt, (step, ledger) => {
+      output.announce(step, ledger, edit record)
+    }) catch io.Error(lost_output) {
+      // Ctrl-C can end the output's reader too, and the readings still have to be kept.
+      output.save(planner.ledger, edit record)
+      fail lost_output
+    }
+  }
+
+  output.finish(outcome, planner.ledger, edit record)
+  planner.ledger.released.size == options.order
+}
+
+// The parts that take part in this run, by their places in the batch.
+fn unreleased_rows(trays: [Specimen], record: RecordFile?) -> List<Size> {
+  List<Size>
     .filled_by(trays.size, row => row)
     .filter(row => record?.known.has_released(trays[row]) != true)
-  specimens = rows.map(row => trays[row])
-  positions = specimens.map(specimen => Text(specimen.position))
-  order = Order {
+}
+
+fn new_planner(specimens: [Specimen], options: Options, record: RecordFile?) -> Planner {
+  parts = specimens.map(specimen => record?.known.part(specimen) else Part { kind: specimen.kind })
+  Planner.new(parts, instruments(options, specimens.size), Order {
     pairs: options.order,
     tolerance: options.tolerance,
     hold: options.hold,
 
     // A save is slow, so all the pairs that are due share one.
     release_size: if record is none { 1 } else { options.order },
-  }
-
-  var planner = Planner.new(
-    specimens.map(specimen => record?.known.part(specimen) else Part { kind: specimen.kind }),
-    instruments(options, specimens.size),
-    order,
-  )
-
-  time_limit = options.time_limit else forever
-  log = StderrLog { specimens, is_verbose: options.verbose }
-  outcome = with Instruments = new_simulator(specimens, rows, options), ReadingLog = log {
-    workshop.run(edit planner, patience(options), time_limit, interrupt, (step, ledger) => {
-      match step {
-        :pair(chain) => if options.verbose { io.print_error(report.chain_line(chain, positions)) }
-        :release(pairs) => {
-          save(edit record, specimens, ledger)
-          for pair in pairs {
-            // Without a record, a release begins with its printing, so the log mustn't hold that
-            // up.
-            print(report.pair_line(pair, ledger, positions))
-            if options.verbose { io.print_error(report.release_line(pair, positions)) }
-          }
-        }
-      }
-    }) catch io.Error(lost_output) {
-      // Ctrl-C can end the output's reader too, and the readings still have to be kept.
-      save(edit record, specimens, planner.ledger)
-      fail lost_output
-    }
-  }
-
-  save(edit record, specimens, planner.ledger)
-  var summary = report.summary(planner.ledger, outcome.ending)
-  if record is not none { summary.add(report.new_readings(outcome.readings)) }
-  descriptions = Kind.all.map(kind => leftovers.describe(kind, planner.ledger, positions))
-  print("\n{summary}\n{descriptions.join("\n")}")
-  planner.ledger.released.size == order.pairs
+  })
 }
-
-type StderrLog { specimens: [Specimen], is_verbose: Bool }
-
-StderrLog is ReadingLog {
-  fn started(self, job: Job) {
-    if @is_verbose {
-      io.print_error(report.take_line(job, @specimens[job.part].name()))
-    }
-  }
-}
-
-fn save(edit record: RecordFile?, specimens: [Specimen], ledger: Ledger) {
-  if edit record is some(file) { file.save(specimens, ledger) }
-}
-
-// It works after Ctrl-C too, so that the output names each part as either paired or left over.
-fn print(text: Str) { as_cleanup(() => io.write_stdout(text)) }
 
 // Instruments beyond one for each part would never be used.
 fn instruments(options: Options, part_count: Size) -> List<Grade> {
