@@ -16,7 +16,18 @@ pub port ReadingLog {
   started(job: Job)
 }
 
-data Finished { job: Job, reading: Range? }
+// The reading is none if the instrument didn't answer.
+data JobResult { job: Job, reading: Range? }
+
+// The queues to the instruments, and back from them.
+shared port Jobs = queue.Queue<Job> { handle }
+shared port Results = queue.Queue<JobResult> { handle }
+
+fn jobs(take request: queue.Request<Job>) -> queue.Response<Job> { Jobs.handle(request) }
+
+fn results(take request: queue.Request<JobResult>) -> queue.Response<JobResult> {
+  Results.handle(request)
+}
 
 pub type Ending =
   | finished     // Nothing was left to do.
@@ -47,63 +58,59 @@ pub fn run<E>(
     return Outcome { ending: :stopped, readings }
   }
 
-  deadline = Clock.monotonic() + time_limit
-
   // An instrument has one job at a time, so neither queue can fill up.
   count = planner.ledger.loads.size
-  queue.Queue<Job>.new(count).with_handle(jobs => {
-    queue.Queue<Finished>.new(count).with_handle(results => {
-      (has_finished, _) = tasks.all(
-        () => {
-          is_over =
-            coordinate(edit planner, edit readings, jobs, results, deadline, interrupt, announce)
+  deadline = Clock.monotonic() + time_limit
+  ending = with Jobs = queue.Queue<Job>.new(count), Results = queue.Queue<JobResult>.new(count) {
+    measure_until(deadline, edit planner, edit readings, patience, interrupt, announce)
+  }
 
-          // No instrument has taken these, so their parts are still on the trays.
-          for job in queue.drain(jobs) { planner.call_off(job) }
-          queue.close(jobs)
-          is_over
-        },
-        () => {
-          // Only the instruments' waits are limited, since a save or a print mustn't be cut short.
-          tasks.limit_waits(deadline - Clock.monotonic(), () => {
-            tasks.each_index(count, _ => operate(jobs, results, patience, deadline))
-          })
+  if ending is :out_of_time {
+    released_all = may_go_on(interrupt) and planner.finish(() => may_go_on(interrupt), announce)
+    if not released_all { return Outcome { ending: :stopped, readings } }
+  }
 
-          queue.close(results)
-        },
-      ) catch e {
-        take_in(queue.drain(results), edit planner, edit readings)
-        fail e
-      }
-
-      // These came back just before a cancel or the deadline.
-      take_in(queue.drain(results), edit planner, edit readings)
-      ending: Ending = if has_finished {
-        :finished
-      } else if may_go_on(interrupt) and planner.finish(() => may_go_on(interrupt), announce) {
-        :out_of_time
-      } else {
-        :stopped
-      }
-
-      Outcome { ending, readings }
-    })
-  })
+  Outcome { ending, readings }
 }
 
-// Returns false if it was stopped or ran out of time first.
+// Runs the planner's task beside the instruments' tasks, and returns why the measuring ended.
+fn measure_until<E>(
+  deadline: MonotonicTime,
+  edit planner: Planner,
+  edit readings: List<Grade>,
+  patience: Duration,
+  interrupt: Interrupt?,
+  announce: fn(Step, Ledger) fails E,
+) -> Ending {
+  count = planner.ledger.loads.size
+  var ending = Ending.stopped, failure: E? = none
+  _ = tasks.all(
+    () => {
+      ending = coordinate(edit planner, edit readings, deadline, interrupt, announce)
+      call_off_jobs(edit planner)
+    },
+    () => run_instruments(count, patience, deadline),
+  ) catch e {
+    failure = e
+  }
+
+  // These came back just before a failure, a cancel or the deadline.
+  take_in(queue.drain(results), edit planner, edit readings)
+  if take failure is some(e) { fail e }
+  ending
+}
+
+// Hands out the planner's jobs, and gives it their results.
 fn coordinate<E>(
   edit planner: Planner,
   edit readings: List<Grade>,
-  jobs: fn(take queue.Request<Job>) -> queue.Response<Job>,
-  results: fn(take queue.Request<Finished>) -> queue.Response<Finished>,
   deadline: MonotonicTime,
   interrupt: Interrupt?,
   announce: fn(Step, Ledger) fails E,
-) -> Bool {
+) -> Ending {
   loop {
     var chosen = List<Job>()
-    is_done = planner.advance(edit chosen, () => may_go_on(interrupt), announce)
+    was_stopped = not planner.advance(edit chosen, () => may_go_on(interrupt), announce)
 
     // After a long search this task has to give way. If it did so with the jobs handed out, their
     // results would come back apart, and each would cost a search of its own.
@@ -112,23 +119,44 @@ fn coordinate<E>(
       if not queue.try_put(jobs, job) { panic("there's room") }
     }
 
-    if not is_done { return false }
-    if not planner.is_waiting() { return true }
-    :ok(arrived) = queue.pop_many(results, planner.ledger.loads.size) else return false
-    take_in(arrived, edit planner, edit readings)
-    if has_passed(deadline) { return false }
+    if was_stopped { return :stopped }
+    if not planner.is_waiting() { return :finished }
+    match queue.pop_many(results, planner.ledger.loads.size) {
+      :ok(arrived) => take_in(arrived, edit planner, edit readings)
+      :done => return :out_of_time  // The instruments have stopped.
+      :not_yet => return :stopped   // This task was canceled.
+    }
+
+    if has_passed(deadline) { return :out_of_time }
   }
+}
+
+fn take_in(arrived: [JobResult], edit planner: Planner, edit readings: List<Grade>) {
+  for result in arrived {
+    planner.receive(result.job, result.reading)
+    if result.reading is not none { readings.push(result.job.grade) }
+  }
+}
+
+// No instrument has taken the jobs that are still queued, so their parts are on the trays.
+fn call_off_jobs(edit planner: Planner) {
+  for job in queue.drain(jobs) { planner.call_off(job) }
+  queue.close(jobs)
+}
+
+// Only the instruments' waits are limited, since a save or a print mustn't be cut short.
+fn run_instruments(count: Size, patience: Duration, deadline: MonotonicTime) {
+  tasks.limit_waits(deadline - Clock.monotonic(), () => {
+    tasks.each_index(count, _ => operate(patience, deadline))
+  })
+
+  queue.close(results)
 }
 
 fn has_passed(deadline: MonotonicTime) -> Bool { Clock.monotonic() >= deadline }
 
 // Does one job after another. After a cancel or the deadline, it leaves the rest in the queue.
-fn operate(
-  jobs: fn(take queue.Request<Job>) -> queue.Response<Job>,
-  results: fn(take queue.Request<Finished>) -> queue.Response<Finished>,
-  patience: Duration,
-  deadline: MonotonicTime,
-) {
+fn operate(patience: Duration, deadline: MonotonicTime) {
   // Rule 9. Each reading has its own look at the clock.
   claim before Instruments.measure(_) { last has_passed returned false }
   claim before Instruments.measure(_) {
@@ -150,14 +178,7 @@ fn operate(
     ReadingLog.started(job)
     reading = measure(job, patience)
     if reading is none and tasks.is_canceled() { break }
-    if not queue.try_put(results, Finished { job, reading }) { panic("there's room") }
-  }
-}
-
-fn take_in(arrived: [Finished], edit planner: Planner, edit readings: List<Grade>) {
-  for finished in arrived {
-    planner.receive(finished.job, finished.reading)
-    if finished.reading is not none { readings.push(finished.job.grade) }
+    if not queue.try_put(results, JobResult { job, reading }) { panic("there's room") }
   }
 }
 
