@@ -2,8 +2,8 @@ import cli
 import io
 import random
 import system
-import ./batch { Percent }
-import ./interrupt { run_until_signal }
+import ./batch { Percent, Specimen }
+import ./interrupt { Interrupt, run_until_signal }
 import ./ledger { Kind }
 import ./locked_file { HardLinked }
 import ./pairing
@@ -26,32 +26,52 @@ type Spread = Percent where 0 <= it <= 100, "must be from 0 to 100"
 Command is cli.Cli
 Sample is cli.Cli { spread as "--spread PERCENT" }
 
+// Why the batch or the record can't be used.
+data Refusal { reason: LogLine }
+
 fn pair(file: cli.FileOrDash, options: pairing.Options) -> u8 {
-  bytes = io.reader_or_stdin(file.path()).read_all() catch e { return io.report(2, "pairer: {e}") }
-  text = bytes.utf8() else return report_bad_batch(file, "it isn't UTF-8")
-  specimens = batch.parse(text) catch e { return report_bad_batch(file, "{e}") }
-  var record: RecordFile? = none
-  if options.record is some(name) {
-    record = record_file.open(name.path()) catch e {
-      return match e {
-        io.Error { reason: :busy, .. } => report_bad_record(name, "another run is using it")
-        io.Error(cause) => io.report(2, "pairer: {cause}")
-        else => report_bad_record(name, "{e}")
-      }
+  specimens = read_batch(file) catch refusal { return report_refusal(refusal) }
+  var record = open_record(options.record) catch refusal { return report_refusal(refusal) }
+  run_until_signal(interrupt => run_order(specimens, options, edit record, interrupt))
+}
+
+fn read_batch(file: cli.FileOrDash) -> List<Specimen> {
+  bytes = io.reader_or_stdin(file.path()).read_all() catch e { fail Refusal { reason: "{e}" } }
+  text = bytes.utf8() else fail bad_file("{file}", "it isn't UTF-8")
+  batch.parse(text) catch e { fail bad_file("{file}", "{e}") }
+}
+
+fn open_record(option: cli.File?) -> RecordFile? {
+  file = try option
+  record_file.open(file.path()) catch e {
+    fail match e {
+      io.Error { reason: :busy, .. } => bad_file("{file}", "another run is using it")
+      io.Error(cause) => Refusal { reason: "{cause}" }
+      else => bad_file("{file}", "{e}")
+    }
+  }
+}
+
+fn bad_file(name: LogLine, problem: Str) -> Refusal {
+  Refusal { reason: "{name}: {system.unquoted_line(problem)}" }
+}
+
+// Returns the exit code.
+fn run_order(
+  specimens: [Specimen],
+  options: pairing.Options,
+  edit record: RecordFile?,
+  interrupt: Interrupt?,
+) -> u8 {
+  is_filled = pairing.run(specimens, options, edit record, interrupt) catch e {
+    return match e {
+      io.Error(cause) => report_lost_output(cause)
+      Unsaved(unsaved) => report_unsaved("{unsaved.cause}")
+      HardLinked(linked) => report_unsaved("\"{linked.name}\": {linked}")
     }
   }
 
-  run_until_signal(interrupt => {
-    is_filled = pairing.run(specimens, options, edit record, interrupt) catch e {
-      return match e {
-        io.Error(cause) => report_lost_output(cause)
-        Unsaved(unsaved) => report_unsaved("{unsaved.cause}")
-        HardLinked(linked) => report_unsaved("\"{linked.name}\": {linked}")
-      }
-    }
-
-    if is_filled { u8(0) } else { 1 }
-  })
+  if is_filled { 0 } else { 1 }
 }
 
 fn sample(options: Sample) -> u8 {
@@ -70,13 +90,7 @@ fn sample(options: Sample) -> u8 {
   0
 }
 
-fn report_bad_batch(file: cli.FileOrDash, problem: Str) -> u8 {
-  io.report(2, "pairer: {file}: {system.unquoted_line(problem)}")
-}
-
-fn report_bad_record(file: cli.File, problem: Str) -> u8 {
-  io.report(2, "pairer: {file}: {system.unquoted_line(problem)}")
-}
+fn report_refusal(refusal: Refusal) -> u8 { io.report(2, "pairer: {refusal.reason}") }
 
 fn report_unsaved(problem: Str) -> u8 {
   io.report(3, "pairer: the record couldn't be saved: {system.unquoted_line(problem)}")
