@@ -1,24 +1,11 @@
 import random
-import ./ledger { Grade, Kind }
+import ./ledger { Grade, Kind, measured_ledger, measured_part }
 import ./model
-import ./timing { Range }
+import ./timing
 
-// A part, and the reading that it gets, in millionths from nominal.
-data Measured { kind: Kind, offset: Int, grade: Grade = :quick }
-
-fn ledger_of(parts: [Measured]) -> Ledger {
-  var ledger = Ledger.new(parts.map(part => Part { kind: part.kind }), 1, 60, parts.size)
-  for id, part in parts {
-    (value, error) = (timing.nominal + part.offset, if part.grade is :quick { 500 } else { 50 })
-    ledger.send(id, 0)
-    ledger.receive(0, part.grade, Range { low: value - error, high: value + error })
-  }
-
-  ledger
-}
-
-fn spring(offset: Int) -> Measured { Measured { kind: :spring, offset } }
-fn wheel(offset: Int) -> Measured { Measured { kind: :wheel, offset } }
+fn ledger_of(parts: [Part]) -> Ledger { measured_ledger(parts, parts.size) }
+fn spring(offset: Int) -> Part { measured_part(:spring, offset) }
+fn wheel(offset: Int) -> Part { measured_part(:wheel, offset) }
 
 test "a chain moves a tentative pair out of the way, but not a released one" {
   var ledger = ledger_of([spring(0), spring(600), wheel(300), wheel(-300)])
@@ -51,10 +38,8 @@ fn most_pairs(ledger: Ledger, suit: fn(Part, Part) -> Bool) -> Int {
 
 test "chains reach the most pairs, and hope remains just when more are possible" (seed: u32) {
   var rng = random.new(seed)
-  var ledger = ledger_of(List.filled_by(rng.below(15), _ => Measured {
-    kind: Kind.all[rng.below(2)],
-    offset: rng.between(-3000, 3000),
-    grade: Grade.all[rng.below(2)],
+  var ledger = ledger_of(List.filled_by(rng.below(15), _ => {
+    measured_part(Kind.all[rng.below(2)], rng.between(-3000, 3000), Grade.all[rng.below(2)])
   }))
 
   while find_sure(ledger) is some(chain) {
@@ -74,10 +59,9 @@ test "chains reach the most pairs, and hope remains just when more are possible"
 // Tight clusters of springs and wheels, `gap` apart, with those that happen to fit already paired.
 fn clusters(size: Size, gap: Int, grades: [Grade]) -> Ledger {
   var rng = random.new(gap)
-  var ledger = ledger_of(List.filled_by(2 * size, id => Measured {
-    kind: Kind.all[id % 2],
-    offset: (id % 2) * gap + rng.between(-50, 50),
-    grade: grades[rng.below(grades.size)],
+  var ledger = ledger_of(List.filled_by(2 * size, id => {
+    offset = (id % 2) * gap + rng.between(-50, 50)
+    measured_part(Kind.all[id % 2], offset, grades[rng.below(grades.size)])
   }))
 
   for spring in 0..2 * size by 2 {

@@ -1,5 +1,33 @@
 import ./model
 
+// The pub helpers here are for other modules' tests too.
+pub fn around(value: Int, error: Int) -> Range { Range { low: value - error, high: value + error } }
+
+// A part with one reading, whose middle is `offset` millionths from nominal.
+pub fn measured_part(kind: Kind, offset: Int, grade: Grade = :quick) -> Part {
+  Part {
+    kind,
+    grade,
+    range: around(timing.nominal + offset, if grade is :quick { 500 } else { 50 }),
+  }
+}
+
+// A ledger with one instrument and a tolerance of 60, where each part that has a grade has been
+// given its range by a reading.
+pub fn measured_ledger(parts: [Part], order: Size) -> Ledger {
+  var ledger = Ledger.new(model.unmeasured(parts.map(part => part.kind)), 1, 60, order)
+  for id, part in parts {
+    if part.grade is some(grade) { measure(edit ledger, id, grade, part.range) }
+  }
+
+  ledger
+}
+
+pub fn measure(edit ledger: Ledger, id: PartId, grade: Grade, reading: Range) {
+  ledger.send(id, 0)
+  ledger.receive(0, grade, reading)
+}
+
 fn one_of_each() -> Ledger { Ledger.new(model.unmeasured([:spring, :wheel]), 2, 60, 1) }
 
 test "a part goes to an instrument, and comes back with a narrower range" {
@@ -31,17 +59,13 @@ test "an instrument that doesn't answer keeps its part" {
   expect ledger.parts[1].fault == :no_answer and ledger.loads == [1, none]
 }
 
-const near_nominal = Range { low: 999_900, high: 1_000_100 }
-
 // Springs 0 and 1 each fit both of wheels 2 and 3.
 fn four_alike() -> Ledger {
-  var ledger = Ledger.new(model.unmeasured([:spring, :spring, :wheel, :wheel]), 1, 60, 2)
-  for id in 0..4 {
-    ledger.send(id, 0)
-    ledger.receive(0, :quick, near_nominal)
-  }
-
-  ledger
+  kinds: List<Kind> = [:spring, :spring, :wheel, :wheel]
+  measured_ledger(
+    kinds.map(kind => Part { kind, grade: :quick, range: around(timing.nominal, 100) }),
+    2,
+  )
 }
 
 test "a new pair breaks up the tentative pairs that its parts were in" {

@@ -1,27 +1,16 @@
 import random
-import ./ledger { Grade, Pair }
+import ./ledger { Grade, Pair, around, measure, measured_ledger, measured_part }
 import ./model
 import ./outlook { Outlook }
 import ./timing { Range }
 
-fn measure(edit ledger: Ledger, id: PartId, middle: Int) {
-  ledger.send(id, 0)
-  ledger.receive(0, :quick, Range { low: middle - 500, high: middle + 500 })
-}
-
 test "each leftover is listed under its reason" {
-  var ledger = Ledger.new(
-    model.unmeasured(List.filled(10, Kind.spring) + List.filled(3, Kind.wheel)),
-    1,
-    60,
-    1,
-  )
-  springs = [1_000_000, 1_000_100, 1_010_000, 1_005_000, 990_000, 1_040_000, 1_030_000, 1_000_000]
-  for id, middle in springs { measure(edit ledger, id, middle) }
-  for id, middle in [1_000_000, 1_011_000, 1_020_000] { measure(edit ledger, 10 + id, middle) }
+  springs = [0, 100, 10_000, 5000, -10_000, 40_000, 30_000, 0].map(at => measured_part(:spring, at))
+  wheels = [0, 11_000, 20_000].map(at => measured_part(:wheel, at))
+  var ledger = measured_ledger(springs + model.unmeasured([:spring, :spring]) + wheels, 1)
   ledger.pair(0, 10)
   ledger.release(Pair { spring: 0, wheel: 10 })
-  measure(edit ledger, 7, 2_000_000)
+  measure(edit ledger, 7, :quick, around(2_000_000, 500))
   ledger.send(8, 0)
   ledger.give_up_on(0)
 
@@ -54,8 +43,7 @@ test "each leftover is listed under its reason" {
 }
 
 test "a tray with nothing to pair with isn't called too soft or too stiff" {
-  var ledger = Ledger.new(model.unmeasured([:spring]), 1, 60, 1)
-  measure(edit ledger, 0, 1_000_000)
+  ledger = measured_ledger([measured_part(:spring, 0)], 1)
   expect describe(:spring, ledger, ["A1"]).contains("1 suited to no measured wheel")
   expect describe(:wheel, ledger, ["A1"])
     == "Leftover wheels: 0 of 0, with inertia in percent of nominal\n"
@@ -63,18 +51,18 @@ test "a tray with nothing to pair with isn't called too soft or too stiff" {
 
 // A run that was stopped at some point, with ranges that are up to three times the tolerance wide.
 fn random_run(edit rng: random.Rng) -> Ledger {
-  kinds = List.filled_by(rng.between(2, 12), _ => Kind.all[rng.below(2)])
-  var ledger = Ledger.new(model.unmeasured(kinds), 1, 60, kinds.size)
   (spread, widest) = (rng.between(0, 8000), rng.between(0, 4000))
-  for id in 0..kinds.size {
-    if rng.below(8) == 0 { continue }
+  parts = List.filled_by(rng.between(2, 12), _ => {
+    kind = Kind.all[rng.below(2)]
+    if rng.below(8) == 0 { return Part { kind } }
     low = timing.nominal + rng.between(0, spread)
-    ledger.send(id, 0)
-    ledger.receive(0, Grade.all[rng.below(2)], Range { low, high: low + rng.between(0, widest) })
-  }
+    range = Range { low, high: low + rng.between(0, widest) }
+    Part { kind, grade: Grade.all[rng.below(2)], range }
+  })
 
+  var ledger = measured_ledger(parts, parts.size)
   for _ in 0..20 {
-    pair = Pair { spring: rng.below(kinds.size), wheel: rng.below(kinds.size) }
+    pair = Pair { spring: rng.below(parts.size), wheel: rng.below(parts.size) }
     (spring, wheel) = (ledger.parts[pair.spring], ledger.parts[pair.wheel])
     if spring.kind is :spring
         and wheel.kind is :wheel
@@ -177,14 +165,12 @@ test "a huge batch is described quickly, whatever the reasons for its leftovers"
   set_time_limit(60s)
   (size, grade) = (20_000, each(Grade.all))
   for gap in [-20_000, -2000, 0, 2000, 20_000] {
-    var ledger =
-      Ledger.new(model.unmeasured(List.filled_by(2 * size, id => Kind.all[id % 2])), 1, 60, size)
-    for id in 0..2 * size {
+    parts = List.filled_by(2 * size, id => {
       low = timing.nominal + (id % 2) * gap + id % 101
-      ledger.send(id, 0)
-      ledger.receive(0, grade, Range { low, high: low + 1000 })
-    }
+      Part { kind: Kind.all[id % 2], grade, range: Range { low, high: low + 1000 } }
+    })
 
+    ledger = measured_ledger(parts, size)
     positions = List.filled_by(2 * size, id => "P{id}")
     for kind in Kind.all {
       expect listed_in(describe(kind, ledger, positions)).size == size

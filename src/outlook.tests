@@ -1,21 +1,8 @@
-import ./ledger { Grade }
+import ./ledger { Grade, measured_part }
 
 // A tolerance of 60 seconds a day lets stiffness and inertia differ by about 1,389 millionths.
 fn best_outlook(offset: Int, grade: Grade) -> Outlook? {
-  error = if grade is :quick { 500 } else { 50 }
-  stiffness = timing.nominal + offset
-  spring = Part {
-    kind: :spring,
-    grade,
-    range: Range { low: stiffness - error, high: stiffness + error },
-  }
-
-  wheel = Part {
-    kind: :wheel,
-    grade,
-    range: Range { low: timing.nominal - error, high: timing.nominal + error },
-  }
-
+  (spring, wheel) = (measured_part(:spring, offset, grade), measured_part(:wheel, 0, grade))
   Outlook.all.first_where(outlook => outlook.allows(spring, wheel, 60))
 }
 

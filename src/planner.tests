@@ -1,4 +1,5 @@
 import random
+import ./ledger { around }
 import ./model
 import ./outlook { Outlook }
 
@@ -17,8 +18,6 @@ fn FakePart.part(self) -> Part {
 fn FakePart.final_range(self) -> Range {
   Range { low: max(@quick.low, @fine.low), high: min(@quick.high, @fine.high) }
 }
-
-fn around(value: Int, error: Int) -> Range { Range { low: value - error, high: value + error } }
 
 fn fake_part(kind: Kind, offset: Int) -> FakePart {
   actual = timing.nominal + offset

@@ -1,4 +1,4 @@
-import ./ledger { Pair }
+import ./ledger { Pair, measure }
 
 const example = """
   kind,position,reading,low,high,partner
@@ -95,8 +95,7 @@ test "an update adds a run's readings and released pairs, and keeps the rest" {
   ]
   var ledger = Ledger.new(specimens.map(each_one => record.part(each_one)), 2, 60, 2)
   for (id, low) in [(0, 1_000_450), (2, 1_000_501), (5, 990_000), (6, 990_000)] {
-    ledger.send(id, 0)
-    ledger.receive(0, :fine, Range { low, high: low + 100 })
+    measure(edit ledger, id, :fine, Range { low, high: low + 100 })
   }
 
   ledger.send(3, 0)

@@ -1,15 +1,15 @@
-import ./model
+import ./ledger { Part, measured_ledger }
 import ./timing { Range }
 
 // The first spring and the wheel are a released pair. One more spring is measured, and one isn't.
 fn finished_run() -> Ledger {
-  var ledger = Ledger.new(model.unmeasured([:spring, :wheel, :spring, :spring]), 1, 60, 3)
-  ledger.send(0, 0)
-  ledger.receive(0, :quick, Range { low: 1_000_000, high: 1_001_000 })
-  ledger.send(1, 0)
-  ledger.receive(0, :fine, Range { low: 999_800, high: 1_000_300 })
-  ledger.send(2, 0)
-  ledger.receive(0, :quick, Range { low: 900_000, high: 901_000 })
+  parts = [
+    Part { kind: :spring, grade: :quick, range: Range { low: 1_000_000, high: 1_001_000 } },
+    Part { kind: :wheel, grade: :fine, range: Range { low: 999_800, high: 1_000_300 } },
+    Part { kind: :spring, grade: :quick, range: Range { low: 900_000, high: 901_000 } },
+    Part { kind: :spring },
+  ]
+  var ledger = measured_ledger(parts, 3)
   ledger.pair(0, 1)
   ledger.release(Pair { spring: 0, wheel: 1 })
   ledger
