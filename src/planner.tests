@@ -123,7 +123,7 @@ fn play(
   }
 }
 
-fn releases_in(steps: [Step]) -> List<Pair> {
+pub fn releases_in(steps: [Step]) -> List<Pair> {
   steps.flat_map(step => if step is :release(pairs) { pairs } else { [] })
 }
 

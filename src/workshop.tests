@@ -1,7 +1,7 @@
 import sim
 import ./ledger { Kind, Pair, Part }
 import ./model
-import ./planner { Order }
+import ./planner { Order, releases_in }
 import ./simulator { Precision, Simulator }
 import ./timing { Value }
 
@@ -62,6 +62,23 @@ fn released_by(edit planner: Planner, patience: Duration = 1m) -> List<Pair> {
   released
 }
 
+// Each reading that started is logged, and is either kept or has its part in the instrument. No
+// other part is there.
+fn check_against_instruments(ledger: Ledger, outcome: Outcome) {
+  calls = Instruments.measure.calls
+  logged = ReadingLog.started.calls.map(call => call.args.job)
+  expect logged.size == calls.size and calls.all(call => logged.has(call.args.job))
+
+  back = calls.filter(call => call.result is :reading(_)).map(call => call.args.job)
+  expect outcome.readings.map(grade => Int(grade)).sorted()
+    == back.map(job => Int(job.grade)).sorted()
+  for id, part in ledger.parts {
+    its_calls = calls.filter(call => call.args.job.part == id)
+    expect (part.place is :instrument(_)) == its_calls.any(call => call.result is not :reading(_))
+    expect part.grade == back.last_where(job => job.part == id)?.grade
+  }
+}
+
 test "the instruments work at the same time" with Floor = Room {}, Instruments = Watched {} {
   var planner = new_planner()
   expect released_by(edit planner).map(pair => (Int(pair.spring), Int(pair.wheel)))
@@ -119,14 +136,7 @@ test "after a cancel, every result that came back is in the ledger, and is count
     if step is :release(_) { _ = tasks.sleep(12s) }
   }))
 
-  back =
-    Instruments.measure.calls.filter(call => call.result is :reading(_)).map(call => call.args.job)
-  expect outcome.readings.map(grade => Int(grade)).sorted()
-    == back.map(job => Int(job.grade)).sorted()
-  for id, part in planner.ledger.parts {
-    expect part.grade == back.last_where(job => job.part == id)?.grade
-  }
-
+  check_against_instruments(planner.ledger, outcome)
   expect outcome.ending is :stopped or planner.ledger.released.size == 4
 }
 
@@ -156,10 +166,6 @@ fn run_within(
   (outcome, steps)
 }
 
-fn releases_in(steps: [Step]) -> List<Pair> {
-  steps.flat_map(step => if step is :release(pairs) { pairs } else { [] })
-}
-
 test "once the time is up, no reading starts, and none is waited for"
     with Floor = Room {}, Instruments = Watched {} {
   sim.set_max_delay(0ms)
@@ -175,20 +181,6 @@ test "once the time is up, no reading starts, and none is waited for"
   expect outcome.ending is :out_of_time or planner.ledger.released.size == 4
 
   check_against_instruments(planner.ledger, outcome)
-}
-
-// Each reading that started is logged, and is either kept or has its part in the instrument. No
-// other part is there.
-fn check_against_instruments(ledger: Ledger, outcome: Outcome) {
-  calls = Instruments.measure.calls
-  logged = ReadingLog.started.calls.map(call => call.args.job)
-  expect logged.size == calls.size and calls.all(call => logged.has(call.args.job))
-  expect outcome.readings.size == calls.count(call => call.result is :reading(_))
-  for id, part in ledger.parts {
-    its_calls = calls.filter(call => call.args.job.part == id)
-    expect (part.place is :instrument(_)) == its_calls.any(call => call.result is not :reading(_))
-    expect part.grade == its_calls.last_where(call => call.result is :reading(_))?.args.job.grade
-  }
 }
 
 test "however a run stops, the parts are where the instruments left them"
