@@ -1,15 +1,7 @@
 #!/bin/sh
 # Fills orders from one record on the real disk, with runs that overlap, are killed, or are large.
 set -eu
-
-# Runs an order, and checks its exit code.
-order() {
-  expected=$1
-  shift
-  code=0
-  "$@" --quick-time 0s --fine-time 0s || code=$?
-  [ "$code" = "$expected" ] || { echo "$*: exit code $code" >&2; exit 1; }
-}
+. "$(dirname "$0")/helpers.sh"
 
 # Checks that no part was printed in two pairs, and that the record has each printed pair.
 check_pairs() {
@@ -28,24 +20,24 @@ for round in 1 2 3; do
   trap 'kill -9 $holder' EXIT
   while [ ! -s "out.$round" ]; do kill -0 $holder; sleep 0.05; done
   for _ in $(seq 25); do
-    order 2 "$PROGRAM" pair batch.csv -n 1 --record link.csv 2> err
+    expect_exit 2 pair_instantly batch.csv -n 1 --record link.csv 2> err
     grep -q 'link.csv: another run is using it' err
   done
 
   # The next round shows that a kill leaves the record valid and free.
   kill -9 $holder
-  wait $holder || [ $? = 137 ]
+  expect_exit 137 wait $holder
   trap - EXIT
   check_pairs
 done
 
-order 0 "$PROGRAM" pair batch.csv -n 100 --hold 0 --record link.csv > out.4
+expect_exit 0 pair_instantly batch.csv -n 100 --hold 0 --record link.csv > out.4
 check_pairs
 [ -L link.csv ]
 
 # A hard link is refused, and a line that's added during a run stops it.
 ln record.csv hard.csv
-order 2 "$PROGRAM" pair batch.csv -n 1 --record link.csv 2> err
+expect_exit 2 pair_instantly batch.csv -n 1 --record link.csv 2> err
 grep -q 'hard link' err
 rm hard.csv
 
@@ -56,7 +48,7 @@ while [ ! -s out.5 ]; do kill -0 $holder; sleep 0.05; done
 
 # A write during a save can be lost, so it's repeated until the run has noticed one.
 while [ ! -s err ]; do echo "wheel,extra$((round += 1)),quick,99,101," >> record.csv; sleep 0.1; done
-wait $holder || [ $? = 3 ]
+expect_exit 3 wait $holder
 trap - EXIT
 grep -q 'it has changed' err
 grep -q extra record.csv
@@ -67,10 +59,10 @@ rm out.* record.csv
 "$PROGRAM" sample --springs 10000 --wheels 10000 > batch.csv
 grep -v '^wheel' batch.csv > springs.csv
 grep -v '^spring' batch.csv > wheels.csv
-order 1 "$PROGRAM" pair springs.csv -n 1 --record record.csv > out.1
-order 1 "$PROGRAM" pair wheels.csv -n 1 --record record.csv > out.2
-order 0 "$PROGRAM" pair batch.csv -n 9000 --record record.csv > out.3
+expect_exit 1 pair_instantly springs.csv -n 1 --record record.csv > out.1
+expect_exit 1 pair_instantly wheels.csv -n 1 --record record.csv > out.2
+expect_exit 0 pair_instantly batch.csv -n 9000 --record record.csv > out.3
 grep -q 'New readings: 0 quick, 0 fine' out.3
-order 0 "$PROGRAM" pair batch.csv -n 100 --tolerance 600 --record record.csv > out.4
+expect_exit 0 pair_instantly batch.csv -n 100 --tolerance 600 --record record.csv > out.4
 check_pairs
 [ "$(grep -c ',$' record.csv)" = 1800 ]
