@@ -1,7 +1,37 @@
 // The pairs, the summary and the leftovers that an order prints.
-import server/scenarios { run_command, start_command }
+import server/scenarios { CommandResult, run_command, start_command }
 import ../main { small_batch, with_files }
 import ./helpers { pairs_in, start_slow_order }
+
+test "README.md's example prints what it shows, in any order of tasks" with scenarios {
+  with_files(() => {
+    input = run_command("sample --springs 4 --wheels 4 --spread 0.15 --seed 8").stdout
+    expect simulate(only: [], () => run_command("pair - --order 3", input: input))
+      == CommandResult {
+        stdout: """
+          pair spring A1 with wheel A4: -11.8 to +35.7 s/day
+          pair spring A2 with wheel A1: +46.4 to +55.1 s/day
+          pair spring A3 with wheel A3: +48.6 to +57.2 s/day
+
+          The order is filled: 3 pairs within 60 s/day.
+          Measured 8 of 8 parts, 5 of them finely.
+
+          Leftover springs: 1 of 4, with stiffness in percent of nominal
+            all measured: mean 100.178, standard deviation 0.154
+            left over: mean 100.444, standard deviation 0.000
+            1 too stiff for every measured wheel:
+              A4    100.3940 to 100.4940
+
+          Leftover wheels: 1 of 4, with inertia in percent of nominal
+            all measured: mean 99.969, standard deviation 0.072
+            left over: mean 99.875, standard deviation 0.000
+            1 may suit a used spring, but no measured leftover:
+              A2     99.8254 to  99.9254
+
+          """,
+      }
+  })
+}
 
 test "an order is filled, or reported short" with scenarios {
   with_files(() => {
