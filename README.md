@@ -147,17 +147,19 @@ measured as a new part.
 The *planner* is the code that decides what to measure, pair and release. `stet prove` **proves**
 these things of it, within one run, for any batch and any order of results:
 
-- A released pair meets the tolerance wherever in their ranges its parts really are.
+- A released pair meets the tolerance wherever in their ranges its parts really are, and only a
+  part's own readings change its range.
 - No part is in two pairs, in two instruments, or both in an instrument and released.
 - A released pair never changes, and no more are released than were ordered. The planner hands over
   just those pairs, once each and in the order of their release, unless saving or printing fails.
 - No reading is chosen while the pairs so far fill the order. A part is only measured again where
   fine readings could add a pair that the order needs.
 - If a run ends short by itself, and a fine instrument still works, no further readings could pair
-  two leftovers. If time runs out, no two measured leftovers fit as they are. Without `--hold`, no
-  rearrangement would do better in either case. This leaves out the parts that aren't back from an
-  instrument, and those whose readings disagreed.
-- The planner begins no release once it's told to stop, and its own work never crashes or hangs.
+  two leftovers. If it ends short at the time limit, no two measured leftovers fit as they are.
+  Without `--hold`, no rearrangement would do better in either case. This leaves out the parts that
+  aren't back from an instrument, and those whose readings disagreed.
+- The planner asks whether it may go on before each release, and doesn't begin one if it may not.
+- Each time that it decides what to do next, it comes to a decision without crashing.
 
 It's also proved that a release prints nothing until its call to save has succeeded, and that each
 reading starts only after the clock has been checked and the log has been told.
