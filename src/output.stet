@@ -31,7 +31,7 @@ pub fn Output.announce(self, step: Step, ledger: Ledger, edit record: RecordFile
 }
 
 fn Output.release(self, pairs: [Pair], ledger: Ledger, edit record: RecordFile?) {
-  // Rule 7. A pair is saved before it's printed.
+  // Rule 2. A pair is saved before it's printed.
   claim before print(_) { Output.save returned _ }
 
   @save(ledger, edit record)

@@ -164,7 +164,7 @@ pub fn Planner.advance<E>(
   // And every release has to keep the rule on `release`.
   claim never uses Ledger.release except [Planner.release]
 
-  // Rule 6. If the run ends short, no measuring would let two of the leftovers make a pair.
+  // Rule 5. If the run ends short, no measuring would let two of the leftovers make a pair.
   claim if succeeds and result and @has_ended_short() {
     every pair: Pair {
       not (is_on_tray(@ledger, pair) and could_pair(@ledger, pair))
@@ -248,7 +248,7 @@ pub fn Planner.finish<E>(
   claim if succeeds { has_announced(@ledger.released[old @ledger.released.size..]) }
   claim if succeeds and not result { was_told_to_stop() }
 
-  // Rule 9. No part goes to an instrument, and nothing is left to wait for or to release.
+  // Rule 6. No part goes to an instrument, and nothing is left to wait for or to release.
   claim @ledger.loads == old @ledger.loads and not is_measuring(@ledger)
   claim if succeeds and result { @ledger.tentative_count() == 0 }
 
@@ -259,7 +259,7 @@ pub fn Planner.finish<E>(
       and (part.fault == was.fault or was.place is :instrument(_))
   }
 
-  // Rule 6. If the order is short, no two of the leftovers fit as they are.
+  // Rule 5. If the order is short, no two of the leftovers fit as they are.
   claim if succeeds and result and @ledger.released.size < @ledger.order {
     every pair: Pair { not (is_on_tray(@ledger, pair) and is_sure(@ledger, pair)) }
   }
@@ -373,7 +373,7 @@ fn Planner.release<E>(
   claim if succeeds and result { @ledger.released == old @ledger.released + due }
   claim if succeeds and not result { was_told_to_stop() }
 
-  // Rule 14. A release only begins if it may go on, and it has asked since the last step.
+  // Rule 9. A release only begins if it may go on, and it has asked since the last step.
   claim before Ledger.release(_, _) { last ask returned true }
   claim before Ledger.release(_, _) {
     after tell returned _ { ask called }
@@ -532,7 +532,7 @@ fn send(edit ledger: Ledger, instruments: [Grade], part: PartId, instrument: Ins
   proved require instrument < ledger.loads.size == instruments.size
     and ledger.loads[instrument] is none
 
-  // Rule 5. Nothing is measured once the order can be filled, and a second reading has to be
+  // Rule 4. Nothing is measured once the order can be filled, and a second reading has to be
   // useful.
   proved require ledger.shortfall() > 0
   proved require ledger.parts[part].grade is none

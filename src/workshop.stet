@@ -157,13 +157,13 @@ fn has_passed(deadline: MonotonicTime) -> Bool { Clock.monotonic() >= deadline }
 
 // Does one job after another. After a cancel or the deadline, it leaves the rest in the queue.
 fn operate(patience: Duration, deadline: MonotonicTime) {
-  // Rule 9. Each reading has its own look at the clock.
+  // Rule 6. Each reading has its own look at the clock.
   claim before Instruments.measure(_) { last has_passed returned false }
   claim before Instruments.measure(_) {
     after queue.pop returned _ { has_passed called }
   }
 
-  // Rule 13. The log has just the readings that start.
+  // Rule 7. The log has just the readings that start.
   claim before Instruments.measure(job) { ReadingLog.started(job) called }
   claim ReadingLog.started.calls.size == Instruments.measure.calls.size
 
