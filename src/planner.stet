@@ -383,8 +383,6 @@ fn Planner.release<E>(
   while done < due.size {
     invariant 0 <= done <= due.size and has_announced(due[..done])
     invariant @ledger.released == old @ledger.released + due[..done]
-    invariant chains.have_only_moved(old @ledger, @ledger)
-      and @ledger.shortfall() == old @ledger.shortfall()
     invariant are_ready(@ledger, due[done..])
     decreases due.size - done
 

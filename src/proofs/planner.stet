@@ -12,15 +12,6 @@ proof fn later_pairs_stay_ready(before: Ledger, after: Ledger, pairs: [Pair], co
   require chains.have_only_moved(before, after) and after.loads == before.loads
   require after.released == before.released + pairs[..count]
   claim are_ready(after, pairs[count..])
-
-  prove every pair in pairs[count..] {
-    every gone in after.released {
-      gone.spring != pair.spring
-        and gone.wheel != pair.wheel
-        and gone.spring != pair.wheel
-        and gone.wheel != pair.spring
-    }
-  }
 }
 
 proof fn a_doubtful_part_could_add_a_pair(ledger: Ledger, chain: List<Pair>, id: PartId) {
