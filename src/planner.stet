@@ -299,7 +299,9 @@ pub fn Planner.make_pairs<E>(
   may_go_on: fn() -> Bool,
   announce: fn(Step, Ledger) fails E,
 ) -> Bool {
-  claim chains.differ_in_partners(old @ledger, @ledger) and has_announced([])
+  claim chains.differ_in_partners(old @ledger, @ledger)
+  claim before tell(_, step, _) { step is :pair(_) }
+  claim if succeeds { has_announced([]) }
   claim if succeeds and result { @ledger.shortfall() == 0 or has_all_sure_pairs(@ledger) }
   claim if succeeds and not result { was_told_to_stop() }
 

@@ -116,7 +116,7 @@ spec fn is_busy(ledger: Ledger, instrument: Int) -> Bool {
 
 // Whether this call's steps have sent just these pairs to assembly, each once and in this order.
 spec fn has_announced(pairs: [Pair]) -> Bool {
-  tell.calls.flat_map(call => call.result else []) == pairs
+  tell never failed and tell.calls.flat_map(call => call.result else []) == pairs
 }
 
 spec fn released_by(step: Step) -> [Pair] {
