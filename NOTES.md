@@ -30,9 +30,10 @@ Measuring:
 - Every instrument takes both springs and wheels, one part at a time.
 - Springs and wheels are measured in turn, in the file's order. Measuring stops once the order can
   be filled, so some leftovers may be unmeasured.
-- A part gets at most one quick and one fine reading, and its range is what both allow. If they don't
-  overlap, it's set aside. Only a recorded range can cause that, as it's trusted whatever `actual`
-  says. The part is then `disputed` for good, keeps its quick range, and counts as finely measured.
+- A part gets at most one quick and one fine reading, and its range is what both allow. If they
+  don't overlap, it's set aside. Only a recorded range can cause that, as it's trusted whatever
+  `actual` says. The part is then `disputed` for good, keeps its quick range, and counts as finely
+  measured.
 - A pair is borderline if any fine readings could confirm it, however lucky. It isn't if one part's
   fine range is too wide to fit any partner.
 - No part is measured again while the unmeasured parts could fill the order by pairing off. Nor
@@ -41,7 +42,8 @@ Measuring:
 - An instrument that hasn't answered after a minute plus ten times the slower reading time may still
   hold its part, so neither is used again. If all the quick ones fail, the fine ones take over.
 - The simulated instruments always answer, and a part's real value is equally likely to be anywhere
-  in a reading's range. A seed gives a part the same readings, whichever others were released earlier.
+  in a reading's range. A seed gives a part the same readings, whichever others were released
+  earlier.
 
 Releasing and reporting:
 - A pair that's exactly on the tolerance is accepted.
@@ -51,7 +53,8 @@ Releasing and reporting:
 - A leftover is only called too soft, stiff, light or heavy, or suited to nothing, if that's so
   wherever in their ranges the parts really are. Otherwise the report says what it may suit.
 - `--verbose` logs a reading as its instrument takes the part, and a release just after its pair's
-  line is printed. If the log's reader has stalled, that holds up the reading, and the rest of the run.
+  line is printed. If the log's reader has stalled, that holds up the reading, and the rest of the
+  run.
 
 Stopping early:
 - After Ctrl-C, the parts of tentative pairs are listed with the leftovers. If the last release had
@@ -62,10 +65,10 @@ Stopping early:
   tray. It keeps its earlier reading, if any, and so does a part that isn't back from an instrument.
 
 With `--record`:
-- Parts that were released earlier appear nowhere in the output or its counts, and their pairs aren't
-  judged again. Nor do parts that are only in the record, which stay there unchanged.
+- Parts that were released earlier appear nowhere in the output or its counts, and their pairs
+  aren't judged again. Nor do parts that are only in the record, which stay there unchanged.
 - The record's header has to be just its six columns, in order, since a save would lose any other.
 - A run saves the record once before it measures anything. If that fails, for any reason, the record
-  is refused with exit 2. It saves again at each release and at its end, and no more output follows a
-  save that fails.
+  is refused with exit 2. It saves again at each release and at its end, and no more output follows
+  a save that fails.
 - Pairs that are due at one time share a save. Those beyond `--hold` have theirs before the rest.

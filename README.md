@@ -2,7 +2,8 @@
 
 A mechanical watch keeps time when its spring's stiffness suits the inertia of its balance wheel,
 and both vary in manufacture. This command fills an order for such pairs from a batch of springs and
-wheels. It prints the pairs by tray position, and then describes the leftovers for the metallurgists.
+wheels. It prints the pairs by tray position, and then describes the leftovers for the
+metallurgists.
 
 It measures the parts on shared, simulated instruments, and pairs them as the results arrive. A
 reading gives a range that holds the part's real value. Quick instruments give a wide range, and a
@@ -128,8 +129,8 @@ measured as a new part.
 - A pair is saved before it's printed. So a kill or lost output can leave pairs released but never
   printed, and so can reading the output through `head`. Look for them in the `partner` column,
   since no later run names them.
-- One run at a time can use a record. Another is refused, as is a record that's damaged. But a record
-  that has lost both lines of a pair is accepted, and those parts can be released again.
+- One run at a time can use a record. Another is refused, as is a record that's damaged. But a
+  record that has lost both lines of a pair is accepted, and those parts can be released again.
 - A record with more than one hard link is refused by any of its names. Symbolic links are fine.
 - **A copy is a separate record,** and its orders can release the same parts as the original's.
 - If anything else changes, replaces, removes or hard-links the record during a run, the next save
@@ -181,5 +182,5 @@ Everything else is **only tested**, by `stet test --scripts`. That includes:
 - The batch and the options are read correctly, and the rates and the leftovers' reasons are right.
 - `--hold` releases the right pairs, and large batches stay quick.
 
-Most of the claims are in src/ledger.stet and src/planner.stet. The tests of the whole command are in
-src/end_to_end/, and NOTES.md has the rules that this page leaves out.
+Most of the claims are in src/ledger.stet and src/planner.stet. The tests of the whole command are
+in src/end_to_end/, and NOTES.md has the rules that this page leaves out.

@@ -31,7 +31,7 @@ fn results(take request: queue.Request<JobResult>) -> queue.Response<JobResult> 
 
 pub type Ending =
   | finished     // Nothing was left to do.
-  | out_of_time  // The pairs that were ready have been released.
+  | out_of_time  // The time limit came first, and `run` releases the pairs that are ready.
   | stopped      // It was interrupted or canceled with work still to do.
 
 pub data Outcome {
